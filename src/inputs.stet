@@ -1,0 +1,5 @@
+// Types that several routes read from a request.
+
+pub type Name = Text
+  where 1 <= it.char_count() <= 200 and not it.is_blank(),
+    "must have 1 to 200 characters, and not be blank"

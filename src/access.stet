@@ -1,26 +1,63 @@
 // Who is calling, and which rows they may reach. A statement can only name a table through one of
 // these functions.
 
+import json { Json }
 import keys
-import sql
+import sql { Row }
 import server/auth
-import server/http { Staff }
+import server/db { Tx }
+import server/http { SignedIn, Staff }
+import server/row
 import server/row_ids
 import server/tables
+import server/verbs
 
 // ## Callers
+// The roles aren't ranks: a planner can't report packets, and nobody can act for a team but its own
+// scientists. The library knows a role by its position, and takes the last for its Staff.
 
 pub type Role = scientist | operator | planner | admin
+pub Role is Json
+pub Role is Row
 
+// A migration adds this account.
+const admin_id: Str = "1"
+
+// Only a scientist has a team.
+data Account is Row { id: Int, role: Role, team_id: Int? }
+
+// The admin's token is a setting. Every other is stored, as its hash.
 pub fn sign_in(request: http.SignInRequest, admin_token: keys.Key) -> auth.SignIn<Text> {
   proof = auth.verify_key("ADMIN_TOKEN", request.bearer(), admin_token) catch e {
     return auth.key_unavailable(e)
   }
 
-  auth.by_proof_lookup(proof, _ => :found("admin", Int(Role.admin)))
+  if proof is not none {
+    return auth.by_proof_lookup(proof, _ => :found(copy admin_id, Int(Role.admin)))
+  }
+
+  auth.by_hash(request.bearer(), hash => {
+    account = Accounts.whole().find_by_token<Account>("token_hash", hash) else return :unknown
+    :found("{account.id}", Int(account.role))
+  })
 }
 
-// ## Teams
+fn account_of(caller: SignedIn<Text>, edit tx: Tx) -> Account {
+  id = caller.id.to_int() else panic("sign_in gives an account's id")
+  row.required(tx.find<Account>(Accounts.rows(), id))
+}
+
+// Anyone with an account. A scientist sees their own team's data, and the others see every team's.
+pub check Viewer { only_team_id: Int? }
+
+pub Viewer is verbs.Caller<Text> {
+  checks = ["account"]
+  fn admit(take by: SignedIn<Text>, _: (), edit tx: Tx) -> Viewer {
+    Viewer { only_team_id: account_of(by, edit tx).team_id }
+  }
+}
+
+// ## Teams and accounts
 
 pub type Teams {}
 Teams is tables.Shared { name = "team" }
@@ -31,3 +68,25 @@ pub Teams is row_ids.Table {
 }
 
 pub fn teams_to_manage(_: Staff<Text>) -> sql.Writable<Teams, sql.Everyone> { Teams.rows() }
+
+pub fn visible_teams(viewer: Viewer) -> sql.Rows<Teams> {
+  team_id = viewer.only_team_id else return Teams.rows().read_only()
+  Teams.rows().where("id = {team_id}").read_only()
+}
+
+pub type Accounts {}
+
+Accounts is tables.Shared {
+  name = "account"
+  fixed = ["role", "team_id"]
+}
+
+pub Accounts is row_ids.Table {
+  Key = Int
+  fn column() -> row_ids.Column { Accounts.whole().ids_in("id") }
+}
+
+// This leaves out the admin, whose only token is the setting.
+pub fn accounts_to_manage(_: Staff<Text>) -> sql.Writable<Accounts, sql.Everyone> {
+  Accounts.rows().restrict_to("role <> 'admin'")
+}

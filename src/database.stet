@@ -14,5 +14,19 @@ pub Migrations is db.Schema {
       "create_team",
       "create table team (id bigserial primary key, name text not null unique)",
     ),
+    db.step(
+      "create_account",
+      """
+        create table account (
+          id bigserial primary key,
+          name text not null,
+          role text not null check (role in ('scientist', 'operator', 'planner', 'admin')),
+          team_id bigint references team,
+          token_hash bytea unique,
+          constraint only_scientists_have_teams check ((role = 'scientist') = (team_id is not null)),
+          unique (team_id, id));
+        insert into account (name, role) values ('admin', 'admin')
+        """,
+    ),
   ]
 }

@@ -5,6 +5,7 @@ import keys { FakeKeys }
 import server/db { Schema }
 import server/scenarios { TestClient, as_user }
 import server/test_db
+import ./access { Role }
 import ./database
 import ./main
 
@@ -25,4 +26,18 @@ pub fn admin() -> TestClient { with_token("admin", admin_token) }
 
 pub fn add_team(name: Str) -> Int {
   admin().post("/teams", json.object().put("name", name).finish()).int_at("id")
+}
+
+fn add_account(name: Str, body: Str) -> TestClient {
+  id = admin().post("/accounts", body).int_at("id")
+  with_token(name, admin().post("/accounts/{id}/token", "").text_at("token"))
+}
+
+pub fn add_worker(name: Str, role: Role) -> TestClient {
+  add_account(name, json.object().put("name", name).put("role", role).finish())
+}
+
+pub fn add_scientist(name: Str, team_id: Int) -> TestClient {
+  body = json.object().put("name", name).put("role", Role.scientist).put("team_id", team_id)
+  add_account(name, body.finish())
 }

@@ -2,14 +2,17 @@
 import error
 import json { Json }
 import sql { Row }
-import server/db { Tx }
+import server/db { Page, Tx }
 import server/http { Created, Staff }
 import server/row_ids { Id }
 import server/verbs { Verbs }
-import ./access { Teams }
-import ./inputs { Name }
+import ./access { Teams, Viewer }
+import ./inputs { Name, Paging }
 
-pub fn add_routes(edit router: http.Router<Text>) { router.change("POST /teams", create_team) }
+pub fn add_routes(edit router: http.Router<Text>) {
+  router.change("POST /teams", create_team)
+  router.query("GET /teams", list_teams)
+}
 
 data NewTeam is Json { name: Name }
 data Team is Json, Row { id: Id<Teams>, name: Text }
@@ -21,4 +24,8 @@ fn create_team(admin: Staff<Text>, edit tx: Tx, new: NewTeam) -> Created<Team> {
     """)
 
   Created(added else fail error.conflict("A team already has that name.", code: "name_taken"))
+}
+
+fn list_teams(viewer: Viewer, edit tx: Tx, paging: Paging) -> Page<Team> {
+  tx.page<Team>(access.visible_teams(viewer), "id", paging.page())
 }

@@ -1,0 +1,37 @@
+// With so few numbers, generated runs often touch and overlap.
+type Small = Int where 0 <= it < 24
+
+fn runs_of(ends: [(Small, Small)]) -> List<Run> {
+  ends.map(((a, b)) => Run { first: min(a, b), last: max(a, b) })
+}
+
+fn listed(runs: [Run]) -> List<Int> {
+  var numbers = List<Int>()
+  for run in runs {
+    for number in run.first..=run.last { numbers.push(number) }
+  }
+
+  numbers
+}
+
+test "runs that touch or overlap become one" {
+  expect Packets.of(runs_of([(9, 9), (1, 3), (4, 5), (2, 3), (7, 9)])).runs
+    == runs_of([(1, 5), (7, 9)])
+}
+
+test "a set reaches both ends of the numbering" {
+  whole = Packets.of([Run { first: 0, last: max_number }])
+  inner = Packets.of([Run { first: 1, last: max_number - 1 }])
+  expect whole.count() == 1 << 48
+  expect listed(whole.without(inner).runs) == [0, max_number]
+  expect inner.without(whole).is_empty()
+}
+
+test "sets agree with plain lists of numbers" (ours: [(Small, Small)], theirs: [(Small, Small)]) {
+  var expected = listed(runs_of(ours)).sorted()
+  expected.dedup()
+  expected.retain(number => not listed(runs_of(theirs)).has(number))
+
+  rest = Packets.of(runs_of(ours)).without(Packets.of(runs_of(theirs)))
+  expect listed(rest.runs) == expected and rest.count() == expected.size
+}

@@ -1,6 +1,7 @@
 // Who is calling, and which rows they may reach. A statement can only name a table through one of
 // these functions.
 
+import error
 import json { Json }
 import keys
 import sql { Row }
@@ -57,6 +58,16 @@ pub Viewer is verbs.Caller<Text> {
   }
 }
 
+pub check Scientist { pub readonly id: Int, pub readonly team_id: Int }
+
+pub Scientist is verbs.Caller<Text> {
+  checks = ["scientist"]
+  fn admit(take by: SignedIn<Text>, _: (), edit tx: Tx) -> Scientist {
+    account = account_of(by, edit tx)
+    Scientist { id: account.id, team_id: account.team_id else fail error.forbidden() }
+  }
+}
+
 // ## Teams and accounts
 
 pub type Teams {}
@@ -89,4 +100,48 @@ pub Accounts is row_ids.Table {
 // This leaves out the admin, whose only token is the setting.
 pub fn accounts_to_manage(_: Staff<Text>) -> sql.Writable<Accounts, sql.Everyone> {
   Accounts.rows().restrict_to("role <> 'admin'")
+}
+
+// ## Requests and products
+
+pub type Requests {}
+
+Requests is tables.Shared {
+  name = "request"
+  fixed = ["team_id"]
+}
+
+pub Requests is row_ids.Table {
+  Key = Int
+  fn column() -> row_ids.Column { Requests.whole().ids_in("id") }
+}
+
+pub fn own_requests(scientist: Scientist) -> sql.Writable<Requests, sql.Everyone> {
+  Requests.rows().restrict_to("team_id = {scientist.team_id}")
+}
+
+pub fn visible_requests(viewer: Viewer) -> sql.Rows<Requests> {
+  team_id = viewer.only_team_id else return Requests.rows().read_only()
+  Requests.rows().where("team_id = {team_id}").read_only()
+}
+
+pub type Products {}
+
+Products is tables.Shared {
+  name = "product"
+  fixed = ["team_id", "request_id"]
+}
+
+pub Products is row_ids.Table {
+  Key = Int
+  fn column() -> row_ids.Column { Products.whole().ids_in("id") }
+}
+
+pub fn own_products(scientist: Scientist) -> sql.Writable<Products, sql.Everyone> {
+  Products.rows().restrict_to("team_id = {scientist.team_id}")
+}
+
+pub fn visible_products(viewer: Viewer) -> sql.Rows<Products> {
+  team_id = viewer.only_team_id else return Products.rows().read_only()
+  Products.rows().where("team_id = {team_id}").read_only()
 }

@@ -28,5 +28,27 @@ pub Migrations is db.Schema {
         insert into account (name, role) values ('admin', 'admin')
         """,
     ),
+    db.step(
+      "create_request",
+      """
+        create table request (
+          id bigserial primary key,
+          team_id bigint not null references team,
+          requested_by bigint not null,
+          requested_at timestamptz not null default now(),
+          title text not null,
+          foreign key (team_id, requested_by) references account (team_id, id),
+          unique (team_id, id));
+        create table product (
+          id bigserial primary key,
+          request_id bigint not null,
+          team_id bigint not null,
+          name text not null,
+          usable_percent integer not null check (usable_percent between 1 and 100),
+          foreign key (team_id, request_id) references request (team_id, id));
+        create index product_by_request on product (request_id, id);
+        create index product_by_team on product (team_id, id)
+        """,
+    ),
   ]
 }

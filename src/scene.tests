@@ -41,3 +41,14 @@ pub fn add_scientist(name: Str, team_id: Int) -> TestClient {
   body = json.object().put("name", name).put("role", Role.scientist).put("team_id", team_id)
   add_account(name, body.finish())
 }
+
+pub data Crew { scientist: TestClient, operator: TestClient, planner: TestClient }
+
+// Starts the server with one person in each role. The scientist's team has the id 1.
+pub fn with_crew(scene: fn(Crew)) {
+  with_server(() => scene(Crew {
+    scientist: add_scientist("ann", add_team("Imaging")),
+    operator: add_worker("otto", :operator),
+    planner: add_worker("pat", :planner),
+  }))
+}

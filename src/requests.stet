@@ -1,0 +1,68 @@
+// A scientist requests a set of observations, and each of those is to give one product.
+import error
+import json { Json }
+import sql { Row }
+import server/db { Page, Tx }
+import server/http { Created }
+import server/row
+import server/row_ids { Id }
+import server/verbs { Verbs }
+import ./access { Products, Requests, Scientist, Viewer }
+import ./inputs { Name, Paging }
+import ./views { ProductView, RequestRow, RequestView }
+
+pub fn add_routes(edit router: http.Router<Text>) {
+  router.change("POST /requests", create_request)
+  router.query("GET /requests", list_requests)
+  router.query("GET /requests/:id", show_request)
+}
+
+type Percent = Int where 1 <= it <= 100
+
+data Observation is Json { name: Name, usable_percent: Percent = 100 }
+type Observations = List<Observation> where 1 <= it.size <= 200, "must have 1 to 200 observations"
+data NewRequest is Json { title: Name, observations: Observations }
+data NewProduct is Row { request_id: Id<Requests>, team_id: Int, name: Text, usable_percent: Int }
+
+fn create_request(scientist: Scientist, edit tx: Tx, new: NewRequest) -> Created<RequestView> {
+  team_id = scientist.team_id
+  request = row.required(tx.execute_one<RequestRow>("""
+    insert into {access.own_requests(scientist)} (team_id, requested_by, title)
+    values ({team_id}, {scientist.id}, {new.title}) returning *
+    """))
+
+  products = access.own_products(scientist)
+  _ = tx.insert_all(products, new.observations.map(wanted => NewProduct {
+    request_id: request.id,
+    team_id,
+    name: wanted.name,
+    usable_percent: wanted.usable_percent,
+  }))
+
+  Created(with_products(edit tx, products.read_only(), request))
+}
+
+fn show_request(viewer: Viewer, edit tx: Tx, id: Int) -> RequestView {
+  request = error.found(tx.find<RequestRow>(access.visible_requests(viewer), id))
+  with_products(edit tx, access.visible_products(viewer), request)
+}
+
+data Filter is http.Query { team_id: Int? = none }
+
+fn list_requests(viewer: Viewer, edit tx: Tx, filter: Filter, paging: Paging) -> Page<RequestView> {
+  var rows = access.visible_requests(viewer)
+  if filter.team_id is some(team_id) { rows = rows.where("team_id = {team_id}") }
+
+  page = tx.page<RequestRow>(rows, "id", paging.page())
+  products = access.visible_products(viewer)
+  Page {
+    items: page.items.map(request => with_products(edit tx, products, request)),
+    next: page.next,
+  }
+}
+
+fn with_products(edit tx: Tx, rows: sql.Rows<Products>, request: RequestRow) -> RequestView {
+  request.view(
+    tx.all<ProductView>("select * from {rows} where request_id = {request.id} order by id")
+  )
+}

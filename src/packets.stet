@@ -52,7 +52,12 @@ pub fn Packets.of(runs: [Run]) -> Packets {
   Packets { runs: merged }
 }
 
-pub fn Packets.is_empty(self) -> Bool { @runs.is_empty() }
+pub fn Packets.is_empty(self) -> Bool {
+  claim result == every number: Int { not @has(number) }
+
+  prove if @runs.first() is some(run) { @has(run.first) }
+  @runs.is_empty()
+}
 
 pub fn Packets.count(self) -> Int { @runs.sum(run => run.size()) }
 

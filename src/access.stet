@@ -68,6 +68,16 @@ pub Scientist is verbs.Caller<Text> {
   }
 }
 
+pub check Planner {}
+
+pub Planner is verbs.Caller<Text> {
+  checks = ["planner"]
+  fn admit(take by: SignedIn<Text>, _: (), edit tx: Tx) -> Planner {
+    if account_of(by, edit tx).role is not :planner { fail error.forbidden() }
+    Planner {}
+  }
+}
+
 // ## Teams and accounts
 
 pub type Teams {}
@@ -145,3 +155,21 @@ pub fn visible_products(viewer: Viewer) -> sql.Rows<Products> {
   team_id = viewer.only_team_id else return Products.rows().read_only()
   Products.rows().where("team_id = {team_id}").read_only()
 }
+
+// ## Taking turns
+// Changes to products take turns, across all copies of the server, by locking the one row of this
+// table. A lock on each product wouldn't do, since a report could then miss a product that's being
+// recorded, while that recording missed the report.
+
+type Turns {}
+Turns is tables.Shared { name = "turn" }
+
+// Shows that this transaction has the turn, which it keeps until it ends.
+pub check Turn {}
+
+pub fn take_turn(edit tx: Tx) -> Turn {
+  _ = row.required(tx.one<Int>("select id from {Turns.rows()} for update"))
+  Turn {}
+}
+
+pub fn products_to_change(_: Turn) -> sql.Writable<Products, sql.Everyone> { Products.rows() }

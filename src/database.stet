@@ -50,5 +50,28 @@ pub Migrations is db.Schema {
         create index product_by_team on product (team_id, id)
         """,
     ),
+    db.step(
+      "add_recording",
+      """
+        create table turn (id integer primary key check (id = 1));
+        insert into turn values (1);
+        alter table product
+          add first_packet bigint,
+          add last_packet bigint,
+          add overwrite_at timestamptz,
+          add missing bigint[],
+          add unheard bigint[],
+          add missing_count bigint,
+          add unheard_count bigint,
+          add span int8range generated always as (
+            case when first_packet is not null then int8range(first_packet, last_packet, '[]') end
+          ) stored,
+          add constraint recorded_whole check (num_nulls(first_packet, last_packet, overwrite_at,
+            missing, unheard, missing_count, unheard_count) in (0, 7)),
+          add constraint counts_fit check (0 <= unheard_count and unheard_count <= missing_count
+            and missing_count <= last_packet - first_packet + 1),
+          add constraint one_product_per_packet exclude using gist (span with &&)
+        """,
+    ),
   ]
 }

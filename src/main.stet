@@ -11,6 +11,7 @@ import server/http
 import ./access { Role }
 import ./accounts
 import ./database
+import ./products
 import ./requests
 import ./teams
 
@@ -18,6 +19,7 @@ fn add_routes(edit router: http.Router<Text>) {
   teams.add_routes(edit router)
   accounts.add_routes(edit router)
   requests.add_routes(edit router)
+  products.add_routes(edit router)
   router.health("/healthz", () => true)
 }
 
@@ -36,9 +38,9 @@ pub fn main() {
   // Check the settings first, since a migration can't be undone.
   http_config.validate(host)
 
-  // Transactions behave as if they ran one at a time, across all copies of the server. So what a
-  // handler has checked is still true when it commits.
-  var opened = db.open_from_settings(db.all_serializable())
+  // Whatever changes a product first takes a lock (`access.take_turn`), and then has to see all
+  // that was committed while it waited.
+  var opened = db.open_from_settings(db.all_read_committed())
   opened.migrate<database.Migrations>()
 
   // Up to four cores serve requests. They share what's created above, and the database's

@@ -7,17 +7,16 @@ import server/http { Created }
 import server/row
 import server/row_ids { Id }
 import server/verbs { Verbs }
-import ./access { Products, Requests, Scientist, Viewer }
+import ./access { Requests, Scientist, Viewer }
 import ./inputs { Name, Paging }
-import ./views { ProductView, RequestRow, RequestView }
+import ./progress { Percent }
+import ./views { RequestRow, RequestView }
 
 pub fn add_routes(edit router: http.Router<Text>) {
   router.change("POST /requests", create_request)
   router.query("GET /requests", list_requests)
   router.query("GET /requests/:id", show_request)
 }
-
-type Percent = Int where 1 <= it <= 100
 
 data Observation is Json { name: Name, usable_percent: Percent = 100 }
 type Observations = List<Observation> where 1 <= it.size <= 200, "must have 1 to 200 observations"
@@ -39,12 +38,12 @@ fn create_request(scientist: Scientist, edit tx: Tx, new: NewRequest) -> Created
     usable_percent: wanted.usable_percent,
   }))
 
-  Created(with_products(edit tx, products.read_only(), request))
+  Created(request.view(edit tx, products.read_only()))
 }
 
 fn show_request(viewer: Viewer, edit tx: Tx, id: Int) -> RequestView {
   request = error.found(tx.find<RequestRow>(access.visible_requests(viewer), id))
-  with_products(edit tx, access.visible_products(viewer), request)
+  request.view(edit tx, access.visible_products(viewer))
 }
 
 data Filter is http.Query { team_id: Int? = none }
@@ -55,14 +54,5 @@ fn list_requests(viewer: Viewer, edit tx: Tx, filter: Filter, paging: Paging) ->
 
   page = tx.page<RequestRow>(rows, "id", paging.page())
   products = access.visible_products(viewer)
-  Page {
-    items: page.items.map(request => with_products(edit tx, products, request)),
-    next: page.next,
-  }
-}
-
-fn with_products(edit tx: Tx, rows: sql.Rows<Products>, request: RequestRow) -> RequestView {
-  request.view(
-    tx.all<ProductView>("select * from {rows} where request_id = {request.id} order by id")
-  )
+  Page { items: page.items.map(request => request.view(edit tx, products)), next: page.next }
 }

@@ -3,7 +3,7 @@
 import json
 import keys { FakeKeys }
 import server/db { Schema }
-import server/scenarios { TestClient, as_user }
+import server/scenarios { Reply, TestClient, as_user }
 import server/test_db
 import ./access { Role }
 import ./database
@@ -51,4 +51,33 @@ pub fn with_crew(scene: fn(Crew)) {
     operator: add_worker("otto", :operator),
     planner: add_worker("pat", :planner),
   }))
+}
+
+// Makes a request for one observation, and returns its product's id.
+pub fn request_product(scientist: TestClient, usable_percent: Int = 100) -> Int {
+  body = `{"title":"Flyby","observations":[{"name":"Limb","usable_percent":PERCENT}]}`
+  scientist.post("/requests", body.replace("PERCENT", "{usable_percent}")).int_at("products.0.id")
+}
+
+// Dates in tests are a month and a day of 2027.
+fn midnight_on(date: Str) -> Text { "2027-{date}T00:00:00Z" }
+
+pub fn Crew.record(self, id: Int, first: Int, last: Int, overwrite_on: Str = "04-01") -> Reply {
+  body = json
+    .object()
+    .object("packets", json.object().put("first", first).put("last", last))
+    .put("overwrite_at", midnight_on(overwrite_on))
+
+  @planner.put("/products/{id}/recording", body.finish())
+}
+
+// Requests a product and records it.
+pub fn Crew.add_product(self, first: Int, last: Int, overwrite_on: Str = "04-01") -> Int {
+  @record(request_product(@scientist), first, last, overwrite_on).int_at("id")
+}
+
+pub fn Crew.status_of(self, id: Int) -> Text { @planner.get("/products/{id}").text_at("status") }
+
+pub fn Crew.progress_of(self, id: Int) -> Text {
+  @planner.get("/products/{id}").json_at("progress")
 }

@@ -1,16 +1,101 @@
 // How products and requests are shown to callers.
+import error
 import json { Json }
 import sql { Row }
+import server/db { Page, Tx }
 import server/row_ids { Id }
 import ./access { Products, Requests }
+import ./packets { Number, Run }
+import ./progress { Percent, Progress }
 
-pub data ProductView is Json, Row {
+// ## Products
+
+pub type Status = requested | incomplete | overwritten | complete
+
+pub data ProductView is Json {
   id: Id<Products>,
   request_id: Int,
   team_id: Int,
   name: Text,
+  status: Status,
+  is_usable: Bool,
   usable_percent: Int,
+  packets: Run?,
+  overwrite_at: Moment?,
+  progress: Progress?,
 }
+
+// A product's row without its sets of packets, which can be large.
+data Summary is Row {
+  id: Id<Products>,
+  request_id: Int,
+  team_id: Int,
+  name: Text,
+  usable_percent: Percent,
+  first_packet: Number?,
+  last_packet: Number?,
+  overwrite_at: Moment?,
+  missing_count: Int?,
+  unheard_count: Int?,
+  is_overwritten: Bool?,
+}
+
+fn summaries(rows: sql.Rows<Products>) -> sql.Rows<Summary> {
+  """
+    select id, request_id, team_id, name, usable_percent, first_packet, last_packet, overwrite_at,
+      missing_count, unheard_count, overwrite_at <= now() as is_overwritten
+    from {rows}
+    """
+}
+
+fn Summary.span(self) -> Run? { Run { first: try @first_packet, last: try @last_packet } }
+
+fn Summary.progress(self) -> Progress? {
+  total = (try @span()).size()
+  missing = try @missing_count
+  Progress { total, received: total - missing, missing, damaged: missing - (try @unheard_count) }
+}
+
+fn Summary.status(self) -> Status {
+  missing = @missing_count else return :requested
+  if missing == 0 {
+    :complete
+  } else if @is_overwritten == true {
+    :overwritten
+  } else {
+    :incomplete
+  }
+}
+
+fn Summary.view(self) -> ProductView {
+  ProductView {
+    id: @id,
+    request_id: @request_id,
+    team_id: @team_id,
+    name: @name,
+    status: @status(),
+    is_usable: @progress() is some(so_far) and so_far.is_usable(@usable_percent),
+    usable_percent: @usable_percent,
+    packets: @span(),
+    overwrite_at: @overwrite_at,
+    progress: @progress(),
+  }
+}
+
+pub fn find_product(edit tx: Tx, rows: sql.Rows<Products>, id: Int) -> ProductView {
+  error.found(tx.find<Summary>(summaries(rows), id)).view()
+}
+
+pub fn page_of_products(
+  edit tx: Tx,
+  rows: sql.Rows<Products>,
+  wanted: db.PageRequest,
+) -> Page<ProductView> {
+  page = tx.page<Summary>(summaries(rows), "id", wanted)
+  Page { items: page.items.map(summary => summary.view()), next: page.next }
+}
+
+// ## Requests
 
 pub data RequestRow is Row {
   id: Id<Requests>,
@@ -29,7 +114,10 @@ pub data RequestView is Json {
   products: List<ProductView>,
 }
 
-pub fn RequestRow.view(self, take products: List<ProductView>) -> RequestView {
+pub fn RequestRow.view(self, edit tx: Tx, rows: sql.Rows<Products>) -> RequestView {
+  products = tx.all<Summary>("select * from {summaries(rows)} where request_id = {@id} order by id")
+    .map(summary => summary.view())
+
   RequestView {
     id: @id,
     team_id: @team_id,

@@ -1,0 +1,54 @@
+// The routes for single products, and for lists of them.
+import error
+import json { Json }
+import server/db { Page, Tx }
+import server/http
+import server/verbs { Verbs }
+import ./access { Planner, Viewer }
+import ./inputs { Paging }
+import ./packets { Packets, Run }
+import ./product { Heard }
+import ./store
+import ./views { ProductView }
+
+pub fn add_routes(edit router: http.Router<Text>) {
+  router.query("GET /products", list_products)
+  router.query("GET /products/:id", show_product)
+  router.change("PUT /products/:id/recording", record_product)
+}
+
+fn show_product(viewer: Viewer, edit tx: Tx, id: Int) -> ProductView {
+  views.find_product(edit tx, access.visible_products(viewer), id)
+}
+
+data Filter is http.Query { team_id: Int? = none }
+
+fn list_products(viewer: Viewer, edit tx: Tx, filter: Filter, paging: Paging) -> Page<ProductView> {
+  var rows = access.visible_products(viewer)
+  if filter.team_id is some(team_id) { rows = rows.where("team_id = {team_id}") }
+  views.page_of_products(edit tx, rows, paging.page())
+}
+
+// This keeps a product small enough to load, even if every other packet is lost.
+const max_product_size = 1_000_000
+
+data NewRecording is Json { packets: Run, overwrite_at: Moment }
+  where packets.size() <= max_product_size, "can't have over 1,000,000 packets"
+
+fn record_product(_: Planner, edit tx: Tx, id: Int, new: NewRecording) -> ProductView {
+  turn = access.take_turn(edit tx)
+  rows = access.products_to_change(turn).read_only()
+  span = new.packets
+  other = tx.one<Int>("""
+    select id from {rows}
+    where id <> {id} and span && int8range({span.first}, {span.last}, '[]') order by id limit 1
+    """)
+
+  if other is some(other_id) {
+    fail error.conflict("Product {other_id} has some of those packets.", code: "packets_taken")
+  }
+
+  so_far = Heard { good: Packets.of([]), damaged: Packets.of([]) }
+  store.update(edit tx, turn, id, changed => changed.record(span, new.overwrite_at, so_far))
+  views.find_product(edit tx, rows, id)
+}

@@ -1,0 +1,73 @@
+// Loads products from their rows, and saves what has changed.
+import error
+import sql { Row }
+import server/db { Tx }
+import ./access { Turn }
+import ./packets { Number, Packets, Run }
+import ./product { Product, Recording }
+
+// Its fields are all none until the product is recorded. A set of packets is stored as the first
+// and last number of each of its runs. The counts are there so that lists needn't read the sets.
+data RecordingColumns is Row {
+  first_packet: Number? = none,
+  last_packet: Number? = none,
+  overwrite_at: Moment? = none,
+  missing: List<Number>? = none,
+  unheard: List<Number>? = none,
+  missing_count: Int? = none,
+  unheard_count: Int? = none,
+}
+
+data StoredProduct is Row { id: Int, recording: RecordingColumns }
+
+// The only way to change a product. Fails with 404 if there's none with that id.
+pub fn update<E>(edit tx: Tx, turn: Turn, id: Int, change: fn(edit Product) fails E) {
+  rows = access.products_to_change(turn)
+  before = error.found(tx.find<StoredProduct>(rows, id))
+  var changed = before.load()
+  change(edit changed)
+  tx.save(rows, before, stored(changed))
+}
+
+fn StoredProduct.load(self) -> Product { Product.restored(@id, @recording.load()) }
+
+fn RecordingColumns.load(self) -> Recording? {
+  Recording {
+    span: Run { first: try @first_packet, last: try @last_packet },
+    overwrite_at: try @overwrite_at,
+    missing: from_ends(try @missing),
+    unheard: from_ends(try @unheard),
+  }
+}
+
+fn stored(changed: Product) -> StoredProduct {
+  StoredProduct {
+    id: changed.id,
+    recording: changed.recording.map(recording => columns_of(recording)) else RecordingColumns {},
+  }
+}
+
+fn columns_of(recording: Recording) -> RecordingColumns {
+  RecordingColumns {
+    first_packet: recording.span.first,
+    last_packet: recording.span.last,
+    overwrite_at: recording.overwrite_at,
+    missing: to_ends(recording.missing),
+    unheard: to_ends(recording.unheard),
+    missing_count: recording.missing.count(),
+    unheard_count: recording.unheard.count(),
+  }
+}
+
+fn to_ends(set: Packets) -> List<Number> {
+  var ends = List<Number>()
+  for run in set.runs { ends.extend([run.first, run.last]) }
+  ends
+}
+
+fn from_ends(ends: [Number]) -> Packets {
+  Packets.of(List.filled_by(ends.size / 2, at => Run {
+    first: ends[2 * at],
+    last: ends[2 * at + 1],
+  }))
+}

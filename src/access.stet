@@ -156,6 +156,15 @@ pub fn visible_products(viewer: Viewer) -> sql.Rows<Products> {
   Products.rows().where("team_id = {team_id}").read_only()
 }
 
+// ## Passes
+
+pub type Passes {}
+Passes is tables.Shared { name = "pass" }
+
+pub fn passes() -> sql.Rows<Passes> { Passes.rows().read_only() }
+
+pub fn passes_to_plan(_: Planner) -> sql.Writable<Passes, sql.Everyone> { Passes.rows() }
+
 // ## Taking turns
 // Changes to products take turns, across all copies of the server, by locking the one row of this
 // table. A lock on each product wouldn't do, since a report could then miss a product that's being

@@ -73,5 +73,15 @@ pub Migrations is db.Schema {
           add constraint one_product_per_packet exclude using gist (span with &&)
         """,
     ),
+    db.step(
+      "create_pass",
+      """
+        create table pass (
+          id bigserial primary key,
+          starts_at timestamptz not null,
+          capacity bigint not null check (capacity >= 0));
+        create index pass_by_time on pass (starts_at, id)
+        """,
+    ),
   ]
 }

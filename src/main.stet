@@ -11,6 +11,7 @@ import server/http
 import ./access { Role }
 import ./accounts
 import ./database
+import ./passes
 import ./products
 import ./requests
 import ./teams
@@ -20,6 +21,7 @@ fn add_routes(edit router: http.Router<Text>) {
   accounts.add_routes(edit router)
   requests.add_routes(edit router)
   products.add_routes(edit router)
+  passes.add_routes(edit router)
   router.health("/healthz", () => true)
 }
 

@@ -81,3 +81,8 @@ pub fn Crew.status_of(self, id: Int) -> Text { @planner.get("/products/{id}").te
 pub fn Crew.progress_of(self, id: Int) -> Text {
   @planner.get("/products/{id}").json_at("progress")
 }
+
+pub fn Crew.add_pass(self, on_date: Str, capacity: Int) -> Int {
+  body = json.object().put("starts_at", midnight_on(on_date)).put("capacity", capacity)
+  @planner.post("/passes", body.finish()).int_at("id")
+}

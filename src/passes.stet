@@ -1,0 +1,53 @@
+// The planner's schedule of radio passes.
+import error
+import json { Json }
+import sql { Row }
+import server/db { Page, Tx }
+import server/http { Created }
+import server/row
+import server/verbs { Verbs }
+import ./access { Planner, Viewer }
+import ./inputs { Paging }
+
+pub fn add_routes(edit router: http.Router<Text>) {
+  router.change("POST /passes", create_pass)
+  router.query("GET /passes", list_passes)
+  router.query("GET /passes/:id", show_pass)
+  router.change("PUT /passes/:id", replace_pass)
+  router.change("DELETE /passes/:id", cancel_pass)
+}
+
+// How many packets may be resent in a pass.
+pub type Capacity = Int where 0 <= it <= 1_000_000
+
+pub data Pass { id: Int, starts_at: Moment, capacity: Capacity }
+pub Pass is Json
+pub Pass is Row
+
+data NewPass is Json { starts_at: Moment, capacity: Capacity }
+
+fn create_pass(planner: Planner, edit tx: Tx, new: NewPass) -> Created<Pass> {
+  Created(row.required(tx.execute_one<Pass>("""
+    insert into {access.passes_to_plan(planner)} (starts_at, capacity)
+    values ({new.starts_at}, {new.capacity}) returning *
+    """)))
+}
+
+fn list_passes(_: Viewer, edit tx: Tx, paging: Paging) -> Page<Pass> {
+  tx.page<Pass>(access.passes(), "starts_at, id", paging.page())
+}
+
+fn show_pass(_: Viewer, edit tx: Tx, id: Int) -> Pass {
+  error.found(tx.find<Pass>(access.passes(), id))
+}
+
+fn replace_pass(planner: Planner, edit tx: Tx, id: Int, new: NewPass) -> Pass {
+  error.found(tx.execute_one<Pass>("""
+    update {access.passes_to_plan(planner)}
+    set starts_at = {new.starts_at}, capacity = {new.capacity} where id = {id} returning *
+    """))
+}
+
+fn cancel_pass(planner: Planner, edit tx: Tx, id: Int) {
+  tx.must_change("delete from {access.passes_to_plan(planner)} where id = {id}")
+}

@@ -78,6 +78,28 @@ pub Planner is verbs.Caller<Text> {
   }
 }
 
+pub check Operator { pub readonly id: Int }
+
+pub Operator is verbs.Caller<Text> {
+  checks = ["operator"]
+  fn admit(take by: SignedIn<Text>, _: (), edit tx: Tx) -> Operator {
+    account = account_of(by, edit tx)
+    if account.role is not :operator { fail error.forbidden() }
+    Operator { id: account.id }
+  }
+}
+
+// Someone who may see every team's data, which is anyone but a scientist.
+pub check Overseer {}
+
+pub Overseer is verbs.Caller<Text> {
+  checks = ["not a scientist"]
+  fn admit(take by: SignedIn<Text>, _: (), edit tx: Tx) -> Overseer {
+    if account_of(by, edit tx).role is :scientist { fail error.forbidden() }
+    Overseer {}
+  }
+}
+
 // ## Teams and accounts
 
 pub type Teams {}
@@ -156,7 +178,7 @@ pub fn visible_products(viewer: Viewer) -> sql.Rows<Products> {
   Products.rows().where("team_id = {team_id}").read_only()
 }
 
-// ## Passes
+// ## Passes and reports
 
 pub type Passes {}
 Passes is tables.Shared { name = "pass" }
@@ -164,6 +186,24 @@ Passes is tables.Shared { name = "pass" }
 pub fn passes() -> sql.Rows<Passes> { Passes.rows().read_only() }
 
 pub fn passes_to_plan(_: Planner) -> sql.Writable<Passes, sql.Everyone> { Passes.rows() }
+
+pub type Reports {}
+Reports is tables.Shared { name = "report" }
+
+pub fn reports(_: Overseer) -> sql.Rows<Reports> { Reports.rows().read_only() }
+
+pub fn reports_to_add(operator: Operator) -> sql.Writable<Reports, sql.Everyone> {
+  Reports.rows().restrict_to("operator_id = {operator.id}")
+}
+
+pub fn is_reported_on(edit tx: Tx, _: Turn, pass_id: Int) -> Bool {
+  tx.one<Int>("select id from {Reports.rows()} where pass_id = {pass_id} limit 1") is not none
+}
+
+pub type ReportedRuns {}
+ReportedRuns is tables.Shared { name = "reported_run" }
+
+pub fn reported_runs(_: Turn) -> sql.Writable<ReportedRuns, sql.Everyone> { ReportedRuns.rows() }
 
 // ## Taking turns
 // Changes to products take turns, across all copies of the server, by locking the one row of this

@@ -83,5 +83,29 @@ pub Migrations is db.Schema {
         create index pass_by_time on pass (starts_at, id)
         """,
     ),
+    db.step(
+      "create_report",
+      """
+        create table report (
+          id bigserial primary key,
+          pass_id bigint not null references pass,
+          operator_id bigint not null references account,
+          submitted_at timestamptz not null default now(),
+          new_packets bigint not null,
+          duplicate_packets bigint not null,
+          unmatched_packets bigint not null,
+          damaged_packets bigint not null);
+        create index report_by_pass on report (pass_id, id);
+        create table reported_run (
+          report_id bigint not null references report,
+          first_packet bigint not null,
+          last_packet bigint not null,
+          is_good boolean not null,
+          span int8range not null
+            generated always as (int8range(first_packet, last_packet, '[]')) stored,
+          primary key (report_id, first_packet));
+        create index reported_run_by_span on reported_run using gist (span)
+        """,
+    ),
   ]
 }

@@ -13,6 +13,7 @@ import ./accounts
 import ./database
 import ./passes
 import ./products
+import ./reports
 import ./requests
 import ./teams
 
@@ -22,6 +23,7 @@ fn add_routes(edit router: http.Router<Text>) {
   requests.add_routes(edit router)
   products.add_routes(edit router)
   passes.add_routes(edit router)
+  reports.add_routes(edit router)
   router.health("/healthz", () => true)
 }
 

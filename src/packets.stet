@@ -1,6 +1,7 @@
 // Sets of packet numbers. A set is kept as runs of consecutive numbers, so what it costs depends on
 // how many gaps it has, and not on how many packets.
 import json { Json }
+import sql { Row }
 
 // Packets are numbered in one sequence for the whole mission. Any JSON reader keeps these exact.
 pub const max_number = (1 << 48) - 1
@@ -9,6 +10,7 @@ pub type Number = Int where 0 <= it <= max_number
 // Both ends are included.
 pub data Run { first: Number, last: Number } where first <= last, "can't end before it starts"
 pub Run is Json
+pub Run is Row
 
 pub fn Run.size(self) -> Int { @last - @first + 1 }
 

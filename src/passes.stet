@@ -49,5 +49,10 @@ fn replace_pass(planner: Planner, edit tx: Tx, id: Int, new: NewPass) -> Pass {
 }
 
 fn cancel_pass(planner: Planner, edit tx: Tx, id: Int) {
+  turn = access.take_turn(edit tx)
+  if access.is_reported_on(edit tx, turn, id) {
+    fail error.conflict("That pass has reports.", code: "has_reports")
+  }
+
   tx.must_change("delete from {access.passes_to_plan(planner)} where id = {id}")
 }

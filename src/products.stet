@@ -6,8 +6,8 @@ import server/http
 import server/verbs { Verbs }
 import ./access { Planner, Viewer }
 import ./inputs { Paging }
-import ./packets { Packets, Run }
-import ./product { Heard }
+import ./packets { Run }
+import ./reports
 import ./store
 import ./views { ProductView }
 
@@ -48,7 +48,7 @@ fn record_product(_: Planner, edit tx: Tx, id: Int, new: NewRecording) -> Produc
     fail error.conflict("Product {other_id} has some of those packets.", code: "packets_taken")
   }
 
-  so_far = Heard { good: Packets.of([]), damaged: Packets.of([]) }
+  so_far = reports.heard_so_far(edit tx, turn, span)
   store.update(edit tx, turn, id, changed => changed.record(span, new.overwrite_at, so_far))
   views.find_product(edit tx, rows, id)
 }

@@ -86,3 +86,13 @@ pub fn Crew.add_pass(self, on_date: Str, capacity: Int) -> Int {
   body = json.object().put("starts_at", midnight_on(on_date)).put("capacity", capacity)
   @planner.post("/passes", body.finish()).int_at("id")
 }
+
+fn runs_json(runs: [(Int, Int)]) -> Text {
+  items = runs.map(((first, last)) => json.object().put("first", first).put("last", last).finish())
+  "[{items.join(",")}]"
+}
+
+pub fn Crew.report(self, pass_id: Int, good: [(Int, Int)], damaged: [(Int, Int)] = []) -> Reply {
+  body = "\{\"good\":{runs_json(good)},\"damaged\":{runs_json(damaged)}}"
+  @operator.post("/passes/{pass_id}/reports", body)
+}

@@ -1,0 +1,121 @@
+// Operators' reports of what came down in each pass, and matching those to products.
+import error
+import json { Json }
+import sql { Row }
+import server/db { Page, Tx }
+import server/http { Created }
+import server/row
+import server/verbs { Verbs }
+import ./access { Operator, Overseer, Turn }
+import ./inputs { Paging }
+import ./packets { Number, Packets, Run }
+import ./passes { Pass }
+import ./product { Heard }
+import ./store
+
+pub fn add_routes(edit router: http.Router<Text>) {
+  router.change("POST /passes/:pass_id/reports", submit_report)
+  router.query("GET /passes/:pass_id/reports", list_reports)
+}
+
+type Runs = List<Run> where it.size <= 10_000, "can't have over 10,000 runs"
+
+data NewReport is Json { good: Runs = [], damaged: Runs = [] }
+
+// What a report did when it came in. Each of its packets is counted once, in one of the four
+// counts.
+data Receipt is Json, Row {
+  id: Int,
+  pass_id: Int,
+  operator_id: Int,
+  submitted_at: Moment,
+  new_packets: Int,        // Good, and a product was missing them.
+  duplicate_packets: Int,  // Good, and a product already had them.
+  unmatched_packets: Int,  // Good, and no product has been recorded with them yet.
+  damaged_packets: Int,
+}
+
+fn submit_report(
+  operator: Operator,
+  edit tx: Tx,
+  pass_id: Int,
+  new: NewReport,
+) -> Created<Receipt> {
+  turn = access.take_turn(edit tx)
+  pass = error.found(tx.find<Pass>(access.passes(), pass_id))
+  good = Packets.of(new.good)
+  heard = Heard { damaged: Packets.of(new.damaged).without(good), good }
+
+  touched = products_touched(edit tx, turn, Packets.of(new.good + new.damaged))
+  var gained = 0
+  for place in touched {
+    if place.is_complete { continue }
+    store.update(edit tx, turn, place.id, changed => {
+      missing_before = changed.missing_count()
+      changed.receive(heard)
+      gained += missing_before - changed.missing_count()
+    })
+  }
+
+  unmatched = heard.good.without(Packets.of(touched.map(place => place.span))).count()
+  duplicates = heard.good.count() - gained - unmatched
+  receipt = row.required(tx.execute_one<Receipt>("""
+    insert into {access.reports_to_add(operator)}
+      (pass_id, operator_id, new_packets, duplicate_packets, unmatched_packets, damaged_packets)
+    values ({pass.id}, {operator.id}, {gained}, {duplicates}, {unmatched}, {heard.damaged.count()})
+    returning *
+    """))
+
+  keep_runs(edit tx, turn, receipt.id, heard.good, is_good: true)
+  keep_runs(edit tx, turn, receipt.id, heard.damaged, is_good: false)
+  Created(receipt)
+}
+
+fn list_reports(overseer: Overseer, edit tx: Tx, pass_id: Int, paging: Paging) -> Page<Receipt> {
+  pass = error.found(tx.find<Pass>(access.passes(), pass_id))
+  tx.page<Receipt>(access.reports(overseer).where("pass_id = {pass.id}"), "id", paging.page())
+}
+
+data Place is Row { id: Int, span: Run, is_complete: Bool }
+
+fn products_touched(edit tx: Tx, turn: Turn, listed: Packets) -> List<Place> {
+  (firsts, lasts) = (listed.runs.map(run => run.first), listed.runs.map(run => run.last))
+  tx.all<Place>("""
+    select distinct id, first_packet as first, last_packet as last, missing_count = 0 as is_complete
+    from unnest({firsts}::bigint[], {lasts}::bigint[]) as run (low, high)
+    join {access.products_to_change(turn)} on span && int8range(low, high, '[]')
+    where first_packet is not null and last_packet is not null and missing_count is not null
+    """)
+}
+
+// ## The log of every run that has been reported
+
+data LoggedRun is Row { report_id: Int, first_packet: Number, last_packet: Number, is_good: Bool }
+
+fn keep_runs(edit tx: Tx, turn: Turn, report_id: Int, set: Packets, is_good: Bool) {
+  _ = tx.insert_all(
+    access.reported_runs(turn),
+    set.runs.map(run => {
+      LoggedRun { report_id, first_packet: run.first, last_packet: run.last, is_good }
+    }),
+  )
+}
+
+// All that has ever been reported of the packets in `span`.
+pub fn heard_so_far(edit tx: Tx, turn: Turn, span: Run) -> Heard {
+  Heard {
+    good: logged(edit tx, turn, span, is_good: true),
+    damaged: logged(edit tx, turn, span, is_good: false),
+  }
+}
+
+// The database merges the runs, since repeated reports could make them too many to load.
+fn logged(edit tx: Tx, turn: Turn, span: Run, is_good: Bool) -> Packets {
+  Packets.of(tx.all<Run>("""
+    select lower(merged) as first, upper(merged) - 1 as last
+    from unnest((
+      select range_agg(span) from {access.reported_runs(turn)}
+      where is_good = {is_good} and span && int8range({span.first}, {span.last}, '[]')
+    )) as merged
+    """))
+}

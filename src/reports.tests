@@ -1,0 +1,89 @@
+import keys
+import tasks
+import server/scenarios { Reply, kill, start }
+import ./scene { request_product, test_keys, with_crew }
+
+with scenarios
+with Keys, keys.KeyChecks = test_keys()
+
+fn counts(receipt: Reply) -> List<Int> {
+  ["new", "duplicate", "unmatched", "damaged"].map(kind => receipt.int_at("{kind}_packets"))
+}
+
+test "a report is matched to each product that it touches, and outlasts a kill" {
+  with_crew(crew => {
+    (limb, plume) = (crew.add_product(0, 9), crew.add_product(10, 19))
+    pass_id = crew.add_pass("03-01", 100)
+    expect counts(crew.report(pass_id, [(0, 12), (25, 26)], damaged: [(12, 14)])) == [13, 0, 2, 2]
+
+    kill()
+    start([])
+    expect crew.status_of(limb) == "complete" and crew.status_of(plume) == "incomplete"
+    expect crew.progress_of(plume) == `{"total":10,"received":3,"missing":7,"damaged":2}`
+    expect counts(crew.report(pass_id, [(5, 13)])) == [1, 8, 0, 0]
+    expect crew.planner.get("/passes/{pass_id}/reports").int_at("items.size") == 2
+  })
+}
+
+test "duplicates add nothing, in one report, in a repeat of it or in another pass" {
+  with_crew(crew => {
+    id = crew.add_product(0, 9)
+    (first, second) = (crew.add_pass("02-27", 100), crew.add_pass("02-28", 100))
+    runs = [(3, 4), (0, 4), (0, 4)]
+    expect counts(crew.report(first, runs)) == [5, 0, 0, 0]
+    expect counts(crew.report(first, runs)) == [0, 5, 0, 0]
+    expect counts(crew.report(second, runs, damaged: [(0, 4)])) == [0, 5, 0, 0]
+    expect crew.progress_of(id) == `{"total":10,"received":5,"missing":5,"damaged":0}`
+  })
+}
+
+test "a product is usable from the percentage that its scientist asked for" {
+  with_crew(crew => {
+    (id, pass_id) = (request_product(crew.scientist, 80), crew.add_pass("03-01", 100))
+    _ = crew.record(id, 1, 10)
+    _ = crew.report(pass_id, [(1, 7)], damaged: [(8, 10)])
+    expect crew.scientist.get("/products/{id}").json_at("is_usable") == "false"
+    _ = crew.report(pass_id, [(10, 10)])
+    expect crew.scientist.get("/products/{id}").json_at("is_usable") == "true"
+  })
+}
+
+test "packets that came before a product was recorded, or corrected, still count" {
+  with_crew(crew => {
+    _ = crew.report(crew.add_pass("03-01", 100), [(0, 11), (30, 39)], damaged: [(19, 20)])
+    id = crew.add_product(10, 19)
+    expect crew.progress_of(id) == `{"total":10,"received":2,"missing":8,"damaged":1}`
+    expect crew.record(id, 30, 39).text_at("status") == "complete"
+    expect crew.record(id, 20, 29).json_at("progress")
+      == `{"total":10,"received":0,"missing":10,"damaged":1}`
+  })
+}
+
+test "two reports and a recording that race lose no packet and count none twice" {
+  with_crew(crew => {
+    (id, pass_id) = (request_product(crew.scientist), crew.add_pass("03-01", 100))
+    statuses = simulate(only: [], () => tasks.map_index(3, i => match i {
+      0 => crew.report(pass_id, [(0, 5)]).status()
+      1 => crew.record(id, 0, 9).status()
+      else => crew.report(pass_id, [(3, 8)]).status()
+    }))
+
+    expect statuses == [201, 200, 201]
+    expect crew.progress_of(id) == `{"total":10,"received":9,"missing":1,"damaged":0}`
+  })
+}
+
+test "only an operator reports, on a pass that exists and that then can't be canceled" {
+  with_crew(crew => {
+    pass_id = crew.add_pass("03-01", 100)
+    for other in [crew.scientist, crew.planner] {
+      expect other.post("/passes/{pass_id}/reports", `{"good":[]}`).status() == 403
+    }
+
+    expect crew.scientist.get("/passes/{pass_id}/reports").status() == 403
+    expect crew.report(pass_id + 1, [(0, 1)]).status() == 404
+    expect crew.report(pass_id, [(1, 0)]).status() == 400
+    expect crew.report(pass_id, [(0, 1)]).status() == 201
+    expect crew.planner.delete("/passes/{pass_id}").text_at("code") == "has_reports"
+  })
+}

@@ -107,5 +107,23 @@ pub Migrations is db.Schema {
         create index reported_run_by_span on reported_run using gist (span)
         """,
     ),
+    db.step(
+      "add_erasure",
+      """
+        alter table product
+          add waived_by bigint,
+          add is_cleared boolean not null default false,
+          add erasure text not null generated always as (case
+            when is_cleared then 'cleared'
+            when missing_count = 0 or (missing_count > 0 and waived_by is not null) then 'ready'
+            else 'blocked'
+          end) stored,
+          add constraint waived_by_owner
+            foreign key (team_id, waived_by) references account (team_id, id),
+          add constraint cleared_when_done check (not is_cleared
+            or (missing is not null and (cardinality(missing) = 0 or waived_by is not null)));
+        create index product_by_erasure on product (erasure, id)
+        """,
+    ),
   ]
 }

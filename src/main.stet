@@ -11,6 +11,7 @@ import server/http
 import ./access { Role }
 import ./accounts
 import ./database
+import ./erasing
 import ./passes
 import ./products
 import ./reports
@@ -24,6 +25,7 @@ fn add_routes(edit router: http.Router<Text>) {
   products.add_routes(edit router)
   passes.add_routes(edit router)
   reports.add_routes(edit router)
+  erasing.add_routes(edit router)
   router.health("/healthz", () => true)
 }
 

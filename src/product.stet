@@ -12,11 +12,31 @@ pub data Recording {
   unheard: Packets,  // Those that have never arrived at all. The rest of `missing` came damaged.
 }
 
-// `recording` is none until the observation has been made.
-pub type Product { pub readonly id: Int, pub readonly recording: Recording? }
+pub type Product {
+  pub readonly id: Int,
+  pub readonly team_id: Int,           // Its owner.
+  pub readonly recording: Recording?,  // None until the observation has been made.
+  pub readonly waived_by: Int?,        // The scientist who gave up the rest of it.
+  pub readonly is_cleared: Bool,       // Whether it's cleared for erasing.
+}
+  claim if @is_cleared {
+    @recording is some(recording) and (recording.missing.runs.is_empty() or @waived_by is not none)
+  }
 
-pub fn Product.restored(id: Int, take recording: Recording?) -> Product {
-  Product { id, recording }
+pub type Refusal = not_owner | not_recorded | still_owed | waived | cleared
+
+// Builds a product from its row, whose constraints say what this requires.
+pub fn Product.restored(
+  id: Int,
+  team_id: Int,
+  take recording: Recording?,
+  waived_by: Int?,
+  is_cleared: Bool,
+) -> Product {
+  require not is_cleared
+    or (recording is some(aboard) and (aboard.missing.runs.is_empty() or waived_by is not none))
+
+  Product { id, team_id, recording, waived_by, is_cleared }
 }
 
 pub spec fn Product.includes(self, number: Int) -> Bool {
@@ -42,9 +62,22 @@ pub fn Product.is_complete(self) -> Bool {
 // Says which packets are this product's, or corrects that. `so_far` is all that has been reported
 // of them, since a report can come in before the planner has heard of the recording.
 pub fn Product.record(edit self, span: Run, overwrite_at: Moment, so_far: Heard) {
-  claim every number: Int { @includes(number) == (span.first <= number <= span.last) }
-  claim every number: Int {
-    @lacks(number) == (@includes(number) and not so_far.good.has(number))
+  claim if succeeds {
+    every number: Int {
+      @includes(number) == (span.first <= number <= span.last)
+        and @lacks(number) == (@includes(number) and not so_far.good.has(number))
+    }
+  }
+
+  claim @waived_by == old @waived_by and @is_cleared == old @is_cleared
+  claim if not @is_cleared and @waived_by is none { succeeds }
+  claim if fails { self == old self }
+
+  if @is_cleared { fail Refusal.cleared }
+
+  // The owner gave up what was missing from the old packets, and the new ones might lack far more.
+  if @waived_by is not none and @recording is some(before) and before.span != span {
+    fail Refusal.waived
   }
 
   missing = Packets.of([span]).without(so_far.good)
@@ -52,6 +85,7 @@ pub fn Product.record(edit self, span: Run, overwrite_at: Moment, so_far: Heard)
 }
 
 pub fn Product.receive(edit self, heard: Heard) {
+  claim @waived_by == old @waived_by and @is_cleared == old @is_cleared
   claim every number: Int { @includes(number) == (old self).includes(number) }
   claim every number: Int {
     @lacks(number) == ((old self).lacks(number) and not heard.good.has(number))
@@ -67,4 +101,40 @@ pub fn Product.receive(edit self, heard: Heard) {
   recording.missing = recording.missing.without(heard.good)
   recording.unheard = recording.unheard.without(heard.good).without(heard.damaged)
   proof packets.counts_each_once(recording.missing)
+}
+
+// Gives up whatever is still missing, or the whole observation if it hasn't been made.
+pub fn Product.waive(edit self, scientist_id: Int, team_id: Int) {
+  claim succeeds == (team_id == @team_id and not @is_cleared)
+  claim if succeeds { @waived_by is not none } else { self == old self }
+  claim @recording == old @recording and @is_cleared == old @is_cleared
+
+  if team_id != @team_id { fail Refusal.not_owner }
+  if @is_cleared { fail Refusal.cleared }
+  if @waived_by is none { @waived_by = scientist_id }
+}
+
+pub fn Product.withdraw_waiver(edit self, team_id: Int) {
+  claim succeeds == (team_id == @team_id and not @is_cleared)
+  claim if succeeds { @waived_by is none } else { self == old self }
+  claim @recording == old @recording and @is_cleared == old @is_cleared
+
+  if team_id != @team_id { fail Refusal.not_owner }
+  if @is_cleared { fail Refusal.cleared }
+  @waived_by = none
+}
+
+pub fn Product.clear(edit self) {
+  claim succeeds == (@recording is not none and (@is_complete() or @waived_by is not none))
+  claim @is_cleared == succeeds
+  claim @recording == old @recording and @waived_by == old @waived_by
+
+  // Erasing never costs a team a packet that it still wants.
+  claim if @is_cleared and @waived_by is none {
+    every number: Int { not @lacks(number) }
+  }
+
+  if @recording is none { fail Refusal.not_recorded }
+  if not @is_complete() and @waived_by is none { fail Refusal.still_owed }
+  @is_cleared = true
 }

@@ -6,15 +6,19 @@ fn heard(good: [(Int, Int)], damaged: [(Int, Int)] = []) -> Heard {
   Heard { good: set(good), damaged: set(damaged) }
 }
 
+const owner = 7
+
+fn requested() -> Product { Product.restored(1, owner, none, none, false) }
+
 // It has packets 10 to 19.
 fn recorded(so_far: Heard = heard([])) -> Product {
-  var product = Product.restored(1, none)
+  var product = requested()
   product.record(Run { first: 10, last: 19 }, Moment.epoch(), so_far)
   product
 }
 
 test "a product is complete once each of its packets has come intact" {
-  expect not Product.restored(1, none).is_complete()
+  expect not requested().is_complete()
 
   var product = recorded(so_far: heard([(0, 12)]))
   product.receive(heard([(11, 18)], damaged: [(19, 19)]))
@@ -29,4 +33,13 @@ test "a damaged copy doesn't undo an intact one, whichever comes first" {
   product.receive(heard([(12, 12)], damaged: [(10, 10)]))
   expect product.recording?.missing == set([(13, 19)])
   expect product.recording?.unheard == set([(14, 19)])
+}
+
+test "the last packet, or the owner's waiver, lets a product be cleared" {
+  var product = recorded(so_far: heard([(10, 18)]))
+  expect product.clear() fails :still_owed
+  expect product.waive(2, owner + 1) fails :not_owner
+  if each(true, false) { product.receive(heard([(19, 19)])) } else { product.waive(2, owner) }
+  product.clear()
+  expect product.is_cleared
 }

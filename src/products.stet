@@ -9,7 +9,7 @@ import ./inputs { Paging }
 import ./packets { Run }
 import ./reports
 import ./store
-import ./views { ProductView }
+import ./views { Erasure, ProductView }
 
 pub fn add_routes(edit router: http.Router<Text>) {
   router.query("GET /products", list_products)
@@ -21,11 +21,12 @@ fn show_product(viewer: Viewer, edit tx: Tx, id: Int) -> ProductView {
   views.find_product(edit tx, access.visible_products(viewer), id)
 }
 
-data Filter is http.Query { team_id: Int? = none }
+data Filter is http.Query { team_id: Int? = none, erasure: Erasure? = none }
 
 fn list_products(viewer: Viewer, edit tx: Tx, filter: Filter, paging: Paging) -> Page<ProductView> {
   var rows = access.visible_products(viewer)
   if filter.team_id is some(team_id) { rows = rows.where("team_id = {team_id}") }
+  if filter.erasure is some(erasure) { rows = rows.where("erasure = {erasure}") }
   views.page_of_products(edit tx, rows, paging.page())
 }
 

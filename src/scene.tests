@@ -96,3 +96,9 @@ pub fn Crew.report(self, pass_id: Int, good: [(Int, Int)], damaged: [(Int, Int)]
   body = "\{\"good\":{runs_json(good)},\"damaged\":{runs_json(damaged)}}"
   @operator.post("/passes/{pass_id}/reports", body)
 }
+
+pub fn Crew.waive(self, id: Int) -> Reply { @scientist.put("/products/{id}/waiver", "") }
+
+pub fn Crew.withdraw_waiver(self, id: Int) -> Reply { @scientist.delete("/products/{id}/waiver") }
+
+pub fn Crew.clear(self, id: Int) -> Reply { @planner.put("/products/{id}/clearance", "") }

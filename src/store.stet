@@ -4,7 +4,7 @@ import sql { Row }
 import server/db { Tx }
 import ./access { Turn }
 import ./packets { Number, Packets, Run }
-import ./product { Product, Recording }
+import ./product { Product, Recording, Refusal }
 
 // Its fields are all none until the product is recorded. A set of packets is stored as the first
 // and last number of each of its runs. The counts are there so that lists needn't read the sets.
@@ -18,18 +18,36 @@ data RecordingColumns is Row {
   unheard_count: Int? = none,
 }
 
-data StoredProduct is Row { id: Int, recording: RecordingColumns }
+data StoredProduct is Row {
+  id: Int,
+  team_id: Int,
+  recording: RecordingColumns,
+  waived_by: Int?,
+  is_cleared: Bool,
+}
 
 // The only way to change a product. Fails with 404 if there's none with that id.
-pub fn update<E>(edit tx: Tx, turn: Turn, id: Int, change: fn(edit Product) fails E) {
+pub fn update(edit tx: Tx, turn: Turn, id: Int, change: fn(edit Product) fails Refusal) {
   rows = access.products_to_change(turn)
   before = error.found(tx.find<StoredProduct>(rows, id))
   var changed = before.load()
-  change(edit changed)
+  change(edit changed) catch refusal { fail error_for(refusal) }
   tx.save(rows, before, stored(changed))
 }
 
-fn StoredProduct.load(self) -> Product { Product.restored(@id, @recording.load()) }
+fn error_for(refusal: Refusal) -> error.Error {
+  match refusal {
+    :not_owner => error.not_found()  // A scientist isn't told that another team's product exists.
+    :not_recorded => error.conflict("It hasn't been recorded.", code: "not_recorded")
+    :still_owed => error.conflict("It's neither complete nor waived.", code: "still_owed")
+    :waived => error.conflict("Its owner has to withdraw the waiver first.", code: "waived")
+    :cleared => error.conflict("It's already cleared for erasing.", code: "cleared")
+  }
+}
+
+fn StoredProduct.load(self) -> Product {
+  Product.restored(@id, @team_id, @recording.load(), @waived_by, @is_cleared)
+}
 
 fn RecordingColumns.load(self) -> Recording? {
   Recording {
@@ -43,7 +61,10 @@ fn RecordingColumns.load(self) -> Recording? {
 fn stored(changed: Product) -> StoredProduct {
   StoredProduct {
     id: changed.id,
+    team_id: changed.team_id,
     recording: changed.recording.map(recording => columns_of(recording)) else RecordingColumns {},
+    waived_by: changed.waived_by,
+    is_cleared: changed.is_cleared,
   }
 }
 

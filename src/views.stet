@@ -10,7 +10,11 @@ import ./progress { Percent, Progress }
 
 // ## Products
 
-pub type Status = requested | incomplete | overwritten | complete
+pub type Status = requested | incomplete | overwritten | waived | complete
+
+// A product is `ready` while the planner could clear it for erasing.
+pub type Erasure = blocked | ready | cleared
+pub Erasure is Row
 
 pub data ProductView is Json {
   id: Id<Products>,
@@ -23,6 +27,8 @@ pub data ProductView is Json {
   packets: Run?,
   overwrite_at: Moment?,
   progress: Progress?,
+  waived_by: Int?,
+  erasure: Erasure,
 }
 
 // A product's row without its sets of packets, which can be large.
@@ -38,12 +44,14 @@ data Summary is Row {
   missing_count: Int?,
   unheard_count: Int?,
   is_overwritten: Bool?,
+  waived_by: Int?,
+  erasure: Erasure,
 }
 
 fn summaries(rows: sql.Rows<Products>) -> sql.Rows<Summary> {
   """
     select id, request_id, team_id, name, usable_percent, first_packet, last_packet, overwrite_at,
-      missing_count, unheard_count, overwrite_at <= now() as is_overwritten
+      missing_count, unheard_count, overwrite_at <= now() as is_overwritten, waived_by, erasure
     from {rows}
     """
 }
@@ -57,14 +65,10 @@ fn Summary.progress(self) -> Progress? {
 }
 
 fn Summary.status(self) -> Status {
-  missing = @missing_count else return :requested
-  if missing == 0 {
-    :complete
-  } else if @is_overwritten == true {
-    :overwritten
-  } else {
-    :incomplete
-  }
+  if @missing_count == 0 { return :complete }
+  if @waived_by is not none { return :waived }
+  if @missing_count is none { return :requested }
+  if @is_overwritten == true { :overwritten } else { :incomplete }
 }
 
 fn Summary.view(self) -> ProductView {
@@ -79,6 +83,8 @@ fn Summary.view(self) -> ProductView {
     packets: @span(),
     overwrite_at: @overwrite_at,
     progress: @progress(),
+    waived_by: @waived_by,
+    erasure: @erasure,
   }
 }
 

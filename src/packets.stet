@@ -61,7 +61,43 @@ pub fn Packets.is_empty(self) -> Bool {
   @runs.is_empty()
 }
 
-pub fn Packets.count(self) -> Int { @runs.sum(run => run.size()) }
+pub spec fn total_size(runs: [Run]) -> Int { runs.sum(run => run.last - run.first + 1) }
+
+pub fn Packets.count(self) -> Int {
+  claim result == total_size(@runs) and result >= 0
+
+  @runs.sum(run => run.size())
+}
+
+// The `limit` lowest packets, or all of them if there are no more than that.
+pub fn Packets.lowest(self, limit: Int) -> Packets {
+  require limit >= 0
+  claim total_size(result.runs) == min(limit, total_size(@runs))
+  claim every number: Int {
+    if result.has(number) { @has(number) }
+  }
+
+  claim if total_size(@runs) <= limit { result == self }
+
+  var room = limit
+  for at, run in @runs {
+    invariant room >= 0 and room == limit - total_size(@runs[..at])
+
+    if run.size() > room {
+      var taken = copy @runs[..at]
+      if room > 0 {
+        taken.push(Run { first: run.first, last: run.first + room - 1 })
+      }
+
+      prove total_size(@runs) == total_size(@runs[..at]) + run.size() + total_size(@runs[at + 1..])
+      return Packets { runs: taken }
+    }
+
+    room -= run.size()
+  }
+
+  self
+}
 
 pub fn Packets.without(self, other: Packets) -> Packets {
   claim every number: Int {
@@ -114,14 +150,14 @@ pub fn Packets.without(self, other: Packets) -> Packets {
 
 // `count` counts each packet once, however many times it was listed.
 pub proof fn counts_each_once(set: Packets) {
-  claim set.count() == range_list(0, max_number + 1).count(number => set.has(number))
+  claim total_size(set.runs) == range_list(0, max_number + 1).count(number => set.has(number))
 
   count_below(set.runs, max_number + 1)
 }
 
 proof fn count_below(runs: [Run], end: Int) {
   require end >= 0, are_apart(runs), every run in runs { run.last < end }
-  claim range_list(0, end).count(number => covers(runs, number)) == runs.sum(run => run.size())
+  claim range_list(0, end).count(number => covers(runs, number)) == total_size(runs)
   decreases runs.size
 
   if runs.last() is some(top) {

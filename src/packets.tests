@@ -35,3 +35,8 @@ test "sets agree with plain lists of numbers" (ours: [(Small, Small)], theirs: [
   rest = Packets.of(runs_of(ours)).without(Packets.of(runs_of(theirs)))
   expect listed(rest.runs) == expected and rest.count() == expected.size
 }
+
+test "the lowest packets are the start of the plain list" (ends: [(Small, Small)], limit: Small) {
+  set = Packets.of(runs_of(ends))
+  expect listed(set.lowest(limit).runs) == listed(set.runs).first_items(limit)
+}

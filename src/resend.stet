@@ -1,0 +1,93 @@
+// Chooses which missing packets to ask for in a pass.
+import ./packets { Packets, total_size }
+import ./passes { Pass }
+import ./product { Product }
+
+// Some packets of one product.
+pub data Ask { product_id: Int, overwrite_at: Moment, packets: Packets }
+
+// Returns all that the product is missing, if its owner wants it and it's still aboard for the
+// pass.
+fn whole_ask(product: Product, pass: Pass) -> Ask? {
+  recording = try product.recording
+  if product.waived_by is not none or recording.missing.is_empty() { return none }
+  if recording.overwrite_at <= pass.starts_at { return none }
+  Ask { product_id: product.id, overwrite_at: recording.overwrite_at, packets: recording.missing }
+}
+
+// Fills the pass, starting with what will be overwritten soonest. Products that tie keep their
+// order.
+pub fn draft(products: [Product], pass: Pass) -> List<Ask> {
+  claim total(result) <= pass.capacity
+
+  // It asks only for packets that have never come intact, and that can and should be fetched.
+  claim every ask in result {
+    any product in products {
+      product.id == ask.product_id
+        and can_fetch(product, pass)
+        and product.recording?.overwrite_at == ask.overwrite_at
+        and every number: Int {
+          if ask.packets.has(number) { product.lacks(number) }
+        }
+    }
+  }
+
+  // A packet is left out only if the pass is full, of data that's overwritten no later than it is.
+  claim every product in products {
+    if can_fetch(product, pass) and product.recording is some(recording) {
+      result.any(ask => ask.product_id == product.id and ask.packets == recording.missing)
+        or is_full_by(result, pass.capacity, recording.overwrite_at)
+    }
+  }
+
+  wanted = products.filter_map(product => whole_ask(product, pass))
+  fit(wanted.sorted_by(ask => ask.overwrite_at), pass.capacity)
+}
+
+// Returns as much of the start of `wanted` as there's room for.
+fn fit(wanted: [Ask], capacity: Int) -> List<Ask> {
+  require capacity >= 0
+  claim total(result) <= capacity and result.size <= wanted.size
+  claim every at, ask in result { is_part_of(ask, wanted[at]) }
+  claim every at, ask in wanted {
+    (at < result.size and result[at] == ask)
+      or (total(result) == capacity and at >= result.size - 1)
+  }
+
+  var asks = List<Ask>(), room = capacity
+  for at, ask in wanted {
+    invariant asks == wanted[..at] and room >= 0 and room == capacity - total(asks)
+
+    if ask.packets.count() > room {
+      if room > 0 { asks.push(Ask { ..ask, packets: ask.packets.lowest(room) }) }
+      return asks
+    }
+
+    room -= ask.packets.count()
+    asks.push(ask)
+  }
+
+  asks
+}
+
+spec fn total(asks: [Ask]) -> Int { asks.sum(ask => total_size(ask.packets.runs)) }
+
+spec fn can_fetch(product: Product, pass: Pass) -> Bool {
+  product.waived_by is none
+    and not product.is_cleared
+    and product.recording is some(recording)
+    and recording.missing.runs.size > 0
+    and pass.starts_at < recording.overwrite_at
+}
+
+spec fn is_full_by(asks: [Ask], capacity: Int, latest: Moment) -> Bool {
+  total(asks) == capacity and every ask in asks { ask.overwrite_at <= latest }
+}
+
+spec fn is_part_of(part: Ask, whole: Ask) -> Bool {
+  part.product_id == whole.product_id
+    and part.overwrite_at == whole.overwrite_at
+    and every number: Int {
+      if part.packets.has(number) { whole.packets.has(number) }
+    }
+}

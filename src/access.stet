@@ -173,6 +173,8 @@ pub fn own_products(scientist: Scientist) -> sql.Writable<Products, sql.Everyone
   Products.rows().restrict_to("team_id = {scientist.team_id}")
 }
 
+pub fn all_products(_: Overseer) -> sql.Rows<Products> { Products.rows().read_only() }
+
 pub fn visible_products(viewer: Viewer) -> sql.Rows<Products> {
   team_id = viewer.only_team_id else return Products.rows().read_only()
   Products.rows().where("team_id = {team_id}").read_only()

@@ -125,5 +125,12 @@ pub Migrations is db.Schema {
         create index product_by_erasure on product (erasure, id)
         """,
     ),
+    db.step(
+      "index_wanted_products",
+      """
+        create index product_by_urgency on product (overwrite_at, id)
+        where waived_by is null and missing_count > 0
+        """,
+    ),
   ]
 }

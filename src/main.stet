@@ -16,6 +16,7 @@ import ./passes
 import ./products
 import ./reports
 import ./requests
+import ./resend_list
 import ./teams
 
 fn add_routes(edit router: http.Router<Text>) {
@@ -26,6 +27,7 @@ fn add_routes(edit router: http.Router<Text>) {
   passes.add_routes(edit router)
   reports.add_routes(edit router)
   erasing.add_routes(edit router)
+  resend_list.add_routes(edit router)
   router.health("/healthz", () => true)
 }
 

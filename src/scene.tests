@@ -102,3 +102,16 @@ pub fn Crew.waive(self, id: Int) -> Reply { @scientist.put("/products/{id}/waive
 pub fn Crew.withdraw_waiver(self, id: Int) -> Reply { @scientist.delete("/products/{id}/waiver") }
 
 pub fn Crew.clear(self, id: Int) -> Reply { @planner.put("/products/{id}/clearance", "") }
+
+// The runs on the resend list, in its order.
+pub fn Crew.resend_runs(self) -> List<(Int, Int)> {
+  list = json.parse(@planner.get("/resend-list").body)
+  var runs = List<(Int, Int)>()
+  for item in list.at("items").items() {
+    for run in item.at("packets").items() {
+      runs.push((run.at("first").int(), run.at("last").int()))
+    }
+  }
+
+  runs
+}

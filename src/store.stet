@@ -2,8 +2,9 @@
 import error
 import sql { Row }
 import server/db { Tx }
-import ./access { Turn }
+import ./access { Products, Turn }
 import ./packets { Number, Packets, Run }
+import ./passes { Pass }
 import ./product { Product, Recording, Refusal }
 
 // Its fields are all none until the product is recorded. A set of packets is stored as the first
@@ -43,6 +44,21 @@ fn error_for(refusal: Refusal) -> error.Error {
     :waived => error.conflict("Its owner has to withdraw the waiver first.", code: "waived")
     :cleared => error.conflict("It's already cleared for erasing.", code: "cleared")
   }
+}
+
+// Loads only the products that `resend.draft` would choose from all of them, since those it has no
+// room for could be too many to load.
+pub fn most_urgent(edit tx: Tx, rows: sql.Rows<Products>, pass: Pass) -> List<Product> {
+  found = tx.all<StoredProduct>("""
+    select * from (
+      select *, sum(missing_count) over (order by overwrite_at, id) - missing_count as packets_ahead
+      from {rows}
+      where waived_by is null and missing_count > 0 and overwrite_at > {pass.starts_at}
+    ) as queue
+    where packets_ahead < {pass.capacity} order by overwrite_at, id
+    """)
+
+  found.map(each => each.load())
 }
 
 fn StoredProduct.load(self) -> Product {

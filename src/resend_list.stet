@@ -1,0 +1,35 @@
+// The resend list for the next pass. It's drafted afresh for each caller and never stored, so it
+// can't go on asking for a packet that has since come home.
+import error
+import json { Json }
+import server/db { Tx }
+import server/http
+import server/verbs { Verbs }
+import ./access { Overseer }
+import ./packets { Run }
+import ./passes { Pass }
+import ./resend
+import ./store
+
+pub fn add_routes(edit router: http.Router<Text>) {
+  router.query("GET /resend-list", show_resend_list)
+}
+
+data ResendList is Json { pass: Pass, packet_count: Int, items: List<Item> }
+data Item is Json { product_id: Int, overwrite_at: Moment, packet_count: Int, packets: List<Run> }
+
+fn show_resend_list(overseer: Overseer, edit tx: Tx) -> ResendList {
+  pass = tx.one<Pass>(
+    "select * from {access.passes()} where starts_at > now() order by starts_at, id limit 1"
+  ) else fail error.new(404, "No pass is scheduled.", code: "no_next_pass")
+
+  products = store.most_urgent(edit tx, access.all_products(overseer), pass)
+  items = resend.draft(products, pass).map(ask => Item {
+    product_id: ask.product_id,
+    overwrite_at: ask.overwrite_at,
+    packet_count: ask.packets.count(),
+    packets: ask.packets.runs,
+  })
+
+  ResendList { pass, packet_count: items.sum(item => item.packet_count), items }
+}

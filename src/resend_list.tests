@@ -1,0 +1,50 @@
+import keys
+import server/scenarios { day, move_clock }
+import ./scene { request_product, test_keys, with_crew }
+
+with scenarios
+with Keys, keys.KeyChecks = test_keys()
+
+test "the list fills the next pass, soonest overwritten first, and follows each report" {
+  with_crew(crew => {
+    _ = crew.add_product(0, 9, overwrite_on: "05-01")
+    urgent = crew.add_product(10, 19, overwrite_on: "03-04")
+    _ = request_product(crew.scientist)
+    (past, _, next) =
+      (crew.add_pass("02-28", 100), crew.add_pass("03-03", 100), crew.add_pass("03-02", 6))
+    _ = crew.report(past, [(0, 1), (10, 12), (15, 17)], damaged: [(13, 13)])
+
+    list = crew.operator.get("/resend-list")
+    expect list.int_at("pass.id") == next and list.int_at("packet_count") == 6
+    expect list.int_at("items.0.product_id") == urgent and list.int_at("items.0.packet_count") == 4
+    expect crew.resend_runs() == [(13, 14), (18, 19), (2, 3)]
+
+    _ = crew.report(past, [(14, 18)])
+    expect crew.resend_runs() == [(13, 13), (19, 19), (2, 5)]
+  })
+}
+
+test "what's waived or would be overwritten first gives its room to the rest" {
+  with_crew(crew => {
+    _ = crew.add_product(0, 9, overwrite_on: "03-02")
+    _ = crew.waive(crew.add_product(10, 19, overwrite_on: "03-03"))
+    _ = crew.add_product(20, 29, overwrite_on: "03-04")
+    _ = crew.add_pass("03-02", 10)
+    expect crew.resend_runs() == [(20, 29)]
+
+    _ = crew.record(1, 0, 9, overwrite_on: "03-04")
+    expect crew.resend_runs() == [(0, 9)]
+  })
+}
+
+test "a pass that has started isn't the next, and scientists don't see the list" {
+  with_crew(crew => {
+    _ = crew.add_product(0, 9)
+    _ = (crew.add_pass("03-02", 0), crew.add_pass("03-03", 100))
+    expect crew.resend_runs().is_empty() and crew.scientist.get("/resend-list").status() == 403
+    move_clock(day)
+    expect crew.resend_runs() == [(0, 9)]
+    move_clock(day)
+    expect crew.planner.get("/resend-list").text_at("code") == "no_next_pass"
+  })
+}

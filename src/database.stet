@@ -132,5 +132,13 @@ pub Migrations is db.Schema {
         where waived_by is null and missing_count > 0
         """,
     ),
+    db.step(
+      "add_is_owed",
+      """
+        alter table product add is_owed boolean not null generated always as (
+          waived_by is null and missing_count is distinct from 0) stored;
+        create index product_owed_by_team on product (team_id, id) where is_owed
+        """,
+    ),
   ]
 }

@@ -12,6 +12,7 @@ import ./access { Role }
 import ./accounts
 import ./database
 import ./erasing
+import ./owed
 import ./passes
 import ./products
 import ./reports
@@ -28,6 +29,7 @@ fn add_routes(edit router: http.Router<Text>) {
   reports.add_routes(edit router)
   erasing.add_routes(edit router)
   resend_list.add_routes(edit router)
+  owed.add_routes(edit router)
   router.health("/healthz", () => true)
 }
 

@@ -21,12 +21,13 @@ fn show_product(viewer: Viewer, edit tx: Tx, id: Int) -> ProductView {
   views.find_product(edit tx, access.visible_products(viewer), id)
 }
 
-data Filter is http.Query { team_id: Int? = none, erasure: Erasure? = none }
+data Filter is http.Query { team_id: Int? = none, erasure: Erasure? = none, is_owed: Bool? = none }
 
 fn list_products(viewer: Viewer, edit tx: Tx, filter: Filter, paging: Paging) -> Page<ProductView> {
   var rows = access.visible_products(viewer)
   if filter.team_id is some(team_id) { rows = rows.where("team_id = {team_id}") }
   if filter.erasure is some(erasure) { rows = rows.where("erasure = {erasure}") }
+  if filter.is_owed is some(is_owed) { rows = rows.where("is_owed = {is_owed}") }
   views.page_of_products(edit tx, rows, paging.page())
 }
 

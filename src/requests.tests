@@ -53,3 +53,18 @@ test "a retry under the same key doesn't request twice, even if a reply is lost"
     expect crew.scientist.get("/requests").int_at("items.size") == 1
   })
 }
+
+test "a request is open while anything is owed, and then filled if it's all usable" {
+  with_crew(crew => {
+    expect crew.scientist.post("/requests", flyby).text_at("status") == "open"
+    _ = (crew.record(1, 0, 9), crew.record(2, 10, 19))
+    pass_id = crew.add_pass("03-01", 100)
+    _ = crew.report(pass_id, [(0, 16)])
+    _ = crew.waive(2)
+    expect crew.scientist.get("/requests/1").text_at("status") == "short"
+    _ = crew.report(pass_id, [(17, 17)])
+    expect crew.scientist.get("/requests/1").text_at("status") == "filled"
+    _ = crew.withdraw_waiver(2)
+    expect crew.scientist.get("/requests/1").text_at("status") == "open"
+  })
+}

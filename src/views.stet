@@ -111,12 +111,22 @@ pub data RequestRow is Row {
   title: Text,
 }
 
+// A request is `open` while any of its products is owed. After that it's `filled` if they're all
+// usable, and `short` if its team has waived one that isn't.
+pub type RequestStatus = open | filled | short
+
+fn request_status(products: [ProductView]) -> RequestStatus {
+  if products.any(product => product.status is not (:complete | :waived)) { return :open }
+  if products.all(product => product.is_usable) { :filled } else { :short }
+}
+
 pub data RequestView is Json {
   id: Id<Requests>,
   team_id: Int,
   requested_by: Int,
   requested_at: Moment,
   title: Text,
+  status: RequestStatus,
   products: List<ProductView>,
 }
 
@@ -130,6 +140,7 @@ pub fn RequestRow.view(self, edit tx: Tx, rows: sql.Rows<Products>) -> RequestVi
     requested_by: @requested_by,
     requested_at: @requested_at,
     title: @title,
+    status: request_status(products),
     products,
   }
 }

@@ -1,0 +1,40 @@
+// What each team is still owed, which is its products that are neither complete nor waived.
+import json { Json }
+import sql { Row }
+import server/db { Page, Tx }
+import server/http
+import server/verbs { Verbs }
+import ./access { Viewer }
+import ./inputs { Paging }
+
+pub fn add_routes(edit router: http.Router<Text>) { router.query("GET /owed", list_owed) }
+
+// The three counts of products are named for their status, and add up to all that's owed.
+data Owed is Json, Row {
+  team_id: Int,
+  team_name: Text,
+  requested_products: Int,
+  incomplete_products: Int,
+  overwritten_products: Int,
+  packets_aboard: Int,         // Missing from the incomplete products.
+  packets_overwritten: Int,    // Missing from the overwritten ones.
+  next_overwrite_at: Moment?,  // Of an incomplete product.
+}
+
+fn list_owed(viewer: Viewer, edit tx: Tx, paging: Paging) -> Page<Owed> {
+  rows: sql.Rows<Owed> = """
+    select team.id as team_id, team.name as team_name,
+      count(product.id) filter (where overwrite_at is null) as requested_products,
+      count(*) filter (where overwrite_at > now()) as incomplete_products,
+      count(*) filter (where overwrite_at <= now()) as overwritten_products,
+      coalesce(sum(missing_count) filter (where overwrite_at > now()), 0)::bigint as packets_aboard,
+      coalesce(sum(missing_count) filter (where overwrite_at <= now()), 0)::bigint
+        as packets_overwritten,
+      min(overwrite_at) filter (where overwrite_at > now()) as next_overwrite_at
+    from {access.visible_teams(viewer)}
+    left join {access.visible_products(viewer)} on product.team_id = team.id and product.is_owed
+    group by team.id, team.name
+    """
+
+  tx.page<Owed>(rows, "team_id", paging.page())
+}

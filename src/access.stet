@@ -194,18 +194,12 @@ Reports is tables.Shared { name = "report" }
 
 pub fn reports(_: Overseer) -> sql.Rows<Reports> { Reports.rows().read_only() }
 
-pub fn reports_to_add(operator: Operator) -> sql.Writable<Reports, sql.Everyone> {
+pub fn reports_to_add(operator: Operator, _: Turn) -> sql.Writable<Reports, sql.Everyone> {
   Reports.rows().restrict_to("operator_id = {operator.id}")
 }
 
-pub fn is_reported_on(edit tx: Tx, _: Turn, pass_id: Int) -> Bool {
-  tx.one<Int>("select id from {Reports.rows()} where pass_id = {pass_id} limit 1") is not none
-}
-
-pub type ReportedRuns {}
-ReportedRuns is tables.Shared { name = "reported_run" }
-
-pub fn reported_runs(_: Turn) -> sql.Writable<ReportedRuns, sql.Everyone> { ReportedRuns.rows() }
+// No report can be added while this transaction has the turn.
+pub fn reports_so_far(_: Turn) -> sql.Rows<Reports> { Reports.rows().read_only() }
 
 // ## Taking turns
 // Changes to products take turns, across all copies of the server, by locking the one row of this

@@ -94,17 +94,12 @@ pub Migrations is db.Schema {
           new_packets bigint not null,
           duplicate_packets bigint not null,
           unmatched_packets bigint not null,
-          damaged_packets bigint not null);
+          damaged_packets bigint not null,
+          good int8multirange not null,
+          damaged int8multirange not null);
         create index report_by_pass on report (pass_id, id);
-        create table reported_run (
-          report_id bigint not null references report,
-          first_packet bigint not null,
-          last_packet bigint not null,
-          is_good boolean not null,
-          span int8range not null
-            generated always as (int8range(first_packet, last_packet, '[]')) stored,
-          primary key (report_id, first_packet));
-        create index reported_run_by_span on reported_run using gist (span)
+        create index report_by_good on report using gist (good);
+        create index report_by_damaged on report using gist (damaged)
         """,
     ),
     db.step(

@@ -49,8 +49,8 @@ fn replace_pass(planner: Planner, edit tx: Tx, id: Int, new: NewPass) -> Pass {
 }
 
 fn cancel_pass(planner: Planner, edit tx: Tx, id: Int) {
-  turn = access.take_turn(edit tx)
-  if access.is_reported_on(edit tx, turn, id) {
+  reports = access.reports_so_far(access.take_turn(edit tx))
+  if tx.one<Int>("select id from {reports} where pass_id = {id} limit 1") is not none {
     fail error.conflict("That pass has reports.", code: "has_reports")
   }
 

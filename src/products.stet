@@ -41,12 +41,13 @@ fn record_product(_: Planner, edit tx: Tx, id: Int, new: NewRecording) -> Produc
   turn = access.take_turn(edit tx)
   rows = access.products_to_change(turn).read_only()
   span = new.packets
-  other = tx.one<Int>("""
-    select id from {rows}
-    where id <> {id} and span && int8range({span.first}, {span.last}, '[]') order by id limit 1
-    """)
 
-  if other is some(other_id) {
+  // With a `limit`, Postgres would scan the table in place of the index.
+  others = tx.all<Int>(
+    "select id from {rows} where id <> {id} and span && int8range({span.first}, {span.last}, '[]')"
+  )
+
+  if others.min() is some(other_id) {
     fail error.conflict("Product {other_id} has some of those packets.", code: "packets_taken")
   }
 

@@ -8,7 +8,7 @@ import server/row
 import server/verbs { Verbs }
 import ./access { Operator, Overseer, Turn }
 import ./inputs { Paging }
-import ./packets { Number, Packets, Run }
+import ./packets { Packets, Run }
 import ./passes { Pass }
 import ./product { Heard }
 import ./store
@@ -59,16 +59,19 @@ fn submit_report(
 
   unmatched = heard.good.without(Packets.of(touched.map(place => place.span))).count()
   duplicates = heard.good.count() - gained - unmatched
-  receipt = row.required(tx.execute_one<Receipt>("""
-    insert into {access.reports_to_add(operator)}
-      (pass_id, operator_id, new_packets, duplicate_packets, unmatched_packets, damaged_packets)
-    values ({pass.id}, {operator.id}, {gained}, {duplicates}, {unmatched}, {heard.damaged.count()})
+  Created(row.required(tx.execute_one<Receipt>("""
+    insert into {access.reports_to_add(operator, turn)} (pass_id, operator_id, new_packets,
+      duplicate_packets, unmatched_packets, damaged_packets, good, damaged)
+    values ({pass.id}, {operator.id}, {gained}, {duplicates}, {unmatched}, {heard.damaged.count()},
+      {multirange(heard.good)}::text::int8multirange, {multirange(heard.damaged)}::text::int8multirange)
     returning *
-    """))
+    """)))
+}
 
-  keep_runs(edit tx, turn, receipt.id, heard.good, is_good: true)
-  keep_runs(edit tx, turn, receipt.id, heard.damaged, is_good: false)
-  Created(receipt)
+// A set as Postgres writes one, such as {[1,5],[9,9]}.
+fn multirange(set: Packets) -> Text {
+  ranges = set.runs.map(run => "[{run.first},{run.last}]")
+  "\{{ranges.join(",")}}"
 }
 
 fn list_reports(overseer: Overseer, edit tx: Tx, pass_id: Int, paging: Paging) -> Page<Receipt> {
@@ -88,34 +91,25 @@ fn products_touched(edit tx: Tx, turn: Turn, listed: Packets) -> List<Place> {
     """)
 }
 
-// ## The log of every run that has been reported
-
-data LoggedRun is Row { report_id: Int, first_packet: Number, last_packet: Number, is_good: Bool }
-
-fn keep_runs(edit tx: Tx, turn: Turn, report_id: Int, set: Packets, is_good: Bool) {
-  _ = tx.insert_all(
-    access.reported_runs(turn),
-    set.runs.map(run => {
-      LoggedRun { report_id, first_packet: run.first, last_packet: run.last, is_good }
-    }),
-  )
-}
-
 // All that has ever been reported of the packets in `span`.
 pub fn heard_so_far(edit tx: Tx, turn: Turn, span: Run) -> Heard {
   Heard {
-    good: logged(edit tx, turn, span, is_good: true),
-    damaged: logged(edit tx, turn, span, is_good: false),
+    good: reported(edit tx, turn, span, "good"),
+    damaged: reported(edit tx, turn, span, "damaged"),
   }
 }
 
+type SetColumn {}
+
 // The database merges the runs, since repeated reports could make them too many to load.
-fn logged(edit tx: Tx, turn: Turn, span: Run, is_good: Bool) -> Packets {
+fn reported(edit tx: Tx, turn: Turn, span: Run, column: sql.Fragment<SetColumn>) -> Packets {
+  wanted = multirange(Packets.of([span]))
   Packets.of(tx.all<Run>("""
     select lower(merged) as first, upper(merged) - 1 as last
     from unnest((
-      select range_agg(span) from {access.reported_runs(turn)}
-      where is_good = {is_good} and span && int8range({span.first}, {span.last}, '[]')
+      select range_agg(run)
+      from {access.reports_so_far(turn)}, unnest({column} * {wanted}::text::int8multirange) as run
+      where {column} && {wanted}::text::int8multirange
     )) as merged
     """))
 }

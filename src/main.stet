@@ -43,7 +43,14 @@ pub fn main() {
     fail config.invalid("ADMIN_TOKEN", "it's under 16 bytes, so it could be guessed")
   }
 
-  http_config = http.Config { max_body: 1 << 20, staff_role: Int(Role.admin) }
+  // A product may have 500,000 gaps, and a resend list a million runs. Those need more CPU time and
+  // memory than a request usually gets.
+  http_config = http.Config {
+    max_body: 1 << 20,
+    cpu: 5s,
+    memory: 1 << 30,
+    staff_role: Int(Role.admin),
+  }
 
   // Check the settings first, since a migration can't be undone.
   http_config.validate(host)

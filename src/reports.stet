@@ -14,7 +14,11 @@ import ./product { Heard }
 import ./store
 
 pub fn add_routes(edit router: http.Router<Text>) {
-  router.change("POST /passes/:pass_id/reports", submit_report)
+  // A report may list 20,000 runs, and touch many thousands of products.
+  router.with(http.Options { max_body: 4 << 20, time_limit: 2m }, group => {
+    group.change("POST /passes/:pass_id/reports", submit_report)
+  })
+
   router.query("GET /passes/:pass_id/reports", list_reports)
 }
 

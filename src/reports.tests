@@ -1,6 +1,6 @@
 import keys
 import tasks
-import server/scenarios { Reply, kill, start }
+import server/scenarios { Reply, becomes_true, kill, start }
 import ./scene { request_product, test_keys, with_crew }
 
 with scenarios
@@ -85,5 +85,19 @@ test "only an operator reports, on a pass that exists and that then can't be can
     expect crew.report(pass_id, [(1, 0)]).status() == 400
     expect crew.report(pass_id, [(0, 1)]).status() == 201
     expect crew.planner.delete("/passes/{pass_id}").text_at("code") == "has_reports"
+  })
+}
+
+test "whatever fails, a report counts for all of its products or for none, and a retry is safe" {
+  set_time_limit(5m)
+  with_crew(crew => {
+    ids = [crew.add_product(0, 9), crew.add_product(10, 19)]
+    pass_id = crew.add_pass("03-01", 100)
+    reply = simulate(() => crew.report(pass_id, [(5, 14)]))
+    expect becomes_true(2m, () => crew.planner.get("/products").end is :status(200))
+
+    received = ids.map(id => crew.planner.get("/products/{id}").int_at("progress.received"))
+    expect received == [5, 5] or (received == [0, 0] and reply.end is not :status(201))
+    expect crew.report(pass_id, [(5, 14)]).int_at("new_packets") == 10 - received.sum()
   })
 }

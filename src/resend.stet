@@ -40,8 +40,22 @@ pub fn draft(products: [Product], pass: Pass) -> List<Ask> {
     }
   }
 
+  // No room is spent on asking for a product twice.
+  claim every id: Int {
+    times_asked(result, id) <= products.count(product => product.id == id)
+  }
+
   wanted = products.filter_map(product => whole_ask(product, pass))
-  fit(wanted.sorted_by(ask => ask.overwrite_at), pass.capacity)
+  prove every id: Int {
+    times_asked(wanted, id) <= products.count(product => product.id == id)
+  }
+
+  queue = wanted.sorted_by(ask => ask.overwrite_at)
+  prove every id: Int {
+    times_asked(queue, id) <= products.count(product => product.id == id)
+  }
+
+  fit(queue, pass.capacity)
 }
 
 // Returns as much of the start of `wanted` as there's room for.
@@ -49,6 +63,7 @@ fn fit(wanted: [Ask], capacity: Int) -> List<Ask> {
   require capacity >= 0
   claim total(result) <= capacity and result.size <= wanted.size
   claim every at, ask in result { is_part_of(ask, wanted[at]) }
+  claim every id: Int { times_asked(result, id) <= times_asked(wanted, id) }
   claim every at, ask in wanted {
     (at < result.size and result[at] == ask)
       or (total(result) == capacity and at >= result.size - 1)
@@ -71,6 +86,8 @@ fn fit(wanted: [Ask], capacity: Int) -> List<Ask> {
 }
 
 spec fn total(asks: [Ask]) -> Int { asks.sum(ask => total_size(ask.packets.runs)) }
+
+spec fn times_asked(asks: [Ask], id: Int) -> Int { asks.count(ask => ask.product_id == id) }
 
 spec fn can_fetch(product: Product, pass: Pass) -> Bool {
   product.waived_by is none

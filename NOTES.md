@@ -16,3 +16,19 @@
 5. Data that will be overwritten sooner is asked for first, and no room is left unused while something could still be fetched.
 6. A packet that arrived intact is never forgotten, whatever order the reports come in.
 7. A scientist never sees or waives another team's products.
+
+## Other rules
+- The next pass is the earliest that hasn't started. With none scheduled, the resend list is a 404.
+- A resend list is drafted afresh on each call, and the service doesn't remember what was asked for. A packet stays wanted until it's reported as good.
+- Products with the same overwrite time go in the order that they were requested, and a product's packets go lowest first. The last product may be cut short to fit.
+- A usable product's missing packets are still asked for, until its owner waives them.
+- A product that's overwritten by the time that the pass starts is left off the list. It's still owed, and can't be cleared, until it's waived or a late report completes it.
+- A packet that's listed as both good and damaged counts as good.
+- Packets that match no product are kept, and count as soon as a product is recorded with them. Packets also still count for a product that's waived or cleared.
+- Two products can't share a packet, even after one is cleared.
+- A clearance is final: the product's waiver and recording can't change afterward.
+- Once a recorded product is waived, its packet numbers can't be corrected until the waiver is withdrawn. Its overwrite time can.
+- Waiving an observation that hasn't been recorded gives up all of it. If it's recorded anyway, it's ready to erase at once.
+- A report may name any pass, whatever its time or capacity. A pass that has reports can't be canceled.
+- An account's role and team never change. To move someone, revoke their token and add a new account.
+- Changes to products take turns across the whole service, so a report that touches thousands of products delays the others by seconds.

@@ -37,7 +37,6 @@ pub fn Packets.of(runs: [Run]) -> Packets {
   rising = runs.sorted_by(run => run.first)
   var merged = List<Run>()
   for at, run in rising {
-    invariant are_apart(merged)
     invariant every done in merged {
       every next in rising[at..] { done.first <= next.first }
     }
@@ -89,7 +88,6 @@ pub fn Packets.lowest(self, limit: Int) -> Packets {
         taken.push(Run { first: run.first, last: run.first + room - 1 })
       }
 
-      prove total_size(@runs) == total_size(@runs[..at]) + run.size() + total_size(@runs[at + 1..])
       return Packets { runs: taken }
     }
 
@@ -108,14 +106,8 @@ pub fn Packets.without(self, other: Packets) -> Packets {
   var kept = List<Run>(), passed = 0
   for at, run in @runs {
     invariant 0 <= passed <= holes.size and are_apart(kept)
-    invariant every i in at..@runs.size {
-      every j in 0..passed { holes[j].last < @runs[i].first }
-    }
 
-    invariant every i in at..@runs.size {
-      every done in kept { done.last + 1 < @runs[i].first }
-    }
-
+    // `kept` is the answer for the runs before this one.
     invariant every number: Int {
       covers(kept, number) == (covers(@runs[..at], number) and not covers(holes, number))
     }
@@ -163,8 +155,6 @@ proof fn count_below(runs: [Run], end: Int) {
   if runs.last() is some(top) {
     rest = runs[..runs.size - 1]
     count_below(rest, top.first)
-    prove range_list(0, top.first).count(number => covers(runs, number))
-      == range_list(0, top.first).count(number => covers(rest, number))
     prove range_list(top.first, top.last + 1).count(number => covers(runs, number)) == top.size()
     prove range_list(top.last + 1, end).count(number => covers(runs, number)) == 0
   }

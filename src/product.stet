@@ -55,7 +55,6 @@ pub fn Product.is_complete(self) -> Bool {
   claim result == (@recording is not none and every number: Int { not @lacks(number) })
 
   recording = @recording else return false
-  prove every number: Int { @lacks(number) == recording.missing.has(number) }
   recording.missing.is_empty()
 }
 

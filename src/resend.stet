@@ -50,12 +50,7 @@ pub fn draft(products: [Product], pass: Pass) -> List<Ask> {
     times_asked(wanted, id) <= products.count(product => product.id == id)
   }
 
-  queue = wanted.sorted_by(ask => ask.overwrite_at)
-  prove every id: Int {
-    times_asked(queue, id) <= products.count(product => product.id == id)
-  }
-
-  fit(queue, pass.capacity)
+  fit(wanted.sorted_by(ask => ask.overwrite_at), pass.capacity)
 }
 
 // Returns as much of the start of `wanted` as there's room for.

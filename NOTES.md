@@ -28,6 +28,7 @@
 - Two products can't share a packet, even after one is cleared.
 - A clearance is final: the product's waiver and recording can't change afterward.
 - Once a recorded product is waived, its packet numbers can't be corrected until the waiver is withdrawn. Its overwrite time can.
+- A waiver names the scientist who gave it. Waiving again changes nothing, even if a teammate does it.
 - Waiving an observation that hasn't been recorded gives up all of it. If it's recorded anyway, it's ready to erase at once.
 - A report may name any pass, whatever its time or capacity. A pass that has reports can't be canceled.
 - An account's role and team never change. To move someone, revoke their token and add a new account.

@@ -43,6 +43,18 @@ test "only the team that owns a product waives it" {
   })
 }
 
+test "a waiver names the scientist who gave it, until it's withdrawn" {
+  with_crew(crew => {
+    (id, teammate) = (crew.add_product(0, 9), add_scientist("bo", 1))
+    (ann_id, bo_id) = (2, 5)
+    expect crew.waive(id).int_at("waived_by") == ann_id
+    expect teammate.put("/products/{id}/waiver", "").int_at("waived_by") == ann_id
+
+    _ = crew.withdraw_waiver(id)
+    expect teammate.put("/products/{id}/waiver", "").int_at("waived_by") == bo_id
+  })
+}
+
 test "a waiver can be withdrawn until the product is cleared, and late packets still count" {
   with_crew(crew => {
     id = crew.add_product(0, 9)

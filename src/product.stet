@@ -23,6 +23,22 @@ pub type Product {
     @recording is some(recording) and (recording.missing.runs.is_empty() or @waived_by is not none)
   }
 
+  // A product never changes hands.
+  claim every method { @id == old @id and @team_id == old @team_id }
+
+  // A clearance is final. After it, all that can happen is that more packets come home.
+  claim every method {
+    if old @is_cleared {
+      @is_cleared and @waived_by == old @waived_by and @is_placed_like(old self)
+    }
+  }
+
+  claim every method {
+    every number: Int {
+      if old @is_cleared and @lacks(number) { (old self).lacks(number) }
+    }
+  }
+
 pub type Refusal = not_owner | not_recorded | still_owed | waived | cleared
 
 // Builds a product from its row, whose constraints say what this requires.
@@ -47,6 +63,15 @@ pub spec fn Product.lacks(self, number: Int) -> Bool {
   @recording is some(recording) and recording.missing.has(number)
 }
 
+spec fn Product.never_heard(self, number: Int) -> Bool {
+  @recording is some(recording) and recording.unheard.has(number)
+}
+
+spec fn Product.is_placed_like(self, other: Product) -> Bool {
+  @recording?.span == other.recording?.span
+    and @recording?.overwrite_at == other.recording?.overwrite_at
+}
+
 pub fn Product.missing_count(self) -> Int {
   if @recording is some(recording) { recording.missing.count() } else { 0 }
 }
@@ -65,12 +90,16 @@ pub fn Product.record(edit self, span: Run, overwrite_at: Moment, so_far: Heard)
     every number: Int {
       @includes(number) == (span.first <= number <= span.last)
         and @lacks(number) == (@includes(number) and not so_far.good.has(number))
+        and @never_heard(number) == (@lacks(number) and not so_far.damaged.has(number))
     }
   }
 
+  claim if succeeds { @recording?.overwrite_at == overwrite_at } else { self == old self }
   claim @waived_by == old @waived_by and @is_cleared == old @is_cleared
-  claim if not @is_cleared and @waived_by is none { succeeds }
-  claim if fails { self == old self }
+
+  // It's refused once it's cleared, or if it would move a waiver to other packets, and only then.
+  spec is_moved = old @recording is some(was) and was.span != span
+  claim fails == (@is_cleared or (@waived_by is not none and is_moved))
 
   if @is_cleared { fail Refusal.cleared }
 
@@ -85,9 +114,16 @@ pub fn Product.record(edit self, span: Run, overwrite_at: Moment, so_far: Heard)
 
 pub fn Product.receive(edit self, heard: Heard) {
   claim @waived_by == old @waived_by and @is_cleared == old @is_cleared
+  claim @is_placed_like(old self)
   claim every number: Int { @includes(number) == (old self).includes(number) }
   claim every number: Int {
     @lacks(number) == ((old self).lacks(number) and not heard.good.has(number))
+  }
+
+  claim every number: Int {
+    @never_heard(number)
+      == ((old self).never_heard(number)
+        and not (heard.good.has(number) or heard.damaged.has(number)))
   }
 
   // Progress moves by one for each packet that was missing and has now come intact, and by no more.
@@ -105,8 +141,10 @@ pub fn Product.receive(edit self, heard: Heard) {
 // Gives up whatever is still missing, or the whole observation if it hasn't been made.
 pub fn Product.waive(edit self, scientist_id: Int, team_id: Int) {
   claim succeeds == (team_id == @team_id and not @is_cleared)
-  claim if succeeds { @waived_by is not none } else { self == old self }
   claim @recording == old @recording and @is_cleared == old @is_cleared
+
+  // A waiver keeps the name of the scientist who first gave it.
+  claim if succeeds { @waived_by == ((old @waived_by) else scientist_id) } else { self == old self }
 
   if team_id != @team_id { fail Refusal.not_owner }
   if @is_cleared { fail Refusal.cleared }

@@ -68,14 +68,22 @@ pub fn Packets.count(self) -> Int {
   @runs.sum(run => run.size())
 }
 
+// Its packets are all in `whole`, and it skips none of those that are lower.
+pub spec fn Packets.is_start_of(self, whole: Packets) -> Bool {
+  every number: Int {
+    if @has(number) {
+      whole.has(number) and every lower: Int {
+        if lower < number and whole.has(lower) { @has(lower) }
+      }
+    }
+  }
+}
+
 // The `limit` lowest packets, or all of them if there are no more than that.
 pub fn Packets.lowest(self, limit: Int) -> Packets {
   require limit >= 0
   claim total_size(result.runs) == min(limit, total_size(@runs))
-  claim every number: Int {
-    if result.has(number) { @has(number) }
-  }
-
+  claim result.is_start_of(self)
   claim if total_size(@runs) <= limit { result == self }
 
   var room = limit

@@ -15,12 +15,13 @@ fn whole_ask(product: Product, pass: Pass) -> Ask? {
   Ask { product_id: product.id, overwrite_at: recording.overwrite_at, packets: recording.missing }
 }
 
-// Fills the pass, starting with what will be overwritten soonest. Products that tie keep their
-// order.
+// Fills the pass, starting with what will be overwritten soonest. Products that tie go in the
+// order that they were requested, which is that of their ids.
 pub fn draft(products: [Product], pass: Pass) -> List<Ask> {
   claim total(result) <= pass.capacity
 
-  // It asks only for packets that have never come intact, and that can and should be fetched.
+  // It asks only for packets that have never come intact, and that can and should be fetched. Of
+  // each product, it takes the lowest.
   claim every ask in result {
     any product in products {
       product.id == ask.product_id
@@ -29,14 +30,25 @@ pub fn draft(products: [Product], pass: Pass) -> List<Ask> {
         and every number: Int {
           if ask.packets.has(number) { product.lacks(number) }
         }
+        and product.recording is some(recording)
+        and ask.packets.is_start_of(recording.missing)
     }
   }
 
-  // A packet is left out only if the pass is full, of data that's overwritten no later than it is.
+  // The list is in order of urgency, and none of its items is empty.
+  claim every later in 0..result.size {
+    every earlier in 0..later {
+      is_due_by(result[earlier], result[later].overwrite_at, result[later].product_id)
+    }
+  }
+
+  claim every ask in result { ask.packets.runs.size > 0 }
+
+  // A packet is left out only if the pass is full, of data that's at least as urgent.
   claim every product in products {
     if can_fetch(product, pass) and product.recording is some(recording) {
       result.any(ask => ask.product_id == product.id and ask.packets == recording.missing)
-        or is_full_by(result, pass.capacity, recording.overwrite_at)
+        or is_full_by(result, pass.capacity, recording.overwrite_at, product.id)
     }
   }
 
@@ -50,7 +62,7 @@ pub fn draft(products: [Product], pass: Pass) -> List<Ask> {
     times_asked(wanted, id) <= products.count(product => product.id == id)
   }
 
-  fit(wanted.sorted_by(ask => ask.overwrite_at), pass.capacity)
+  fit(wanted.sorted_by(ask => (ask.overwrite_at, ask.product_id)), pass.capacity)
 }
 
 // Returns as much of the start of `wanted` as there's room for.
@@ -92,14 +104,18 @@ spec fn can_fetch(product: Product, pass: Pass) -> Bool {
     and pass.starts_at < recording.overwrite_at
 }
 
-spec fn is_full_by(asks: [Ask], capacity: Int, latest: Moment) -> Bool {
-  total(asks) == capacity and every ask in asks { ask.overwrite_at <= latest }
+// Whether `ask` is at least as urgent as a product with that overwrite time and id.
+spec fn is_due_by(ask: Ask, overwrite_at: Moment, id: Int) -> Bool {
+  ask.overwrite_at < overwrite_at or (ask.overwrite_at == overwrite_at and ask.product_id <= id)
+}
+
+spec fn is_full_by(asks: [Ask], capacity: Int, overwrite_at: Moment, id: Int) -> Bool {
+  total(asks) == capacity and every ask in asks { is_due_by(ask, overwrite_at, id) }
 }
 
 spec fn is_part_of(part: Ask, whole: Ask) -> Bool {
   part.product_id == whole.product_id
     and part.overwrite_at == whole.overwrite_at
-    and every number: Int {
-      if part.packets.has(number) { whole.packets.has(number) }
-    }
+    and part.packets.is_start_of(whole.packets)
+    and (part.packets.runs.size > 0 or whole.packets.runs.size == 0)
 }

@@ -26,6 +26,10 @@ test "the soonest to be overwritten goes first, and the last is cut to fit" {
   expect asked(products, 0).is_empty() and asked([], 10).is_empty()
 }
 
+test "products that tie go in the order that they were requested, however they're given" {
+  expect asked([aboard(3, 6), aboard(1, 6), aboard(2, 6)], 9) == [(10, 11), (14, 19), (20, 20)]
+}
+
 test "no room goes to what's waived, or gone by the time that the pass starts" {
   var waived = aboard(3, 6)
   waived.waive(2, 1)

@@ -18,7 +18,7 @@
 7. A scientist never sees or waives another team's products.
 
 ## Other rules
-- The next pass is the earliest that hasn't started. With none scheduled, the resend list is a 404.
+- The next pass is the earliest that hasn't started, and of two that start together, the one that was added first. With none scheduled, the resend list is a 404.
 - A resend list is drafted afresh on each call, and the service doesn't remember what was asked for. A packet stays wanted until it's reported as good.
 - Products with the same overwrite time go in the order that they were requested, and a product's packets go lowest first. The last product may be cut short to fit.
 - A usable product's missing packets are still asked for, until its owner waives them.

@@ -6,9 +6,9 @@ import server/db { Tx }
 import server/http
 import server/verbs { Verbs }
 import ./access { Overseer }
-import ./packets { Run }
+import ./packets { Run, total_size }
 import ./passes { Pass }
-import ./resend
+import ./resend { Ask }
 import ./store
 
 pub fn add_routes(edit router: http.Router<Text>) {
@@ -18,7 +18,28 @@ pub fn add_routes(edit router: http.Router<Text>) {
 data ResendList is Json { pass: Pass, packet_count: Int, items: List<Item> }
 data Item is Json { product_id: Int, overwrite_at: Moment, packet_count: Int, packets: List<Run> }
 
+spec fn Item.shows(self, ask: Ask) -> Bool {
+  @product_id == ask.product_id
+    and @overwrite_at == ask.overwrite_at
+    and @packets == ask.packets.runs
+    and @packet_count == total_size(@packets)
+}
+
 fn show_resend_list(overseer: Overseer, edit tx: Tx) -> ResendList {
+  // The reply is the draft for the pass that it names, item for item, with true counts.
+  claim if succeeds {
+    any resend.draft(_, drafted_for) returned asks {
+      result.pass == drafted_for
+        and result.items.size == asks.size
+        and every at, item in result.items { item.shows(asks[at]) }
+    }
+  }
+
+  claim if succeeds {
+    result.packet_count == result.items.sum(item => total_size(item.packets))
+      and result.packet_count <= result.pass.capacity
+  }
+
   pass = tx.one<Pass>(
     "select * from {access.passes()} where starts_at > now() order by starts_at, id limit 1"
   ) else fail error.new(404, "No pass is scheduled.", code: "no_next_pass")

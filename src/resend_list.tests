@@ -48,3 +48,37 @@ test "a pass that has started isn't the next, and scientists don't see the list"
     expect crew.planner.get("/resend-list").text_at("code") == "no_next_pass"
   })
 }
+
+test "of two passes that start together, the one that was added first is the next" {
+  with_crew(crew => {
+    _ = crew.add_product(0, 9)
+    (first, second) = (crew.add_pass("03-02", 3), crew.add_pass("03-02", 7))
+
+    // An update moves its row to the end of the table, which mustn't matter.
+    body = `{"starts_at":"2027-03-02T00:00:00Z","capacity":4}`
+    expect crew.planner.put("/passes/{first}", body).status() == 200
+    expect crew.planner.get("/resend-list").int_at("pass.id") == first
+    expect crew.resend_runs() == [(0, 3)]
+
+    _ = crew.planner.delete("/passes/{first}")
+    expect crew.planner.get("/resend-list").int_at("pass.id") == second
+  })
+}
+
+test "what came intact in any pass isn't asked for after a recording or a correction" {
+  with_crew(crew => {
+    // The passes weren't added in order of time, and aren't reported in either order.
+    passes = ["02-27", "02-25", "02-26"].map(date => crew.add_pass(date, 100))
+    _ = crew.add_pass("03-02", 100)
+    _ = crew.report(passes[2], [(0, 1), (10, 11)], damaged: [(2, 2)])
+    _ = crew.report(passes[0], [(4, 5), (12, 12)], damaged: [(0, 0), (3, 3)])
+    _ = crew.report(passes[1], [(8, 8), (14, 14)])
+
+    id = crew.add_product(0, 9)
+    expect crew.progress_of(id) == `{"total":10,"received":5,"missing":5,"damaged":2}`
+    expect crew.resend_runs() == [(2, 3), (6, 7), (9, 9)]
+
+    _ = crew.record(id, 1, 15)
+    expect crew.resend_runs() == [(2, 3), (6, 7), (9, 9), (13, 13), (15, 15)]
+  })
+}

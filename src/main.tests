@@ -1,159 +1,205 @@
-// Tests of the whole service, against a plain model that looks at one packet at a time.
+// Tests of the whole service, against the plain model in model.tests.
+import json { Json }
 import keys
-import server/scenarios { day, move_clock }
-import ./scene { Crew, request_product, test_keys, with_crew }
+import random
+import server/scenarios { Reply, TestClient, day, move_clock }
+import ./model { Action, Model, Outcome, Owed, ShownProduct, ShownRequest, Stretch, march }
+import ./scene { Crew, add_scientist, add_team, test_keys, with_crew }
 
 with scenarios
 with Keys, keys.KeyChecks = test_keys()
 
-// The world is small, so that actions often meet.
-type Slot = Int where 0 <= it < 3
-type Packet = Int where 0 <= it < 16
-type MarchDay = Int where 2 <= it <= 6
+// The scientists are in the order of `model.scientists`.
+data World { crew: Crew, scientists: List<TestClient> }
 
-type Action =
-  | record(Slot, Packet, Packet, MarchDay)
-  | good(Packet, Packet)
-  | damaged(Packet, Packet)
-  | waive(Slot)
-  | withdraw(Slot)
-  | clear(Slot)
-  | next_day
+data Observation is Json { name: Text, usable_percent: Int }
+
+fn with_world(scene: fn(World)) {
+  with_crew(crew => {
+    scientists = [crew.scientist, add_scientist("bo", 1), add_scientist("cy", add_team("Dust"))]
+    for request in model.requests {
+      observations = request.usable_percents.map(percent => Observation {
+        name: "Limb",
+        usable_percent: percent,
+      })
+
+      body = json.object().put("title", "Flyby").put("observations", observations).finish()
+      scientist = scientists[if request.team_id == 1 { 0 } else { 2 }]
+      expect scientist.post("/requests", body).int_at("id") == request.id
+    }
+
+    scene(World { crew, scientists: copy scientists })
+  })
+}
+
+fn ends(stretches: [Stretch]) -> List<(Int, Int)> {
+  stretches.map(stretch => (Int(stretch.first), stretch.last()))
+}
+
+fn pass_body(starts_on: Int, capacity: Int) -> Text {
+  json.object().put("starts_at", march(starts_on)).put("capacity", capacity).finish()
+}
+
+fn World.apply(self, action: Action) -> Outcome {
+  (crew, planner) = (@crew, @crew.planner)
+  reply = match action {
+    :record(id, packets, on) =>
+      crew.record(id, packets.first, packets.last(), "03-{on.zero_pad(2)}")
+    :report(pass_id, good, damaged) => crew.report(pass_id, ends(good), damaged: ends(damaged))
+    :waive(who, id) => @scientists[who].put("/products/{id}/waiver", "")
+    :withdraw(who, id) => @scientists[who].delete("/products/{id}/waiver")
+    :clear(id) => crew.clear(id)
+    :add_pass(on, capacity) => planner.post("/passes", pass_body(on, capacity))
+    :move_pass(id, on, capacity) => planner.put("/passes/{id}", pass_body(on, capacity))
+    :cancel_pass(id) => planner.delete("/passes/{id}")
+    :next_day => {
+      move_clock(day)
+      return :done
+    }
+  }
+
+  if reply.status() == 404 { return :not_found }
+  if reply.status() == 409 { return :refused(reply.text_at("code")) }
+  if action is :report(_, _, _) {
+    expect reply.status() == 201
+    return :counted(json.decode<model.Counts>(reply.body))
+  }
+
+  expect reply.status() == match action {
+    :add_pass(_, _) => 201
+    :cancel_pass(_) => 204
+    else => 200
+  }
+
+  :done
+}
+
+fn items<T: Json + Owned>(reply: Reply) -> List<T> { json.decode<List<T>>(reply.json_at("items")) }
+
+// `client` should see all that there is of these teams, and nothing of the others.
+fn expect_view(client: TestClient, teams: [Int], expected: Model) {
+  expect items<ShownProduct>(client.get("/products"))
+    == expected.shown_products().filter(product => teams.has(product.team_id))
+  expect items<ShownRequest>(client.get("/requests"))
+    == model.requests
+      .filter(request => teams.has(request.team_id))
+      .map(request => expected.shown_request(request))
+  expect items<Owed>(client.get("/owed")) == teams.map(team_id => expected.owed(team_id))
+}
+
+fn read_resend_list(reply: Reply) -> model.ResendList? {
+  if reply.status() == 404 { return none }
+  var packets = List<(Int, Int)>()
+  for item in json.parse(reply.body).at("items").items() {
+    before = packets.size
+    for run in item.at("packets").decode<List<model.Ends>>() {
+      for packet in run.first..=run.last { packets.push((item.at("product_id").int(), packet)) }
+    }
+
+    expect item.at("packet_count").int() == packets.size - before > 0
+  }
+
+  expect reply.int_at("packet_count") == packets.size
+  model.ResendList { pass_id: reply.int_at("pass.id"), packets }
+}
+
+fn World.expect_agreement(self, expected: Model) {
+  planner = @crew.planner
+  expect_view(planner, [1, 2], expected)
+  expect_view(@scientists[2], [2], expected)
+  expect read_resend_list(planner.get("/resend-list")) == expected.resend_list()
+  expect items<ShownProduct>(planner.get("/products?is_owed=true")) == expected.owed_products()
+  expect items<ShownProduct>(planner.get("/products?erasure=ready"))
+    == expected.shown_products().filter(product => product.erasure == "ready")
+}
+
+fn play(actions: [Action]) {
+  with_world(world => {
+    var expected = Model.new()
+    for action in actions {
+      expect world.apply(action) == expected.apply(action)
+      world.expect_agreement(expected)
+    }
+  })
+}
 
 type Actions = List<Action> where it.size <= 12
 
-data ModelProduct {
-  packets: List<Int> = [],  // Empty until it's recorded.
-  overwrite_day: Int = 0,
-  is_waived: Bool = false,
-  is_cleared: Bool = false,
-}
-
-// A pass starts at each midnight.
-data Model {
-  products: List<ModelProduct>,
-  good: Set<Int> = Set(),
-  damaged: Set<Int> = Set(),
-  today: Int = 1,
-}
-
-const capacity = 5
-const usable_percent = 60
-
-fn between(a: Int, b: Int) -> List<Int> { List.filled_by((a - b).abs() + 1, i => min(a, b) + i) }
-
-fn Model.missing(self, product: ModelProduct) -> List<Int> {
-  product.packets.filter(packet => not @good.has(packet))
-}
-
-fn Model.may_erase(self, product: ModelProduct) -> Bool {
-  not product.packets.is_empty() and (product.is_waived or @missing(product).is_empty())
-}
-
-// Returns whether the action is allowed.
-fn Model.apply(edit self, action: Action) -> Bool {
-  match action {
-    :record(slot, a, b, overwrite_day) => {
-      (was, packets) = (@products[slot], between(a, b))
-      for other_slot, other in @products {
-        if other_slot != slot and other.packets.any(packet => packets.has(packet)) { return false }
-      }
-
-      is_moved = not was.packets.is_empty() and was.packets != packets
-      if was.is_cleared or (was.is_waived and is_moved) { return false }
-      @products[slot] = ModelProduct { packets, overwrite_day, is_waived: was.is_waived }
-    }
-    :good(a, b) => @good.extend(between(a, b))
-    :damaged(a, b) => @damaged.extend(between(a, b))
-    :waive(slot) | :withdraw(slot) => {
-      if @products[slot].is_cleared { return false }
-      @products[slot].is_waived = action is :waive(_)
-    }
-    :clear(slot) => {
-      if not @may_erase(@products[slot]) { return false }
-      @products[slot].is_cleared = true
-    }
-    :next_day => @today += 1
-  }
-
-  true
-}
-
-fn Model.resend_list(self) -> List<Int> {
-  wanted = @products.filter(product => not product.is_waived and product.overwrite_day > @today + 1)
-  copy wanted
-    .sorted_by(product => product.overwrite_day)
-    .flat_map(product => @missing(product))
-    .first_items(capacity)
-}
-
-fn march(day_of_month: Int) -> Text { "03-{day_of_month.zero_pad(2)}" }
-
-// Returns whether the server allowed the action.
-fn Crew.apply(self, action: Action, today: Int) -> Bool {
-  reply = match action {
-    :record(slot, a, b, overwrite_day) =>
-      @record(slot + 1, min(a, b), max(a, b), march(overwrite_day))
-    :good(a, b) => @report(1, [(min(a, b), max(a, b))])
-    :damaged(a, b) => @report(1, [], damaged: [(min(a, b), max(a, b))])
-    :waive(slot) => @waive(slot + 1)
-    :withdraw(slot) => @withdraw_waiver(slot + 1)
-    :clear(slot) => @clear(slot + 1)
-    :next_day => {
-      move_clock(day)
-      _ = @add_pass(march(today + 2), capacity)
-      return true
-    }
-  }
-
-  expect reply.status() is 200 | 201 | 409
-  reply.status() != 409
-}
-
-fn expect_agreement(crew: Crew, model: Model) {
-  shown = crew.planner.get("/products")
-  for slot, product in model.products {
-    (item, missing) = ("items.{slot}", model.missing(product))
-    erasure = if product.is_cleared {
-      "cleared"
-    } else if model.may_erase(product) {
-      "ready"
-    } else {
-      "blocked"
-    }
-
-    expect shown.text_at("{item}.erasure") == erasure
-    if product.packets.is_empty() { continue }
-
-    received = product.packets.size - missing.size
-    is_usable = received * 100 >= product.packets.size * usable_percent
-    expect shown.int_at("{item}.progress.received") == received
-    expect shown.int_at("{item}.progress.damaged") == missing.count(n => model.damaged.has(n))
-    expect shown.json_at("{item}.is_usable") == "{is_usable}"
-  }
-
-  owed = crew.planner.get("/owed")
-  expect owed.int_at("items.0.packets_aboard") + owed.int_at("items.0.packets_overwritten")
-    == model.products.sum(product => if product.is_waived {
-      0
-    } else {
-      model.missing(product).size
-    })
-
-  expect crew.resend_runs().flat_map(((first, last)) => between(first, last)) == model.resend_list()
-}
-
-test "the service agrees with the model after each action" (days: [MarchDay; 2], actions: Actions) {
+test "the service agrees with the model after each action" (
+  days: [model.MarchDay; 2],
+  capacity: model.Capacity,
+  actions: Actions,
+) {
   set_time_limit(5m)
-  with_crew(crew => {
-    var model = Model { products: List.filled(3, ModelProduct {}) }
-    for _ in model.products { _ = request_product(crew.scientist, usable_percent) }
-    _ = crew.add_pass(march(2), capacity)
+  start: List<Action> = [
+    :add_pass(1, 0),
+    :add_pass(2, capacity),
+    :record(1, Stretch { first: 0, length: 4 }, days[0]),
+    :record(3, Stretch { first: 5, length: 5 }, days[1]),
+  ]
 
-    start: List<Action> = [:record(0, 0, 3, days[0]), :record(1, 5, 9, days[1])]
-    for action in start + actions {
-      expect crew.apply(action, model.today) == model.apply(action)
-      expect_agreement(crew, model)
-    }
+  play(start + actions)
+}
+
+// ## Long missions
+// A generated list is too short to complete, correct and clear several products across passes.
+
+fn draw_stretches(edit rng: random.Rng, most: Int) -> List<Stretch> {
+  List.filled_by(rng.below(most + 1), _ => Stretch {
+    first: rng.below(24),
+    length: 1 + rng.below(3),
   })
+}
+
+fn draw_action(edit rng: random.Rng) -> Action {
+  (id, pass_id, who) = (1 + rng.below(5), 1 + rng.below(5), rng.below(3))
+  (starts_on, capacity) = (1 + rng.below(5), rng.below(13))
+
+  // Each product stays near packets of its own, so that most recordings are accepted.
+  packets = Stretch { first: (5 - id) * 5 + rng.below(3), length: 1 + rng.below(6) }
+  match rng.below(24) {
+    0..=5 => :record(id, packets, 3 + rng.below(5))
+    6..=11 => :report(pass_id, draw_stretches(edit rng, 2), draw_stretches(edit rng, 2))
+    12..=14 => :waive(who, id)
+    15..=17 => :withdraw(who, id)
+    18..=19 => :clear(id)
+    20 => :add_pass(starts_on, capacity)
+    21 => :move_pass(pass_id, starts_on, capacity)
+    22 => :cancel_pass(pass_id)
+    else => :next_day
+  }
+}
+
+fn mission(seed: Int) -> List<Action> {
+  var rng = random.new(u64(seed))
+  passes: List<Action> = List.filled_by(4, _ => :add_pass(2 + rng.below(4), rng.below(13)))
+  passes + List.filled_by(80, _ => draw_action(edit rng))
+}
+
+const mission_count = 8
+
+test "the service agrees with the model all through a long mission" {
+  set_time_limit(5m)
+  play(mission(each(0..mission_count)))
+}
+
+// Otherwise a change to `draw_action` could leave the test above with little to compare.
+test "the long missions reach each status and each refusal" {
+  var seen = Set<Text>()
+  for seed in 0..mission_count {
+    var state = Model.new()
+    for action in mission(seed) {
+      if state.apply(action) is :refused(code) { seen.add("refused as {code}") }
+      for product in state.shown_products() { seen.extend([product.status, product.erasure]) }
+      for request in model.requests { seen.add(state.shown_request(request).status) }
+    }
+  }
+
+  expect seen.keys().sorted().join(", ")
+    == [
+      "blocked, cleared, complete, filled, incomplete, open, overwritten, ready",
+      "refused as cleared, refused as has_reports, refused as not_recorded",
+      "refused as packets_taken, refused as still_owed, refused as waived",
+      "requested, short, waived",
+    ].join(", ")
 }

@@ -1,0 +1,287 @@
+// A plain model of the service, written from NOTES.md and README.md. It keeps everything that was
+// reported, works each answer out afresh one packet at a time, and shares no code with the service.
+import json { Json }
+
+// ## The world
+// It's small, so that actions often meet. Two teams have made three requests, for five products.
+
+pub type ProductId = Int where 1 <= it <= 5
+pub type PassId = Int where 1 <= it <= 5
+pub type Who = Int where 0 <= it < 3  // A position in `scientists`.
+pub type MarchDay = Int where 1 <= it <= 9
+pub type Capacity = Int where 0 <= it <= 16
+pub type Packet = Int where 0 <= it < 24
+pub type Length = Int where 1 <= it <= 6
+
+pub data Stretch { first: Packet, length: Length }
+pub type Stretches = List<Stretch> where it.size <= 3
+
+pub fn Stretch.last(self) -> Int { @first + @length - 1 }
+
+pub type Action =
+  | record(ProductId, Stretch, MarchDay)
+  | report(PassId, Stretches, Stretches)  // Good, and then damaged.
+  | waive(Who, ProductId)
+  | withdraw(Who, ProductId)
+  | clear(ProductId)
+  | add_pass(MarchDay, Capacity)
+  | move_pass(PassId, MarchDay, Capacity)
+  | cancel_pass(PassId)
+  | next_day
+
+data Scientist { id: Int, team_id: Int }
+
+const scientists = [
+  Scientist { id: 2, team_id: 1 },
+  Scientist { id: 5, team_id: 1 },
+  Scientist { id: 6, team_id: 2 },
+]
+
+pub data Request { id: Int, team_id: Int, usable_percents: List<Int> }
+
+pub const requests: List<Request> = [
+  Request { id: 1, team_id: 1, usable_percents: [60, 100] },
+  Request { id: 2, team_id: 2, usable_percents: [50, 1] },
+  Request { id: 3, team_id: 1, usable_percents: [67] },
+]
+
+data Product {
+  id: Int,
+  request_id: Int,
+  team_id: Int,
+  usable_percent: Int,
+  packets: List<Int> = [],  // Empty until it's recorded.
+  overwrite_day: Int = 0,
+  waived_by: Int? = none,
+  is_cleared: Bool = false,
+}
+
+data Pass { id: Int, day: Int, capacity: Int, has_reports: Bool = false }
+
+// Passes start, and products are overwritten, at midnight. It's always later in the day than that.
+pub type Model {
+  products: List<Product> = [],
+  passes: List<Pass> = [],
+  passes_added: Int = 0,
+  good: Set<Int> = Set(),
+  damaged: Set<Int> = Set(),
+  today: Int = 1,
+}
+
+pub fn Model.new() -> Model {
+  var products = List<Product>()
+  for request in requests {
+    for usable_percent in request.usable_percents {
+      (id, team_id) = (products.size + 1, request.team_id)
+      products.push(Product { id, request_id: request.id, team_id, usable_percent })
+    }
+  }
+
+  Model { products }
+}
+
+pub fn march(day: Int) -> Text { "2027-03-{day.zero_pad(2)}T00:00:00.000Z" }
+
+fn packets_in(stretches: [Stretch]) -> List<Int> {
+  Set.of(stretches.flat_map(each => List.filled_by(each.length, at => each.first + at))).keys()
+}
+
+fn Model.missing(self, product: Product) -> List<Int> {
+  product.packets.filter(packet => not @good.has(packet))
+}
+
+// ## Actions
+
+pub type Outcome = done | counted(Counts) | not_found | refused(Text)
+
+pub data Counts is Json {
+  new_packets: Int,
+  duplicate_packets: Int,
+  unmatched_packets: Int,
+  damaged_packets: Int,
+}
+
+pub fn Model.apply(edit self, action: Action) -> Outcome {
+  match action {
+    :record(id, stretch, day) => return @record(id, packets_in([stretch]), day)
+    :report(id, good, damaged) => {
+      edit pass = @passes.first_where(each => each.id == id) else return :not_found
+      pass.has_reports = true
+      return :counted(@hear(packets_in(good), packets_in(damaged)))
+    }
+    :waive(who, id) | :withdraw(who, id) => {
+      edit product = @products[id - 1]
+      if product.team_id != scientists[who].team_id { return :not_found }
+      if product.is_cleared { return :refused("cleared") }
+      if action is :withdraw(_, _) {
+        product.waived_by = none
+      } else if product.waived_by is none {
+        product.waived_by = scientists[who].id
+      }
+    }
+    :clear(id) => {
+      if @products[id - 1].packets.is_empty() { return :refused("not_recorded") }
+      if @is_owed(@products[id - 1]) { return :refused("still_owed") }
+      @products[id - 1].is_cleared = true
+    }
+    :add_pass(day, capacity) => {
+      @passes_added += 1
+      @passes.push(Pass { id: @passes_added, day, capacity })
+    }
+    :move_pass(id, day, capacity) => {
+      edit pass = @passes.first_where(each => each.id == id) else return :not_found
+      pass = Pass { ..pass, day, capacity }
+    }
+    :cancel_pass(id) => {
+      at = @passes.find_where(each => each.id == id) else return :not_found
+      if @passes[at].has_reports { return :refused("has_reports") }
+      @passes.remove(at)
+    }
+    :next_day => @today += 1
+  }
+
+  :done
+}
+
+fn Model.record(edit self, id: Int, packets: List<Int>, overwrite_day: Int) -> Outcome {
+  if @products.any(other => other.id != id and other.packets.any(packet => packets.has(packet))) {
+    return :refused("packets_taken")
+  }
+
+  edit product = @products[id - 1]
+  if product.is_cleared { return :refused("cleared") }
+  is_moved = not product.packets.is_empty() and product.packets != packets
+  if is_moved and product.waived_by is not none { return :refused("waived") }
+  product = Product { ..product, packets, overwrite_day }
+  :done
+}
+
+fn Model.hear(edit self, good: [Int], damaged: [Int]) -> Counts {
+  matched = good.filter(packet => @products.any(product => product.packets.has(packet)))
+  counts = Counts {
+    new_packets: matched.count(packet => not @good.has(packet)),
+    duplicate_packets: matched.count(packet => @good.has(packet)),
+    unmatched_packets: good.count(packet => not matched.has(packet)),
+    damaged_packets: damaged.count(packet => not good.has(packet)),
+  }
+
+  @good.extend(good)
+  @damaged.extend(damaged)
+  counts
+}
+
+// ## What the service should show
+// A reply is read into one of these records, and compared whole.
+
+pub data Ends is Json { first: Int, last: Int }
+pub data Progress is Json { total: Int, received: Int, missing: Int, damaged: Int }
+
+pub data ShownProduct is Json {
+  id: Int,
+  request_id: Int,
+  team_id: Int,
+  status: Text,
+  is_usable: Bool,
+  usable_percent: Int,
+  packets: Ends?,
+  overwrite_at: Text?,
+  progress: Progress?,
+  waived_by: Int?,
+  erasure: Text,
+}
+
+fn Model.status(self, product: Product) -> Text {
+  is_recorded = not product.packets.is_empty()
+  if is_recorded and @missing(product).is_empty() { return "complete" }
+  if product.waived_by is not none { return "waived" }
+  if not is_recorded { return "requested" }
+  if product.overwrite_day <= @today { "overwritten" } else { "incomplete" }
+}
+
+fn Model.is_owed(self, product: Product) -> Bool {
+  @status(product) != "complete" and product.waived_by is none
+}
+
+fn Model.erasure(self, product: Product) -> Text {
+  if product.is_cleared { return "cleared" }
+  if product.packets.is_empty() or @is_owed(product) { "blocked" } else { "ready" }
+}
+
+fn Model.show(self, product: Product) -> ShownProduct {
+  (total, missing) = (product.packets.size, @missing(product))
+  received = product.packets.count(packet => @good.has(packet))
+  damaged = missing.count(packet => @damaged.has(packet))
+  span = product.packets.first().map(first => Ends { first, last: first + total - 1 })
+  ShownProduct {
+    id: product.id,
+    request_id: product.request_id,
+    team_id: product.team_id,
+    status: @status(product),
+    is_usable: total > 0 and received * 100 / total >= product.usable_percent,
+    usable_percent: product.usable_percent,
+    packets: span,
+    overwrite_at: span.map(_ => march(product.overwrite_day)),
+    progress: span.map(_ => Progress { total, received, missing: missing.size, damaged }),
+    waived_by: product.waived_by,
+    erasure: @erasure(product),
+  }
+}
+
+pub fn Model.shown_products(self) -> List<ShownProduct> { @products.map(each => @show(each)) }
+
+pub fn Model.owed_products(self) -> List<ShownProduct> {
+  @products.filter(each => @is_owed(each)).map(each => @show(each))
+}
+
+pub data ShownRequest is Json { id: Int, team_id: Int, status: Text, products: List<ShownProduct> }
+
+pub fn Model.shown_request(self, request: Request) -> ShownRequest {
+  products = @shown_products().filter(product => product.request_id == request.id)
+  status = if @owed_products().any(product => product.request_id == request.id) {
+    "open"
+  } else if products.any(product => not product.is_usable) {
+    "short"
+  } else {
+    "filled"
+  }
+
+  ShownRequest { id: request.id, team_id: request.team_id, status, products }
+}
+
+pub data Owed is Json {
+  team_id: Int,
+  requested_products: Int,
+  incomplete_products: Int,
+  overwritten_products: Int,
+  packets_aboard: Int,
+  packets_overwritten: Int,
+  next_overwrite_at: Text?,
+}
+
+pub fn Model.owed(self, team_id: Int) -> Owed {
+  own = @products.filter(product => product.team_id == team_id)
+  aboard = own.filter(product => @status(product) == "incomplete")
+  overwritten = own.filter(product => @status(product) == "overwritten")
+  Owed {
+    team_id,
+    requested_products: own.count(product => @status(product) == "requested"),
+    incomplete_products: aboard.size,
+    overwritten_products: overwritten.size,
+    packets_aboard: aboard.sum(product => @missing(product).size),
+    packets_overwritten: overwritten.sum(product => @missing(product).size),
+    next_overwrite_at: aboard.map(product => product.overwrite_day).min().map(day => march(day)),
+  }
+}
+
+// Each of `packets` is a product's id and a packet's number.
+pub data ResendList { pass_id: Int, packets: List<(Int, Int)> }
+
+pub fn Model.resend_list(self) -> ResendList? {
+  pass = try @passes.filter(each => each.day > @today).min_by(each => (each.day, each.id))
+  wanted = @products
+    .filter(product => product.waived_by is none and product.overwrite_day > pass.day)
+    .sorted_by(product => (product.overwrite_day, product.id))
+    .flat_map(product => @missing(product).map(packet => (product.id, packet)))
+
+  ResendList { pass_id: pass.id, packets: copy wanted.first_items(pass.capacity) }
+}

@@ -1,5 +1,6 @@
 // The tables, and the rules that the database itself keeps.
 import server/db
+import server/db_rules
 import server/idempotency_sql
 
 pub type Migrations {}
@@ -135,5 +136,28 @@ pub Migrations is db.Schema {
         create index product_owed_by_team on product (team_id, id) where is_owed
         """,
     ),
+
+    // Data is erased on the word of these rows, so no later write can take that word back.
+    db_rules.on_update(
+      "clearance_is_final",
+      "product",
+      """
+        not old.is_cleared or (new.is_cleared
+          and new.waived_by is not distinct from old.waived_by
+          and new.span = old.span
+          and new.overwrite_at = old.overwrite_at)
+        """,
+    ),
+    db_rules.on_update(
+      "waiver_stays_as_given",
+      "product",
+      """
+        old.waived_by is null or new.waived_by is null
+          or (new.waived_by = old.waived_by and (old.span is null or new.span = old.span))
+        """,
+    ),
+    db_rules.on_delete("product_is_kept", "product", "false"),
+    db_rules.on_update("report_is_final", "report", "false"),
+    db_rules.on_delete("report_is_kept", "report", "false"),
   ]
 }

@@ -159,5 +159,89 @@ pub Migrations is db.Schema {
     db_rules.on_delete("product_is_kept", "product", "false"),
     db_rules.on_update("report_is_final", "report", "false"),
     db_rules.on_delete("report_is_kept", "report", "false"),
+
+    // These two keep a product's `missing` equal to its packets less all that's been reported good,
+    // and `missing_count` equal to its size. Each is checked at the commit, and takes the turn in
+    // case the writer didn't. They aren't db_rules, which would copy the arrays into JSON at each
+    // write, and so take seconds over a large product. They raise codes of their own, which are
+    // logged and give a 500, since a check_violation would blame the caller with a 400.
+    db.step(
+      "check_missing_when_a_product_changes",
+      """
+        -- `ends` has the first and the last number of each run.
+        create function packet_set(ends bigint[]) returns int8multirange
+        language plpgsql immutable strict as $$ begin
+          return (
+            select coalesce(range_agg(int8range(low, high, '[]')), int8multirange())
+            from (select unnest(ends) as low, unnest(ends[2:]) as high,
+              generate_subscripts(ends, 1) as at) as neighbors
+            where at % 2 = 1);
+        end $$;
+
+        create function check_missing() returns trigger language plpgsql set jit = off as $$
+        declare
+          saved int8multirange := packet_set(new.missing);
+          was int8multirange;
+        begin
+          if new.missing_count <> (
+            select coalesce(sum(upper(run) - lower(run)), 0) from unnest(saved) as run
+          ) then
+            raise 'product % has the wrong missing_count', new.id using errcode = 'P0101';
+          end if;
+
+          -- A report may change thousands of products. One that has only lost packets which the
+          -- latest report lists is accepted without reading the earlier reports. That it lost all
+          -- of those is for check_report, below.
+          if new.span = old.span then
+            was := packet_set(old.missing);
+            if saved <@ was
+              and was - saved <@ (select good from report order by id desc limit 1)
+            then
+              return null;
+            end if;
+          end if;
+
+          perform from turn for update;
+          if new.span is null or saved <> multirange(new.span) - (
+            select coalesce(range_agg(run), int8multirange())
+            from report, unnest(good * multirange(new.span)) as run where good && new.span
+          ) then
+            raise 'product % disagrees with the reports', new.id using errcode = 'P0102';
+          end if;
+          return null;
+        end $$;
+
+        create constraint trigger check_missing_on_insert after insert on product
+        initially deferred for each row when (new.span is not null) execute function check_missing();
+        create constraint trigger check_missing_on_update after update on product
+        initially deferred for each row
+        when ((new.span, new.missing_count, new.missing)
+          is distinct from (old.span, old.missing_count, old.missing))
+        execute function check_missing()
+        """,
+    ),
+    db.step(
+      "check_missing_when_a_report_is_added",
+      """
+        create function check_report() returns trigger language plpgsql set jit = off as $$
+        declare
+          -- Adding nothing unpacks the stored value once, and not once for each run below.
+          good int8multirange := new.good + int8multirange();
+        begin
+          perform from turn for update;
+          if exists (
+            select from product, unnest(packet_set(missing)) as run
+            where missing_count > 0 and good && run and id = any(array(
+              select id from unnest(good) as listed join product on span && listed))
+          ) then
+            raise 'report % leaves a good packet missing', new.id using errcode = 'P0103';
+          end if;
+          return null;
+        end $$;
+
+        create constraint trigger check_report after insert on report
+        initially deferred for each row execute function check_report()
+        """,
+    ),
   ]
 }

@@ -1,6 +1,7 @@
 // No route should be able to break the database's own rules, so these send it plain statements.
 import keys
 import sql
+import tasks
 import server/scenarios
 import server/test_db
 import ./scene { add_scientist, request_product, test_keys, with_crew }
@@ -8,10 +9,13 @@ import ./scene { add_scientist, request_product, test_keys, with_crew }
 with scenarios
 with Keys, keys.KeyChecks = test_keys()
 
-// Returns the name of the rule that refused it, any other complaint, or "saved".
+// Returns the name or the code of the rule that refused it, or "saved".
 fn send(statement: sql.Statement) -> Text {
   with db.Pool = db.new_pool(), db.Db = test_db.of_scene() {
-    _ = db.execute(statement) catch e { return "{e.detail()}".trim_prefix("it broke the rule ") }
+    _ = db.execute(statement) catch e {
+      expect e.status == 500
+      return "{e.detail()}".strip_prefix("it broke the rule ") else "{e.code}"
+    }
   }
 
   "saved"
@@ -60,5 +64,87 @@ test "the database lets no report be changed or taken back" {
     _ = crew.report(crew.add_pass("03-01", 100), [(0, 9)])
     expect send("update report set good = damaged") == "report_is_final"
     expect send("delete from report") == "report_is_kept"
+  })
+}
+
+// The codes that the triggers raise.
+const wrong_count: Str = "P0101"
+const wrong_packets: Str = "P0102"
+const left_missing: Str = "P0103"
+
+fn set_missing(ends: [Int], count: Int) -> Text {
+  send("update product set missing = {ends}::bigint[], missing_count = {count}, unheard_count = 0")
+}
+
+test "the database keeps what's missing equal to a product's packets less the good ones" {
+  with_crew(crew => {
+    _ = crew.add_product(0, 9)
+    _ = crew.report(crew.add_pass("02-27", 100), [(0, 1)])
+    _ = crew.report(crew.add_pass("02-28", 100), [(5, 5)], damaged: [(9, 9)])
+
+    expect set_missing([1, 4, 6, 9], 8) == wrong_packets  // It forgets an earlier report,
+    expect set_missing([2, 9], 8) == wrong_packets        // or the latest.
+
+    // It takes a damaged packet for a good one,
+    expect set_missing([2, 4, 6, 8], 6) == wrong_packets
+    expect set_missing([], 0) == wrong_packets  // or all of them.
+
+    // The count is right, but not the packets.
+    expect set_missing([2, 4, 7, 10], 7) == wrong_packets
+    expect send("update product set last_packet = 10") == wrong_packets
+    expect send("""
+      update product set first_packet = null, last_packet = null, overwrite_at = null,
+        missing = null, unheard = null, missing_count = null, unheard_count = null
+      """)
+      == wrong_packets
+    expect send("""
+      insert into product (request_id, team_id, name, usable_percent, first_packet, last_packet,
+        overwrite_at, missing, unheard, missing_count, unheard_count)
+      values (1, 1, 'Plume', 100, 20, 29, now(), array[20, 20], array[20, 20], 1, 1)
+      """)
+      == wrong_packets
+
+    for count in [0, 6, 8] { expect set_missing([2, 4, 6, 9], count) == wrong_count }
+
+    expect set_missing([2, 4, 6, 9, 9, 9], 8) == wrong_count
+    expect set_missing([2, 4, 6, 7, 8, 9], 7) == "saved"
+  })
+}
+
+// Unlike the route, this changes no product, and doesn't take the turn.
+fn add_bare_report(first: Int, last: Int) -> Text {
+  send("""
+    insert into report (pass_id, operator_id, new_packets, duplicate_packets, unmatched_packets,
+      damaged_packets, good, damaged)
+    values (1, 3, 0, 0, 0, 0, int8multirange(int8range({first}, {last}, '[]')), int8multirange())
+    """)
+}
+
+test "the database refuses a report that leaves one of its good packets missing" {
+  with_crew(crew => {
+    _ = (crew.add_product(10, 19), crew.waive(crew.add_product(30, 39)))
+    _ = crew.report(crew.add_pass("03-01", 100), [(12, 17)])
+    for (first, last) in [(0, 10), (11, 17), (12, 18), (19, 29), (39, 50)] {
+      expect add_bare_report(first, last) == left_missing
+    }
+
+    for (first, last) in [(0, 9), (12, 17), (20, 29)] {
+      expect add_bare_report(first, last) == "saved"
+    }
+  })
+}
+
+test "a report and a recording that both skip the turn can't miss each other" {
+  with_crew(crew => {
+    _ = (request_product(crew.scientist), crew.add_pass("03-01", 100))
+    outcomes = simulate(only: [], () => tasks.map_index(2, i => {
+      if i == 0 { return add_bare_report(0, 4) }
+      send("""
+        update product set first_packet = 0, last_packet = 9, overwrite_at = now(),
+          missing = array[0, 9], unheard = array[0, 9], missing_count = 10, unheard_count = 10
+        """)
+    }))
+
+    expect outcomes == ["saved", wrong_packets] or outcomes == [left_missing, "saved"]
   })
 }

@@ -8,3 +8,6 @@ limits src/main.stet
   // One file says which rows a statement can reach.
   only src/access may use server/tables
   nobody may use db.unchecked
+
+  // Any other module could make up a product, and so get around its methods' claims.
+  only src/store may use src/product.Product.restored

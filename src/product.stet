@@ -67,7 +67,7 @@ spec fn Product.never_heard(self, number: Int) -> Bool {
   @recording is some(recording) and recording.unheard.has(number)
 }
 
-spec fn Product.is_placed_like(self, other: Product) -> Bool {
+pub spec fn Product.is_placed_like(self, other: Product) -> Bool {
   @recording?.span == other.recording?.span
     and @recording?.overwrite_at == other.recording?.overwrite_at
 }

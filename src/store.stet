@@ -97,14 +97,42 @@ fn columns_of(recording: Recording) -> RecordingColumns {
 }
 
 fn to_ends(set: Packets) -> List<Number> {
+  claim are_ends_of(result, set.runs)
+
   var ends = List<Number>()
-  for run in set.runs { ends.extend([run.first, run.last]) }
+  for at, run in set.runs {
+    invariant are_ends_of(ends, set.runs[..at])
+
+    ends.extend([run.first, run.last])
+  }
+
   ends
 }
 
 fn from_ends(ends: [Number]) -> Packets {
+  claim every number: Int {
+    result.has(number) == any at in 0..ends.size / 2 { ends[2 * at] <= number <= ends[2 * at + 1] }
+  }
+
   Packets.of(List.filled_by(ends.size / 2, at => Run {
     first: ends[2 * at],
     last: ends[2 * at + 1],
   }))
+}
+
+spec fn are_ends_of(ends: [Number], runs: [Run]) -> Bool {
+  ends.size == 2 * runs.size
+    and every at, run in runs { ends[2 * at] == run.first and ends[2 * at + 1] == run.last }
+}
+
+// Turning a product into its row and back changes nothing that a decision reads.
+pub proof fn reads_back(saved: Product) {
+  claim if stored(saved) returns row and row.load() returns loaded {
+    loaded.id == saved.id
+      and loaded.team_id == saved.team_id
+      and loaded.waived_by == saved.waived_by
+      and loaded.is_cleared == saved.is_cleared
+      and loaded.is_placed_like(saved)
+      and every number: Int { loaded.lacks(number) == saved.lacks(number) }
+  }
 }

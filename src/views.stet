@@ -72,6 +72,21 @@ fn Summary.status(self) -> Status {
 }
 
 fn Summary.view(self) -> ProductView {
+  // Nobody is told that they have more than has come home.
+  claim (result.status is :complete) == (@missing_count == 0)
+  claim if @first_packet is some(first)
+      and @last_packet is some(last)
+      and @missing_count is some(missing)
+      and @unheard_count is not none {
+    result.progress is some(shown)
+      and shown.total == last - first + 1
+      and shown.missing == missing
+      and shown.received == shown.total - missing
+      and result.is_usable == (shown.received * 100 >= shown.total * @usable_percent)
+  } else {
+    result.progress is none and not result.is_usable
+  }
+
   ProductView {
     id: @id,
     request_id: @request_id,

@@ -3,7 +3,10 @@ import server/access_test { Customer }
 import server/db
 import server/scenarios
 import server/test_db
-import ./scene { Crew, add_scientist, add_team, add_worker, admin, test_keys, with_server }
+import server/two_worlds
+import ./scene {
+  Crew, add_scientist, add_team, add_worker, admin, request_product, test_keys, with_server,
+}
 
 with scenarios
 with Keys, keys.KeyChecks = test_keys()
@@ -52,4 +55,65 @@ fn set_up_team(name: Str) -> Customer {
 test "each route keeps teams apart" {
   set_time_limit(5m)
   access_test.run(with_server, set_up_team, [:shared("GET /passes"), :shared("GET /passes/:id")])
+}
+
+// The outsider's team has product 1, which is half home. The crew's scientist is on another team.
+fn two_teams() -> (Crew, scenarios.TestClient) {
+  outsider = add_scientist("cy", add_team("Dust"))
+  crew = Crew {
+    scientist: add_scientist("ann", add_team("Imaging")),
+    operator: add_worker("otto", :operator),
+    planner: add_worker("pat", :planner),
+  }
+
+  _ = crew.record(request_product(outsider), 0, 9)
+  _ = crew.report(crew.add_pass("03-02", 5), [(0, 4)])
+  (crew, outsider)
+}
+
+const filtered_lists: List<Text> = [
+  "/products?team_id=2",
+  "/products?erasure=cleared",
+  "/products?is_owed=false",
+  "/products?limit=1",
+  "/requests?team_id=2",
+  "/requests?limit=1",
+  "/owed?limit=1",
+]
+
+// Ids come from one counter, so the id of a new request tells how many there have been.
+test "a scientist can't tell that another team has a product, except by a new id" {
+  set_time_limit(5m)
+  two_worlds.run(with_server, except: ["POST /requests"], scene: worlds => {
+    (crew, outsider) = two_teams()
+    _ = worlds.secretly(owner: crew.scientist, outsiders: [outsider], () => {
+      id = crew.add_product(10, 19)
+      _ = crew.waive(id)
+      crew.clear(id)
+    })
+
+    // Were it their own, these would be refused because it's cleared.
+    expect outsider.put("/products/2/waiver", "").status() == 404
+    expect outsider.delete("/products/2/waiver").status() == 404
+    worlds.also_get(filtered_lists)
+  })
+}
+
+test "a scientist can't tell what has become of another team's product" {
+  set_time_limit(5m)
+  two_worlds.run(with_server, worlds => {
+    (crew, outsider) = two_teams()
+    id = request_product(crew.scientist)
+    _ = worlds.secretly_either(
+      owner: crew.scientist,
+      outsiders: [outsider],
+      () => crew.record(id, 10, 29, overwrite_on: "03-05"),
+      () => {
+        _ = (crew.record(id, 10, 19), crew.report(1, [(10, 17)]), crew.waive(id))
+        crew.clear(id)
+      },
+    )
+
+    worlds.also_get(filtered_lists)
+  })
 }

@@ -112,12 +112,12 @@ test "the database keeps what's missing equal to a product's packets less the go
 }
 
 // Unlike the route, this changes no product, and doesn't take the turn.
-fn add_bare_report(first: Int, last: Int) -> Text {
-  send("""
+fn bare_report(first: Int, last: Int) -> sql.Statement {
+  """
     insert into report (pass_id, operator_id, new_packets, duplicate_packets, unmatched_packets,
       damaged_packets, good, damaged)
     values (1, 3, 0, 0, 0, 0, int8multirange(int8range({first}, {last}, '[]')), int8multirange())
-    """)
+    """
 }
 
 test "the database refuses a report that leaves one of its good packets missing" {
@@ -125,26 +125,46 @@ test "the database refuses a report that leaves one of its good packets missing"
     _ = (crew.add_product(10, 19), crew.waive(crew.add_product(30, 39)))
     _ = crew.report(crew.add_pass("03-01", 100), [(12, 17)])
     for (first, last) in [(0, 10), (11, 17), (12, 18), (19, 29), (39, 50)] {
-      expect add_bare_report(first, last) == left_missing
+      expect send(bare_report(first, last)) == left_missing
     }
 
     for (first, last) in [(0, 9), (12, 17), (20, 29)] {
-      expect add_bare_report(first, last) == "saved"
+      expect send(bare_report(first, last)) == "saved"
     }
   })
+}
+
+fn bare_recording() -> sql.Statement {
+  """
+    update product set first_packet = 0, last_packet = 9, overwrite_at = now(),
+      missing = array[0, 9], unheard = array[0, 9], missing_count = 10, unheard_count = 10
+    """
 }
 
 test "a report and a recording that both skip the turn can't miss each other" {
   with_crew(crew => {
     _ = (request_product(crew.scientist), crew.add_pass("03-01", 100))
     outcomes = simulate(only: [], () => tasks.map_index(2, i => {
-      if i == 0 { return add_bare_report(0, 4) }
-      send("""
-        update product set first_packet = 0, last_packet = 9, overwrite_at = now(),
-          missing = array[0, 9], unheard = array[0, 9], missing_count = 10, unheard_count = 10
-        """)
+      send(if i == 0 { bare_report(0, 4) } else { bare_recording() })
     }))
 
     expect outcomes == ["saved", wrong_packets] or outcomes == [left_missing, "saved"]
+  })
+}
+
+// A simulation can't make two commits overlap, so this looks for the lock that keeps them apart.
+test "the check of a report or a recording holds the turn until its commit" {
+  statement = if each(true, false) { bare_report(0, 4) } else { bare_recording() }
+  with_crew(crew => {
+    _ = (request_product(crew.scientist), crew.add_pass("03-01", 100))
+    with db.Pool = db.new_pool(), db.Db = test_db.of_scene() {
+      has_turn = db.transaction(tx => {
+        tx.execute("set constraints all immediate")
+        tx.execute(statement)
+        tx.one<Bool>("select xmax = pg_current_xact_id()::xid from turn")
+      })
+
+      expect has_turn == true
+    }
   })
 }

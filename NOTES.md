@@ -16,6 +16,8 @@
 5. Data that will be overwritten sooner is asked for first, and no room is left unused while something could still be fetched.
 6. A packet that arrived intact is never forgotten, whatever order the reports come in.
 7. A scientist never sees or waives another team's products.
+8. A clearance is final: the product's waiver and recording can't change afterward.
+9. What's saved as missing from a product is its packets less all that's been reported good, in any pass, and its count is the number of those.
 
 ## Other rules
 - The next pass is the earliest that hasn't started, and of two that start together, the one that was added first. With none scheduled, the resend list is a 404.
@@ -26,10 +28,10 @@
 - A packet that's listed as both good and damaged counts as good.
 - Packets that match no product are kept, and count as soon as a product is recorded with them. Packets also still count for a product that's waived or cleared.
 - Two products can't share a packet, even after one is cleared.
-- A clearance is final: the product's waiver and recording can't change afterward.
 - Once a recorded product is waived, its packet numbers can't be corrected until the waiver is withdrawn. Its overwrite time can.
 - A waiver names the scientist who gave it. Waiving again changes nothing, even if a teammate does it.
 - Waiving an observation that hasn't been recorded gives up all of it. If it's recorded anyway, it's ready to erase at once.
 - A report may name any pass, whatever its time or capacity. A pass that has reports can't be canceled.
+- Ids of requests and products are shared by all teams, so the gaps in a team's own show how many the others have made.
 - An account's role and team never change. To move someone, revoke their token and add a new account.
 - Changes to products take turns across the whole service, so a report that touches thousands of products delays the others by seconds.

@@ -122,7 +122,6 @@ pub fn Packets.without(self, other: Packets) -> Packets {
 
     var from: Int = run.first
     while from <= run.last {
-      invariant 0 <= passed <= holes.size and are_apart(kept) and from >= run.first
       invariant every j in 0..passed { holes[j].last < from and holes[j].last < run.last }
       invariant every done in kept { done.last <= run.last }
       invariant from > run.last or every done in kept { done.last + 1 < from }

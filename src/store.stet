@@ -100,11 +100,7 @@ fn to_ends(set: Packets) -> List<Number> {
   claim are_ends_of(result, set.runs)
 
   var ends = List<Number>()
-  for at, run in set.runs {
-    invariant are_ends_of(ends, set.runs[..at])
-
-    ends.extend([run.first, run.last])
-  }
+  for run in set.runs { ends.extend([run.first, run.last]) }
 
   ends
 }

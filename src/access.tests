@@ -117,3 +117,17 @@ test "a scientist can't tell what has become of another team's product" {
     worlds.also_get(filtered_lists)
   })
 }
+
+// A scene has no stopwatch, so this spoils the row, and any call that loads it gets a 500.
+test "a scientist's waiver is refused without loading another team's product" {
+  with_server(() => {
+    (crew, outsider) = two_teams()
+    id = crew.add_product(10, 19)
+    with db.Pool = db.new_pool(), db.Db = test_db.of_scene() {
+      expect db.execute("update product set unheard = array[-1, -1] where id = {id}") == 1
+    }
+
+    expect outsider.put("/products/{id}/waiver", "").status() == 404
+    expect outsider.delete("/products/{id}/waiver").status() == 404
+  })
+}

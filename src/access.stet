@@ -217,4 +217,11 @@ pub fn take_turn(edit tx: Tx) -> Turn {
   Turn {}
 }
 
-pub fn products_to_change(_: Turn) -> sql.Writable<Products, sql.Everyone> { Products.rows() }
+// The turn alone reaches no product, since a scientist can have it too.
+pub fn products_to_plan(_: Planner, _: Turn) -> sql.Writable<Products, sql.Everyone> {
+  Products.rows()
+}
+
+pub fn products_to_match(_: Operator, _: Turn) -> sql.Writable<Products, sql.Everyone> {
+  Products.rows()
+}

@@ -14,18 +14,21 @@ pub fn add_routes(edit router: http.Router<Text>) {
 
 fn waive(scientist: Scientist, edit tx: Tx, id: Int) -> ProductView {
   turn = access.take_turn(edit tx)
-  store.update(edit tx, turn, id, product => product.waive(scientist.id, scientist.team_id))
+  rows = access.products_to_plan(scientist, turn)
+  store.update(edit tx, turn, rows, id, product => product.waive(scientist.id, scientist.team_id))
   views.find_product(edit tx, access.own_products(scientist).read_only(), id)
 }
 
 fn withdraw_waiver(scientist: Scientist, edit tx: Tx, id: Int) -> ProductView {
   turn = access.take_turn(edit tx)
-  store.update(edit tx, turn, id, product => product.withdraw_waiver(scientist.team_id))
+  rows = access.products_to_plan(scientist, turn)
+  store.update(edit tx, turn, rows, id, product => product.withdraw_waiver(scientist.team_id))
   views.find_product(edit tx, access.own_products(scientist).read_only(), id)
 }
 
-fn clear(_: Planner, edit tx: Tx, id: Int) -> ProductView {
+fn clear(planner: Planner, edit tx: Tx, id: Int) -> ProductView {
   turn = access.take_turn(edit tx)
-  store.update(edit tx, turn, id, product => product.clear())
-  views.find_product(edit tx, access.products_to_change(turn).read_only(), id)
+  rows = access.products_to_plan(planner, turn)
+  store.update(edit tx, turn, rows, id, product => product.clear())
+  views.find_product(edit tx, rows.read_only(), id)
 }

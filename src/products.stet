@@ -37,9 +37,9 @@ const max_product_size = 1_000_000
 data NewRecording is Json { packets: Run, overwrite_at: Moment }
   where packets.size() <= max_product_size, "can't have over 1,000,000 packets"
 
-fn record_product(_: Planner, edit tx: Tx, id: Int, new: NewRecording) -> ProductView {
+fn record_product(planner: Planner, edit tx: Tx, id: Int, new: NewRecording) -> ProductView {
   turn = access.take_turn(edit tx)
-  rows = access.products_to_change(turn).read_only()
+  rows = access.products_to_plan(planner, turn)
   span = new.packets
 
   // With a `limit`, Postgres would scan the table in place of the index.
@@ -52,6 +52,6 @@ fn record_product(_: Planner, edit tx: Tx, id: Int, new: NewRecording) -> Produc
   }
 
   so_far = reports.heard_so_far(edit tx, turn, span)
-  store.update(edit tx, turn, id, changed => changed.record(span, new.overwrite_at, so_far))
-  views.find_product(edit tx, rows, id)
+  store.update(edit tx, turn, rows, id, changed => changed.record(span, new.overwrite_at, so_far))
+  views.find_product(edit tx, rows.read_only(), id)
 }

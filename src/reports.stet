@@ -6,7 +6,7 @@ import server/db { Page, Tx }
 import server/http { Created }
 import server/row
 import server/verbs { Verbs }
-import ./access { Operator, Overseer, Turn }
+import ./access { Operator, Overseer, Products, Turn }
 import ./inputs { Paging }
 import ./packets { Packets, Run }
 import ./passes { Pass }
@@ -50,11 +50,12 @@ fn submit_report(
   good = Packets.of(new.good)
   heard = Heard { damaged: Packets.of(new.damaged).without(good), good }
 
-  touched = products_touched(edit tx, turn, Packets.of(new.good + new.damaged))
+  rows = access.products_to_match(operator, turn)
+  touched = products_touched(edit tx, rows.read_only(), Packets.of(new.good + new.damaged))
   var gained = 0
   for place in touched {
     if place.is_complete { continue }
-    store.update(edit tx, turn, place.id, changed => {
+    store.update(edit tx, turn, rows, place.id, changed => {
       missing_before = changed.missing_count()
       changed.receive(heard)
       gained += missing_before - changed.missing_count()
@@ -85,12 +86,12 @@ fn list_reports(overseer: Overseer, edit tx: Tx, pass_id: Int, paging: Paging) -
 
 data Place is Row { id: Int, span: Run, is_complete: Bool }
 
-fn products_touched(edit tx: Tx, turn: Turn, listed: Packets) -> List<Place> {
+fn products_touched(edit tx: Tx, rows: sql.Rows<Products>, listed: Packets) -> List<Place> {
   (firsts, lasts) = (listed.runs.map(run => run.first), listed.runs.map(run => run.last))
   tx.all<Place>("""
     select distinct id, first_packet as first, last_packet as last, missing_count = 0 as is_complete
     from unnest({firsts}::bigint[], {lasts}::bigint[]) as run (low, high)
-    join {access.products_to_change(turn)} on span && int8range(low, high, '[]')
+    join {rows} on span && int8range(low, high, '[]')
     where first_packet is not null and last_packet is not null and missing_count is not null
     """)
 }

@@ -27,9 +27,8 @@ data StoredProduct is Row {
   is_cleared: Bool,
 }
 
-// The only way to change a product. Fails with 404 if there's none with that id.
-pub fn update(edit tx: Tx, turn: Turn, id: Int, change: fn(edit Product) fails Refusal) {
-  rows = access.products_to_change(turn)
+// The only way to change a product. Fails with 404 if `rows` has none with that id.
+pub fn update(edit tx: Tx, _: Turn, rows: sql.Writable<Products, sql.Everyone>, id: Int, change: fn(edit Product) fails Refusal) {
   before = error.found(tx.find<StoredProduct>(rows, id))
   var changed = before.load()
   change(edit changed) catch refusal { fail error_for(refusal) }

@@ -14,16 +14,16 @@ pub fn add_routes(edit router: http.Router<Text>) {
 
 fn waive(scientist: Scientist, edit tx: Tx, id: Int) -> ProductView {
   turn = access.take_turn(edit tx)
-  rows = access.products_to_plan(scientist, turn)
+  rows = access.own_products(scientist)
   store.update(edit tx, turn, rows, id, product => product.waive(scientist.id, scientist.team_id))
-  views.find_product(edit tx, access.own_products(scientist).read_only(), id)
+  views.find_product(edit tx, rows.read_only(), id)
 }
 
 fn withdraw_waiver(scientist: Scientist, edit tx: Tx, id: Int) -> ProductView {
   turn = access.take_turn(edit tx)
-  rows = access.products_to_plan(scientist, turn)
+  rows = access.own_products(scientist)
   store.update(edit tx, turn, rows, id, product => product.withdraw_waiver(scientist.team_id))
-  views.find_product(edit tx, access.own_products(scientist).read_only(), id)
+  views.find_product(edit tx, rows.read_only(), id)
 }
 
 fn clear(planner: Planner, edit tx: Tx, id: Int) -> ProductView {

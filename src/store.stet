@@ -28,7 +28,13 @@ data StoredProduct is Row {
 }
 
 // The only way to change a product. Fails with 404 if `rows` has none with that id.
-pub fn update(edit tx: Tx, _: Turn, rows: sql.Writable<Products, sql.Everyone>, id: Int, change: fn(edit Product) fails Refusal) {
+pub fn update(
+  edit tx: Tx,
+  _: Turn,
+  rows: sql.Writable<Products, sql.Everyone>,
+  id: Int,
+  change: fn(edit Product) fails Refusal,
+) {
   before = error.found(tx.find<StoredProduct>(rows, id))
   var changed = before.load()
   change(edit changed) catch refusal { fail error_for(refusal) }

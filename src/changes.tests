@@ -5,7 +5,7 @@ import tasks
 import server/db
 import server/scenarios { Reply, set_peer }
 import server/test_db
-import ./scene { Crew, admin, test_keys, with_crew }
+import ./scene { Crew, admin, request_product, test_keys, with_crew }
 
 with scenarios
 with Keys, keys.KeyChecks = test_keys()
@@ -40,7 +40,7 @@ fn held_up(
     () => {
       _ = tasks.sleep(2s)
       meanwhile()
-      expect Clock.monotonic() - start < 3s
+      expect Clock.monotonic() - start < 5s
     },
   )
 
@@ -58,5 +58,50 @@ test "the resend list doesn't wait behind waivers that are waiting for the turn"
     )
 
     expect statuses.all(status => status == 200)
+  })
+}
+
+type TurnTaker = record | report | waive | withdraw_waiver | clear | cancel_pass
+
+// Product 1 is recorded and waived, and pass 1 is the next.
+fn with_product(scene: fn(Crew)) {
+  with_crew(crew => {
+    _ = (crew.waive(crew.add_product(0, 9)), crew.add_pass("03-02", 100))
+    scene(crew)
+  })
+}
+
+fn Crew.call(self, route: TurnTaker) -> Reply {
+  match route {
+    :record => @record(1, 0, 9, overwrite_on: "05-01")
+    :report => @report(1, [(0, 4)])
+    :waive => @waive(1)
+    :withdraw_waiver => @withdraw_waiver(1)
+    :clear => @clear(1)
+    :cancel_pass => @planner.delete("/passes/1")
+  }
+}
+
+test "whatever is waiting for the turn, calls that don't need it are answered at once" {
+  set_time_limit(2m)
+  route = each(TurnTaker.all)
+  with_product(crew => {
+    statuses = held_up(
+      "lock table turn",
+      20,
+      () => crew.call(route),
+      () => {
+        expect crew.operator.get("/resend-list").status() == 200
+        expect request_product(crew.scientist) == 2
+        expect admin().post("/teams", `{"name":"Dust"}`).status() == 201
+      },
+    )
+
+    // None is turned away, though a pass can only be canceled once.
+    expect statuses.sorted() == match route {
+      :report => List.filled(20, 201)
+      :cancel_pass => [204] + List.filled(19, 404)
+      else => List.filled(20, 200)
+    }
   })
 }

@@ -9,5 +9,8 @@ limits src/main.stet
   only src/access may use server/tables
   nobody may use db.unchecked
 
+  // A route that took the turn itself would wait for it on a connection that other calls need.
+  only src/changes may use src/access.take_turn
+
   // Any other module could make up a product, and so get around its methods' claims.
   only src/store may use src/product.Product.restored

@@ -1,4 +1,4 @@
-// What happens around a change that has to wait.
+// What happens around a change, above all one that has to wait.
 import keys
 import sql
 import tasks
@@ -103,5 +103,22 @@ test "whatever is waiting for the turn, calls that don't need it are answered at
       :cancel_pass => [204] + List.filled(19, 404)
       else => List.filled(20, 200)
     }
+  })
+}
+
+test "the wrong role is refused before its body is looked at" {
+  with_product(crew => {
+    too_large = " ".repeat(5 << 20)
+    expect crew.scientist.post("/passes/1/reports", too_large).status() == 403
+    expect crew.operator.post("/passes/1/reports", too_large).status() == 413
+  })
+}
+
+test "a report that's repeated under its key is saved once, even while the first is waiting" {
+  with_product(crew => {
+    keyed = Crew { ..crew, operator: crew.operator.with_header("idempotency-key", "pass 1") }
+    expect held_up("lock table turn", 3, () => keyed.call(:report), () => {}) == [201, 201, 201]
+    expect keyed.call(:report).int_at("new_packets") == 5
+    expect crew.planner.get("/passes/1/reports").int_at("items.size") == 1
   })
 }

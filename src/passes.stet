@@ -6,7 +6,8 @@ import server/db { Page, Tx }
 import server/http { Created }
 import server/row
 import server/verbs { Verbs }
-import ./access { Planner, Viewer }
+import ./access { Planner, Turn, Viewer }
+import ./changes
 import ./inputs { Paging }
 
 pub fn add_routes(edit router: http.Router<Text>) {
@@ -14,7 +15,7 @@ pub fn add_routes(edit router: http.Router<Text>) {
   router.query("GET /passes", list_passes)
   router.query("GET /passes/:id", show_pass)
   router.change("PUT /passes/:id", replace_pass)
-  router.change("DELETE /passes/:id", cancel_pass)
+  changes.add_in_turn(edit router, "DELETE /passes/:id", cancel_pass)
 }
 
 // How many packets may be resent in a pass.
@@ -48,8 +49,8 @@ fn replace_pass(planner: Planner, edit tx: Tx, id: Int, new: NewPass) -> Pass {
     """))
 }
 
-fn cancel_pass(planner: Planner, edit tx: Tx, id: Int) {
-  reports = access.reports_so_far(access.take_turn(edit tx))
+fn cancel_pass(planner: Planner, edit tx: Tx, turn: Turn, id: Int) {
+  reports = access.reports_so_far(turn)
   if tx.one<Int>("select id from {reports} where pass_id = {id} limit 1") is not none {
     fail error.conflict("That pass has reports.", code: "has_reports")
   }

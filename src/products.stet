@@ -4,7 +4,8 @@ import json { Json }
 import server/db { Page, Tx }
 import server/http
 import server/verbs { Verbs }
-import ./access { Planner, Viewer }
+import ./access { Planner, Turn, Viewer }
+import ./changes
 import ./inputs { Paging }
 import ./packets { Run }
 import ./reports
@@ -14,7 +15,7 @@ import ./views { Erasure, ProductView }
 pub fn add_routes(edit router: http.Router<Text>) {
   router.query("GET /products", list_products)
   router.query("GET /products/:id", show_product)
-  router.change("PUT /products/:id/recording", record_product)
+  changes.add_in_turn(edit router, "PUT /products/:id/recording", record_product)
 }
 
 fn show_product(viewer: Viewer, edit tx: Tx, id: Int) -> ProductView {
@@ -37,8 +38,13 @@ const max_product_size = 1_000_000
 data NewRecording is Json { packets: Run, overwrite_at: Moment }
   where packets.size() <= max_product_size, "can't have over 1,000,000 packets"
 
-fn record_product(planner: Planner, edit tx: Tx, id: Int, new: NewRecording) -> ProductView {
-  turn = access.take_turn(edit tx)
+fn record_product(
+  planner: Planner,
+  edit tx: Tx,
+  turn: Turn,
+  id: Int,
+  new: NewRecording,
+) -> ProductView {
   rows = access.products_to_plan(planner, turn)
   span = new.packets
 

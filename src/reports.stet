@@ -7,6 +7,7 @@ import server/http { Created }
 import server/row
 import server/verbs { Verbs }
 import ./access { Operator, Overseer, Products, Turn }
+import ./changes
 import ./inputs { Paging }
 import ./packets { Packets, Run }
 import ./passes { Pass }
@@ -16,7 +17,7 @@ import ./store
 pub fn add_routes(edit router: http.Router<Text>) {
   // A report may list 20,000 runs, and touch many thousands of products.
   router.with(http.Options { max_body: 4 << 20, time_limit: 2m }, group => {
-    group.change("POST /passes/:pass_id/reports", submit_report)
+    changes.add_in_turn(edit group, "POST /passes/:pass_id/reports", submit_report)
   })
 
   router.query("GET /passes/:pass_id/reports", list_reports)
@@ -42,10 +43,10 @@ data Receipt is Json, Row {
 fn submit_report(
   operator: Operator,
   edit tx: Tx,
+  turn: Turn,
   pass_id: Int,
   new: NewReport,
 ) -> Created<Receipt> {
-  turn = access.take_turn(edit tx)
   pass = error.found(tx.find<Pass>(access.passes(), pass_id))
   good = Packets.of(new.good)
   heard = Heard { damaged: Packets.of(new.damaged).without(good), good }

@@ -1,0 +1,55 @@
+// The steps around a handler that needs the turn.
+import error
+import json
+import type_parts
+import server/db { Tx }
+import server/http { Input }
+import server/marks
+import server/repeats
+import server/row_ids
+import server/slots
+import server/verbs { Caller, Outcome }
+import ./access { Turn }
+
+// Of one server's changes, only this many have a connection: one with the turn, and one that's
+// next. The rest queue without one, so they can't keep other calls from the database.
+const max_at_the_turn = 2
+
+// Like `router.change`, but the handler runs once its transaction has the turn.
+pub fn add_in_turn<W: Caller<Text>, A: record of Input, O: row_ids.Searchable + Outcome of db.Recorded>(
+  edit router: http.Router<Text>,
+  route: Route<W, A>,
+  handler: pure fn(W, edit Tx, Turn, ..A) -> O fails error.Error | json.Error allowing marks.InTx,
+) {
+  from handler
+
+  router.writes(route.planned, before_body: check_caller<W>, steps: call => {
+    key = repeats.key_sent(call)
+    slots.run_when_free("turn", () => max_at_the_turn, forever, () => {
+      verbs.change_once<http.Router<Text>, W, A, O>(call, key, :optional, (caller, tx) => {
+        inputs = call.inputs<A>()
+        turn = access.take_turn(edit tx)
+        handler(caller, edit tx, turn, ..inputs)
+      })
+    }) else fail error.new(503, "it ran out of time while waiting for the turn")
+  })
+}
+
+// This refuses the wrong role before a large body is read.
+fn check_caller<W: Caller<Text>>(call: http.Call<W.By>) {
+  _ = W.Tx.by_itself(tx => W.admit(call.verified(), call.inputs<W.Given>(), edit tx))
+}
+
+// A method and a path. It doesn't compile unless the handler reads each `:name`.
+pub type Route<W: Caller<Text>, A> { planned: read http.Planned<http.Writes, W.By> }
+
+pub Route<W: Caller<Text>, A: record of Input> is FromLiteral<()> {
+  fn plan(pieces: [Str], _known: [type_parts.Nothing?]) -> http.Planned<http.Writes, W.By>
+      fails type_parts.Refused {
+    http.plan<http.Writes, Text, W.By>(pieces[0], W.checks, http.taken_by<A>, role: W.role)
+  }
+
+  fn fill(plan: http.Planned<http.Writes, W.By>, .._holes: ()) -> Route<W, A> {
+    Route { planned: plan }
+  }
+}

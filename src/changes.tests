@@ -122,3 +122,19 @@ test "a report that's repeated under its key is saved once, even while the first
     expect crew.planner.get("/passes/1/reports").int_at("items.size") == 1
   })
 }
+
+// ## Revoked tokens
+// The crew's scientist, operator and planner have the accounts 2, 3 and 4.
+
+test "a report that was waiting for the turn isn't saved once its token is revoked" {
+  with_product(crew => {
+    statuses = held_up(
+      "lock table turn",
+      1,
+      () => crew.report(1, [(0, 9)]),
+      () => { expect admin().delete("/accounts/3/token").status() == 204 },
+    )
+
+    expect statuses == [401] and crew.status_of(1) == "waived"
+  })
+}

@@ -3,7 +3,7 @@ import keys
 import sql
 import tasks
 import server/db
-import server/scenarios { Reply, set_peer }
+import server/scenarios { Reply, StoredRow, set_peer }
 import server/test_db
 import ./scene { Crew, admin, request_product, test_keys, with_crew }
 
@@ -61,7 +61,20 @@ test "the resend list doesn't wait behind waivers that are waiting for the turn"
   })
 }
 
-type TurnTaker = record | report | waive | withdraw_waiver | clear | cancel_pass
+// Every write but the admin's, and the account in the crew that makes it.
+table Write       | account_id: Int | takes_turn: Bool {
+  request         | 2               | false
+  waive           | 2               | true
+  withdraw_waiver | 2               | true
+  report          | 3               | true
+  record          | 4               | true
+  clear           | 4               | true
+  add_pass        | 4               | false
+  move_pass       | 4               | false
+  cancel_pass     | 4               | true
+}
+
+const small_pass: Str = `{"starts_at":"2027-03-09T00:00:00Z","capacity":7}`
 
 // Product 1 is recorded and waived, and pass 1 is the next.
 fn with_product(scene: fn(Crew)) {
@@ -71,20 +84,23 @@ fn with_product(scene: fn(Crew)) {
   })
 }
 
-fn Crew.call(self, route: TurnTaker) -> Reply {
+fn Crew.call(self, route: Write) -> Reply {
   match route {
-    :record => @record(1, 0, 9, overwrite_on: "05-01")
-    :report => @report(1, [(0, 4)])
+    :request => @scientist.post("/requests", `{"title":"Flyby","observations":[{"name":"Limb"}]}`)
     :waive => @waive(1)
     :withdraw_waiver => @withdraw_waiver(1)
+    :report => @report(1, [(0, 4)])
+    :record => @record(1, 0, 9, overwrite_on: "05-01")
     :clear => @clear(1)
+    :add_pass => @planner.post("/passes", small_pass)
+    :move_pass => @planner.put("/passes/1", small_pass)
     :cancel_pass => @planner.delete("/passes/1")
   }
 }
 
 test "whatever is waiting for the turn, calls that don't need it are answered at once" {
   set_time_limit(2m)
-  route = each(TurnTaker.all)
+  route = each(Write.all.filter(write => write.takes_turn))
   with_product(crew => {
     statuses = held_up(
       "lock table turn",
@@ -124,7 +140,6 @@ test "a report that's repeated under its key is saved once, even while the first
 }
 
 // ## Revoked tokens
-// The crew's scientist, operator and planner have the accounts 2, 3 and 4.
 
 test "a report that was waiting for the turn isn't saved once its token is revoked" {
   with_product(crew => {
@@ -136,5 +151,31 @@ test "a report that was waiting for the turn isn't saved once its token is revok
     )
 
     expect statuses == [401] and crew.status_of(1) == "waived"
+  })
+}
+
+fn mission_rows() -> List<StoredRow> { test_db.read_rows().filter(row => row.table != "account") }
+
+test "no write is saved after its token was revoked or replaced, whatever it was waiting for" {
+  set_time_limit(2m)
+  (route, is_replaced) = (each(Write.all), each(false, true))
+  with_product(crew => {
+    (before, path) = (mission_rows(), "/accounts/{route.account_id}/token")
+
+    // Some of these have the database, and some are still in the queue.
+    statuses = held_up(
+      "lock table turn, request, pass in exclusive mode",
+      3,
+      () => crew.call(route),
+      () => {
+        expect if is_replaced {
+          admin().post(path, "").status() == 201
+        } else {
+          admin().delete(path).status() == 204
+        }
+      },
+    )
+
+    expect statuses.all(status => status == 401) and mission_rows() == before
   })
 }

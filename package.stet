@@ -9,6 +9,9 @@ limits src/main.stet
   only src/access may use server/tables
   nobody may use db.unchecked
 
+  // Only the admin's token can't be revoked. Everyone else's routes save through src/changes.
+  only src/accounts, src/teams may use verbs.Verbs.change
+
   // A route that took the turn itself would wait for it on a connection that other calls need.
   only src/changes may use src/access.take_turn
 

@@ -22,79 +22,108 @@ pub Role is Json
 pub Role is Row
 
 // A migration adds this account.
-const admin_id: Str = "1"
+const admin_id = 1
+
+// Who signed in, and by which stored token. The admin has none.
+pub type Identity { account_id: Int, token_hash: [u8; 32]? }
+
+// The library keeps idempotency keys and queues under this, so they outlast a token.
+fn account_name(who: Identity) -> Text { "{who.account_id}" }
 
 // Only a scientist has a team.
 data Account is Row { id: Int, role: Role, team_id: Int? }
 
 // The admin's token is a setting. Every other is stored, as its hash.
-pub fn sign_in(request: http.SignInRequest, admin_token: keys.Key) -> auth.SignIn<Text> {
+pub fn sign_in(request: http.SignInRequest, admin_token: keys.Key) -> auth.SignIn<Identity> {
   proof = auth.verify_key("ADMIN_TOKEN", request.bearer(), admin_token) catch e {
     return auth.key_unavailable(e)
   }
 
   if proof is not none {
-    return auth.by_proof_lookup(proof, _ => :found(copy admin_id, Int(Role.admin)))
+    admin = Identity { account_id: admin_id, token_hash: none }
+    return auth.by_proof_lookup_with_id(proof, _ => :found(admin, Int(Role.admin)), account_name)
   }
 
-  auth.by_hash(request.bearer(), hash => {
+  auth.by_hash_with_id(request.bearer(), hash => {
     account = Accounts.whole().find_by_token<Account>("token_hash", hash) else return :unknown
-    :found("{account.id}", Int(account.role))
-  })
+    :found(Identity { account_id: account.id, token_hash: hash }, Int(account.role))
+  }, account_name)
 }
 
-fn account_of(caller: SignedIn<Text>, edit tx: Tx) -> Account {
-  id = caller.id.to_int() else panic("sign_in gives an account's id")
-  row.required(tx.find<Account>(Accounts.rows(), id))
+// Fails with 401 if the caller's token has been revoked or replaced since they signed in. From here
+// to the commit the admin has to wait to do either, so call this last.
+pub fn hold_token(edit tx: Tx, caller: Identity) {
+  hash = caller.token_hash else return
+  _ = tx.one<Int>("select id from {Accounts.rows()} where token_hash = {hash} for no key update")
+    else fail error.new(401)
+}
+
+fn account_of(caller: SignedIn<Identity>, edit tx: Tx) -> Account {
+  row.required(tx.find<Account>(Accounts.rows(), caller.id.account_id))
 }
 
 // Anyone with an account. A scientist sees their own team's data, and the others see every team's.
 pub check Viewer { only_team_id: Int? }
 
-pub Viewer is verbs.Caller<Text> {
+pub Viewer is verbs.Caller<Identity> {
   checks = ["account"]
-  fn admit(take by: SignedIn<Text>, _: (), edit tx: Tx) -> Viewer {
+  fn admit(take by: SignedIn<Identity>, _: (), edit tx: Tx) -> Viewer {
     Viewer { only_team_id: account_of(by, edit tx).team_id }
   }
 }
 
-pub check Scientist { pub readonly id: Int, pub readonly team_id: Int }
+// A caller whose routes may save, through src/changes.
+pub access trait Writer: verbs.Caller<Identity> { identity(self) -> Identity uses nothing }
 
-pub Scientist is verbs.Caller<Text> {
+pub check Scientist { pub readonly id: Int, pub readonly team_id: Int, who: Identity }
+
+pub Scientist is Writer {
+  fn identity(self) -> Identity { @who }
+}
+
+pub Scientist is verbs.Caller<Identity> {
   checks = ["scientist"]
-  fn admit(take by: SignedIn<Text>, _: (), edit tx: Tx) -> Scientist {
+  fn admit(take by: SignedIn<Identity>, _: (), edit tx: Tx) -> Scientist {
     account = account_of(by, edit tx)
-    Scientist { id: account.id, team_id: account.team_id else fail error.forbidden() }
+    Scientist { id: account.id, team_id: account.team_id else fail error.forbidden(), who: by.id }
   }
 }
 
-pub check Planner {}
+pub check Planner { who: Identity }
 
-pub Planner is verbs.Caller<Text> {
+pub Planner is Writer {
+  fn identity(self) -> Identity { @who }
+}
+
+pub Planner is verbs.Caller<Identity> {
   checks = ["planner"]
-  fn admit(take by: SignedIn<Text>, _: (), edit tx: Tx) -> Planner {
+  fn admit(take by: SignedIn<Identity>, _: (), edit tx: Tx) -> Planner {
     if account_of(by, edit tx).role is not :planner { fail error.forbidden() }
-    Planner {}
+    Planner { who: by.id }
   }
 }
 
-pub check Operator { pub readonly id: Int }
+pub check Operator { pub readonly id: Int, who: Identity }
 
-pub Operator is verbs.Caller<Text> {
+pub Operator is Writer {
+  fn identity(self) -> Identity { @who }
+}
+
+pub Operator is verbs.Caller<Identity> {
   checks = ["operator"]
-  fn admit(take by: SignedIn<Text>, _: (), edit tx: Tx) -> Operator {
+  fn admit(take by: SignedIn<Identity>, _: (), edit tx: Tx) -> Operator {
     account = account_of(by, edit tx)
     if account.role is not :operator { fail error.forbidden() }
-    Operator { id: account.id }
+    Operator { id: account.id, who: by.id }
   }
 }
 
 // Someone who may see every team's data, which is anyone but a scientist.
 pub check Overseer {}
 
-pub Overseer is verbs.Caller<Text> {
+pub Overseer is verbs.Caller<Identity> {
   checks = ["not a scientist"]
-  fn admit(take by: SignedIn<Text>, _: (), edit tx: Tx) -> Overseer {
+  fn admit(take by: SignedIn<Identity>, _: (), edit tx: Tx) -> Overseer {
     if account_of(by, edit tx).role is :scientist { fail error.forbidden() }
     Overseer {}
   }
@@ -110,7 +139,7 @@ pub Teams is row_ids.Table {
   fn column() -> row_ids.Column { Teams.whole().ids_in("id") }
 }
 
-pub fn teams_to_manage(_: Staff<Text>) -> sql.Writable<Teams, sql.Everyone> { Teams.rows() }
+pub fn teams_to_manage(_: Staff<Identity>) -> sql.Writable<Teams, sql.Everyone> { Teams.rows() }
 
 pub fn visible_teams(viewer: Viewer) -> sql.Rows<Teams> {
   team_id = viewer.only_team_id else return Teams.rows().read_only()
@@ -130,7 +159,7 @@ pub Accounts is row_ids.Table {
 }
 
 // This leaves out the admin, whose only token is the setting.
-pub fn accounts_to_manage(_: Staff<Text>) -> sql.Writable<Accounts, sql.Everyone> {
+pub fn accounts_to_manage(_: Staff<Identity>) -> sql.Writable<Accounts, sql.Everyone> {
   Accounts.rows().restrict_to("role <> 'admin'")
 }
 

@@ -8,10 +8,10 @@ import server/http { Created, Staff }
 import server/row
 import server/row_ids { Id }
 import server/verbs { Verbs }
-import ./access { Accounts, Role }
+import ./access { Accounts, Identity, Role }
 import ./inputs { Name, Paging }
 
-pub fn add_routes(edit router: http.Router<Text>) {
+pub fn add_routes(edit router: http.Router<Identity>) {
   router.change("POST /accounts", create_account)
   router.query("GET /accounts", list_accounts)
 
@@ -23,7 +23,7 @@ pub fn add_routes(edit router: http.Router<Text>) {
 data NewAccount is Json { name: Name, role: Role, team_id: Int? }
 data Account is Json, Row { id: Id<Accounts>, name: Text, role: Role, team_id: Int? }
 
-fn create_account(admin: Staff<Text>, edit tx: Tx, new: NewAccount) -> Created<Account> {
+fn create_account(admin: Staff<Identity>, edit tx: Tx, new: NewAccount) -> Created<Account> {
   if new.role is :admin { fail error.bad_request("There's only one admin.") }
   if (new.role is :scientist) != (new.team_id is not none) {
     fail error.bad_request("A scientist needs a team_id, and nobody else has one.")
@@ -40,12 +40,12 @@ fn create_account(admin: Staff<Text>, edit tx: Tx, new: NewAccount) -> Created<A
     """)))
 }
 
-fn list_accounts(admin: Staff<Text>, edit tx: Tx, paging: Paging) -> Page<Account> {
+fn list_accounts(admin: Staff<Identity>, edit tx: Tx, paging: Paging) -> Page<Account> {
   tx.page<Account>(access.accounts_to_manage(admin), "id", paging.page())
 }
 
 // The account's last token stops working.
-fn replace_token(admin: Staff<Text>, edit tx: Tx, id: Int) -> http.Response {
+fn replace_token(admin: Staff<Identity>, edit tx: Tx, id: Int) -> http.Response {
   token = auth.new_token()
   tx.must_change(
     "update {access.accounts_to_manage(admin)} set token_hash = {token.hash} where id = {id}"
@@ -53,6 +53,6 @@ fn replace_token(admin: Staff<Text>, edit tx: Tx, id: Int) -> http.Response {
   http.json_with_token(201, "token", token)
 }
 
-fn revoke_token(admin: Staff<Text>, edit tx: Tx, id: Int) {
+fn revoke_token(admin: Staff<Identity>, edit tx: Tx, id: Int) {
   tx.must_change("update {access.accounts_to_manage(admin)} set token_hash = null where id = {id}")
 }

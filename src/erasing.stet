@@ -1,12 +1,12 @@
 // An owner may waive the rest of a product, and the planner clears products for erasing.
 import server/db { Tx }
 import server/http
-import ./access { Planner, Scientist, Turn }
+import ./access { Identity, Planner, Scientist, Turn }
 import ./changes
 import ./store
 import ./views { ProductView }
 
-pub fn add_routes(edit router: http.Router<Text>) {
+pub fn add_routes(edit router: http.Router<Identity>) {
   changes.add_in_turn(edit router, "PUT /products/:id/waiver", waive)
   changes.add_in_turn(edit router, "DELETE /products/:id/waiver", withdraw_waiver)
   changes.add_in_turn(edit router, "PUT /products/:id/clearance", clear)

@@ -9,7 +9,7 @@ import server/config
 import server/db { Db, Tx }
 import server/http
 import server/slots { SlotTable, Slots }
-import ./access { Role }
+import ./access { Identity, Role }
 import ./accounts
 import ./database
 import ./erasing
@@ -21,7 +21,7 @@ import ./requests
 import ./resend_list
 import ./teams
 
-fn add_routes(edit router: http.Router<Text>) {
+fn add_routes(edit router: http.Router<Identity>) {
   teams.add_routes(edit router)
   accounts.add_routes(edit router)
   requests.add_routes(edit router)

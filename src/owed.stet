@@ -4,10 +4,10 @@ import sql { Row }
 import server/db { Page, Tx }
 import server/http
 import server/verbs { Verbs }
-import ./access { Viewer }
+import ./access { Identity, Viewer }
 import ./inputs { Paging }
 
-pub fn add_routes(edit router: http.Router<Text>) { router.query("GET /owed", list_owed) }
+pub fn add_routes(edit router: http.Router<Identity>) { router.query("GET /owed", list_owed) }
 
 // The three counts of products are named for their status, and add up to all that's owed.
 data Owed is Json, Row {

@@ -6,15 +6,15 @@ import server/db { Page, Tx }
 import server/http { Created }
 import server/row
 import server/verbs { Verbs }
-import ./access { Planner, Turn, Viewer }
+import ./access { Identity, Planner, Turn, Viewer }
 import ./changes
 import ./inputs { Paging }
 
-pub fn add_routes(edit router: http.Router<Text>) {
-  router.change("POST /passes", create_pass)
+pub fn add_routes(edit router: http.Router<Identity>) {
+  changes.add(edit router, "POST /passes", create_pass)
   router.query("GET /passes", list_passes)
   router.query("GET /passes/:id", show_pass)
-  router.change("PUT /passes/:id", replace_pass)
+  changes.add(edit router, "PUT /passes/:id", replace_pass)
   changes.add_in_turn(edit router, "DELETE /passes/:id", cancel_pass)
 }
 

@@ -4,7 +4,7 @@ import json { Json }
 import server/db { Page, Tx }
 import server/http
 import server/verbs { Verbs }
-import ./access { Planner, Turn, Viewer }
+import ./access { Identity, Planner, Turn, Viewer }
 import ./changes
 import ./inputs { Paging }
 import ./packets { Run }
@@ -12,7 +12,7 @@ import ./reports
 import ./store
 import ./views { Erasure, ProductView }
 
-pub fn add_routes(edit router: http.Router<Text>) {
+pub fn add_routes(edit router: http.Router<Identity>) {
   router.query("GET /products", list_products)
   router.query("GET /products/:id", show_product)
   changes.add_in_turn(edit router, "PUT /products/:id/recording", record_product)

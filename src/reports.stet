@@ -6,7 +6,7 @@ import server/db { Page, Tx }
 import server/http { Created }
 import server/row
 import server/verbs { Verbs }
-import ./access { Operator, Overseer, Products, Turn }
+import ./access { Identity, Operator, Overseer, Products, Turn }
 import ./changes
 import ./inputs { Paging }
 import ./packets { Packets, Run }
@@ -14,7 +14,7 @@ import ./passes { Pass }
 import ./product { Heard }
 import ./store
 
-pub fn add_routes(edit router: http.Router<Text>) {
+pub fn add_routes(edit router: http.Router<Identity>) {
   // A report may list 20,000 runs, and touch many thousands of products.
   router.with(http.Options { max_body: 4 << 20, time_limit: 2m }, group => {
     changes.add_in_turn(edit group, "POST /passes/:pass_id/reports", submit_report)

@@ -1,6 +1,6 @@
 import keys
 import tasks
-import server/scenarios { Reply, becomes_true, kill, start }
+import server/scenarios { Reply, becomes_true, kill, start, wait }
 import ./scene { request_product, test_keys, with_crew }
 
 with scenarios
@@ -95,6 +95,11 @@ test "whatever fails, a report counts for all of its products or for none, and a
     pass_id = crew.add_pass("03-01", 100)
     reply = simulate(() => crew.report(pass_id, [(5, 14)]))
     expect becomes_true(2m, () => crew.planner.get("/products").end is :status(200))
+
+    // A report whose caller was cut off may still be running, for up to its time limit.
+    early = crew.planner.get("/products")
+    expect early.json_at("items.0.progress") == early.json_at("items.1.progress")
+    wait(2m)
 
     received = ids.map(id => crew.planner.get("/products/{id}").int_at("progress.received"))
     expect received == [5, 5] or (received == [0, 0] and reply.end is not :status(201))

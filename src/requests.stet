@@ -7,13 +7,14 @@ import server/http { Created }
 import server/row
 import server/row_ids { Id }
 import server/verbs { Verbs }
-import ./access { Requests, Scientist, Viewer }
+import ./access { Identity, Requests, Scientist, Viewer }
+import ./changes
 import ./inputs { Name, Paging }
 import ./progress { Percent }
 import ./views { RequestRow, RequestView }
 
-pub fn add_routes(edit router: http.Router<Text>) {
-  router.change("POST /requests", create_request)
+pub fn add_routes(edit router: http.Router<Identity>) {
+  changes.add(edit router, "POST /requests", create_request)
   router.query("GET /requests", list_requests)
   router.query("GET /requests/:id", show_request)
 }

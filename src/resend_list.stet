@@ -5,13 +5,13 @@ import json { Json }
 import server/db { Tx }
 import server/http
 import server/verbs { Verbs }
-import ./access { Overseer }
+import ./access { Identity, Overseer }
 import ./packets { Run, total_size }
 import ./passes { Pass }
 import ./resend { Ask }
 import ./store
 
-pub fn add_routes(edit router: http.Router<Text>) {
+pub fn add_routes(edit router: http.Router<Identity>) {
   router.query("GET /resend-list", show_resend_list)
 }
 

@@ -6,10 +6,10 @@ import server/db { Page, Tx }
 import server/http { Created, Staff }
 import server/row_ids { Id }
 import server/verbs { Verbs }
-import ./access { Teams, Viewer }
+import ./access { Identity, Teams, Viewer }
 import ./inputs { Name, Paging }
 
-pub fn add_routes(edit router: http.Router<Text>) {
+pub fn add_routes(edit router: http.Router<Identity>) {
   router.change("POST /teams", create_team)
   router.query("GET /teams", list_teams)
 }
@@ -17,7 +17,7 @@ pub fn add_routes(edit router: http.Router<Text>) {
 data NewTeam is Json { name: Name }
 data Team is Json, Row { id: Id<Teams>, name: Text }
 
-fn create_team(admin: Staff<Text>, edit tx: Tx, new: NewTeam) -> Created<Team> {
+fn create_team(admin: Staff<Identity>, edit tx: Tx, new: NewTeam) -> Created<Team> {
   added = tx.execute_one<Team>("""
     insert into {access.teams_to_manage(admin)} (name) values ({new.name})
     on conflict (name) do nothing returning *

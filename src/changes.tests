@@ -179,3 +179,17 @@ test "no write is saved after its token was revoked or replaced, whatever it was
     expect statuses.all(status => status == 401) and mission_rows() == before
   })
 }
+
+// The request has been added, and names its scientist, but its products have to wait.
+test "a scientist's unfinished request doesn't hold up revoking their token" {
+  with_product(crew => {
+    statuses = held_up(
+      "lock table product in exclusive mode",
+      1,
+      () => crew.call(:request),
+      () => { expect admin().delete("/accounts/2/token").status() == 204 },
+    )
+
+    expect statuses == [401]
+  })
+}

@@ -193,3 +193,20 @@ test "a scientist's unfinished request doesn't hold up revoking their token" {
     expect statuses == [401]
   })
 }
+
+// That's the lock which Postgres takes for any foreign key, in any table.
+test "no row that names an account holds up a change of its token" {
+  with_product(crew => {
+    _ = held_up(
+      "select from account for key share",
+      0,
+      () => crew.call(:request),
+      () => {
+        expect admin().post("/accounts/3/token", "").status() == 201
+        for id in 2..=4 {
+          expect admin().delete("/accounts/{id}/token").status() == 204
+        }
+      },
+    )
+  })
+}

@@ -243,5 +243,15 @@ pub Migrations is db.Schema {
         initially deferred for each row execute function check_report()
         """,
     ),
+
+    // No foreign key can use a partial index, so Postgres doesn't take a new token for a new key.
+    // If it did, a revocation would wait for every unfinished write that names the account.
+    db.step(
+      "token_is_not_a_key",
+      """
+        create unique index account_by_token on account (token_hash) where token_hash is not null;
+        alter table account drop constraint account_token_hash_key
+        """,
+    ),
   ]
 }

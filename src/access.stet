@@ -55,7 +55,7 @@ pub fn sign_in(request: http.SignInRequest, admin_token: keys.Key) -> auth.SignI
 pub fn hold_token(edit tx: Tx, caller: Identity) {
   hash = caller.token_hash else return
   _ = tx.one<Int>("select id from {Accounts.rows()} where token_hash = {hash} for no key update")
-    else fail error.new(401)
+    else fail error.new(401, "The token was revoked or replaced, and nothing was saved.")
 }
 
 fn account_of(caller: SignedIn<Identity>, edit tx: Tx) -> Account {

@@ -7,6 +7,9 @@
 - **What is a pass's capacity?** Here it's the number of packets that may be resent in it, and all packets count the same.
 - **Is a packet that was never heard missing?** Here it is, since a report can't tell a lost packet from one that hasn't been sent yet. So a resend list may ask for a packet that the probe would have sent anyway.
 - **Can a report be taken back?** Here it can't, since data may have been erased on its word. A packet that's wrongly reported as good is never asked for again.
+- **Should a report's packets be limited?** Here any may be reported, for any pass, even if no product has them yet. So one mistyped `last`, such as 2^48 - 1, makes every product that's recorded afterward complete and ready to erase, for good. The other way is to refuse more packets than a pass could carry, or ones far past the last recorded product, which needs a figure from the mission.
+- **May a team learn how many requests the others have made?** Here ids of requests and products are shared by all teams, so the gaps in a team's own show that. Hiding it needs random ids, which would change the API.
+- **How much will be reported?** Nothing limits it, and recording a product, or correcting its overwrite time, rereads every report that overlaps it. That takes over the 30 s that's allowed once they have about 10 million runs in its packets, as 500 of the largest reports would. It then can't be recorded at all. Keeping a merged copy of the reports would end that, and make each report slower.
 
 ## What must always hold
 1. A product is cleared for erasing only when it's complete or its owner has waived the rest.
@@ -18,6 +21,8 @@
 7. A scientist never sees or waives another team's products.
 8. A clearance is final: the product's waiver and recording can't change afterward.
 9. What's saved as missing from a product is its packets less all that's been reported good, in any pass, and its count is the number of those.
+10. Once the admin is told that a token is revoked or replaced, nothing more is saved with it, even by a call that had already begun.
+11. A change that's waiting for its turn never holds up a read, a new request or a revocation.
 
 ## Other rules
 - The next pass is the earliest that hasn't started, and of two that start together, the one that was added first. With none scheduled, the resend list is a 404.
@@ -32,6 +37,5 @@
 - A waiver names the scientist who gave it. Waiving again changes nothing, even if a teammate does it.
 - Waiving an observation that hasn't been recorded gives up all of it. If it's recorded anyway, it's ready to erase at once.
 - A report may name any pass, whatever its time or capacity. A pass that has reports can't be canceled.
-- Ids of requests and products are shared by all teams, so the gaps in a team's own show how many the others have made.
 - An account's role and team never change. To move someone, revoke their token and add a new account.
-- Changes to products take turns across the whole service, so a report that touches thousands of products delays the others by seconds.
+- Changes to products take turns across the whole service, so a report that touches thousands of products delays the others by seconds. A change that isn't done in 30 s, or a report in 2 minutes, gets a 503. So a report has to be split if it touches over about 200,000 products, or 35 that have lost every other packet of a million.

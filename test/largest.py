@@ -1,12 +1,18 @@
 #!/usr/bin/env python3
-"""Sends the largest inputs that the limits allow, and prints how long each takes."""
+"""Sends the largest inputs that the limits allow, and prints how long each takes.
+
+Its argument is how many of the largest products there are. It takes three to fill a resend list,
+and that's over a minute's work, so it's left to slow/largest.sh.
+"""
 import contextlib
+import sys
 import time
 
 from service import add_crew, add_pass, call, record, request_products, run, server
 
 MILLION = 1_000_000
 BASE = 2**48 - 4 * MILLION  # These numbers have the most digits.
+LARGE = int(sys.argv[1]) if len(sys.argv) > 1 else 1
 
 
 @contextlib.contextmanager
@@ -29,28 +35,28 @@ with server():
     with timed("a page of all of them"):
         assert len(call(planner, "GET", "/requests")["items"]) == 100
 
-    # Three of the largest products lose every other packet, which makes the most runs. Each packet
+    # The largest products lose every other packet, which makes the most runs. Each packet
     # that did come also came damaged, so the gaps are all unheard, and both sets are at their largest.
-    with timed("150 reports of 10,000 good and 10,000 damaged runs"):
-        for start in range(BASE, BASE + 3 * MILLION, 20_000):
+    with timed(f"{50 * LARGE} reports of 10,000 good and 10,000 damaged runs"):
+        for start in range(BASE, BASE + LARGE * MILLION, 20_000):
             runs = singles(range(start, start + 20_000, 2))
             call(operator, "POST", reports, {"good": runs, "damaged": runs})
-    with timed("recording three products of 500,000 gaps"):
-        for id, first in zip(ids, range(BASE, BASE + 3 * MILLION, MILLION)):
+    with timed(f"recording {LARGE} with 500,000 gaps"):
+        for id, first in zip(ids, range(BASE, BASE + LARGE * MILLION, MILLION)):
             assert record(planner, id, first, first + MILLION - 1)["progress"]["missing"] == 500_000
     with timed("a report that touches one"):
         assert call(operator, "POST", reports, {"good": singles([BASE + 1])})["new_packets"] == 1
-    with timed("a resend list of 1,000,000 runs, from all three"):
+    with timed("a resend list of up to 1,000,000 runs"):
         items = call(operator, "GET", "/resend-list")["items"]
-        assert [len(item["packets"]) for item in items] == [499_999, 500_000, 1]
+        assert [len(item["packets"]) for item in items] == [499_999, 500_000, 1][:LARGE]
     with timed("waiving and clearing them"):
-        for id in ids[:3]:
+        for id in ids[:LARGE]:
             call(scientist, "PUT", f"/products/{id}/waiver")
             assert call(planner, "PUT", f"/products/{id}/clearance")["erasure"] == "cleared"
 
     many = 1000
     with timed(f"recording {many} small products"):
-        for at, id in enumerate(ids[3 : 3 + many]):
+        for at, id in enumerate(ids[LARGE : LARGE + many]):
             record(planner, id, at * 100, at * 100 + 99)
     with timed("a report that touches them all"):
         body = {"good": [run(at * 100, at * 100 + 49) for at in range(many)]}
@@ -61,4 +67,4 @@ with server():
         assert call(planner, "GET", "/owed")["items"][0]["packets_aboard"] == many * 50
     with timed("a report of every packet that there can be"):
         receipt = call(operator, "POST", reports, {"good": [run(0, 2**48 - 1)]})
-        assert receipt["new_packets"] == many * 50 + 1_499_999
+        assert receipt["new_packets"] == many * 50 + LARGE * 500_000 - 1

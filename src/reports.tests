@@ -1,7 +1,7 @@
 import keys
 import tasks
 import server/scenarios { Reply, becomes_true, kill, start, wait }
-import ./scene { request_product, test_keys, with_crew }
+import ./scene { request_product, test_keys, with_crew, with_three_products }
 
 with scenarios
 with Keys, keys.KeyChecks = test_keys()
@@ -56,6 +56,19 @@ test "packets that came before a product was recorded, or corrected, still count
     expect crew.record(id, 30, 39).text_at("status") == "complete"
     expect crew.record(id, 20, 29).json_at("progress")
       == `{"total":10,"received":0,"missing":10,"damaged":1}`
+  })
+}
+
+test "a report with over 1,000,000 unmatched packets is refused, and nothing of it is saved" {
+  with_three_products(crew => {
+    for last in [281_474_976_710_655, 1_000_200] {
+      refusal = crew.report(1, [(100, last)])
+      expect refusal.status() == 409 and refusal.text_at("code") == "too_many_unmatched"
+    }
+
+    expect crew.planner.get("/passes/1/reports").int_at("items.size") == 0
+    expect crew.received(1) == 0
+    expect counts(crew.report(1, [(100, 1_000_199)])) == [100, 0, 1_000_000, 0]
   })
 }
 

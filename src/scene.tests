@@ -63,12 +63,32 @@ pub fn request_product(scientist: TestClient, usable_percent: Int = 100) -> Int 
 fn midnight_on(date: Str) -> Text { "2027-{date}T00:00:00Z" }
 
 pub fn Crew.record(self, id: Int, first: Int, last: Int, overwrite_on: Str = "04-01") -> Reply {
+  @record_until(id, first, last, midnight_on(overwrite_on))
+}
+
+// Its product stays aboard for longer than any test lasts.
+pub fn Crew.record_for_long(self, id: Int, first: Int, last: Int) -> Reply {
+  @record_until(id, first, last, "2099-02-01T00:00:00Z")
+}
+
+fn Crew.record_until(self, id: Int, first: Int, last: Int, overwrite_at: Str) -> Reply {
   body = json
     .object()
     .object("packets", json.object().put("first", first).put("last", last))
-    .put("overwrite_at", midnight_on(overwrite_on))
+    .put("overwrite_at", overwrite_at)
 
   @planner.put("/products/{id}/recording", body.finish())
+}
+
+// Products 1 to 3 are requested, and the first is recorded as 100 to 199. Pass 1 is past, and pass
+// 2 is the next.
+pub fn with_three_products(scene: fn(Crew)) {
+  with_crew(crew => {
+    for _ in 0..3 { _ = request_product(crew.scientist) }
+    _ = (crew.record_for_long(1, 100, 199), crew.add_pass("01-01", 1000))
+    _ = crew.planner.post("/passes", `{"starts_at":"2099-01-01T00:00:00Z","capacity":1000}`)
+    scene(crew)
+  })
 }
 
 // Requests a product and records it.
@@ -80,6 +100,10 @@ pub fn Crew.status_of(self, id: Int) -> Text { @planner.get("/products/{id}").te
 
 pub fn Crew.progress_of(self, id: Int) -> Text {
   @planner.get("/products/{id}").json_at("progress")
+}
+
+pub fn Crew.received(self, id: Int) -> Int {
+  @planner.get("/products/{id}").int_at("progress.received")
 }
 
 pub fn Crew.add_pass(self, on_date: Str, capacity: Int) -> Int {

@@ -36,6 +36,12 @@ fn ends(stretches: [Stretch]) -> List<(Int, Int)> {
   stretches.map(stretch => (Int(stretch.first), stretch.last()))
 }
 
+// Two runs that overlap, with `count` packets between them.
+fn stray_runs(count: Int?) -> List<(Int, Int)> {
+  last = 1000 + (count else return []) - 1
+  [(1000, 700_000), (300_000, last)]
+}
+
 fn pass_body(starts_on: Int, capacity: Int) -> Text {
   json.object().put("starts_at", march(starts_on)).put("capacity", capacity).finish()
 }
@@ -45,7 +51,8 @@ fn World.apply(self, action: Action) -> Outcome {
   reply = match action {
     :record(id, packets, on) =>
       crew.record(id, packets.first, packets.last(), "03-{on.zero_pad(2)}")
-    :report(pass_id, good, damaged) => crew.report(pass_id, ends(good), damaged: ends(damaged))
+    :report(pass_id, good, damaged, strays) =>
+      crew.report(pass_id, ends(good) + stray_runs(strays), damaged: ends(damaged))
     :waive(who, id) => @scientists[who].put("/products/{id}/waiver", "")
     :withdraw(who, id) => @scientists[who].delete("/products/{id}/waiver")
     :clear(id) => crew.clear(id)
@@ -60,7 +67,7 @@ fn World.apply(self, action: Action) -> Outcome {
 
   if reply.status() == 404 { return :not_found }
   if reply.status() == 409 { return :refused(reply.text_at("code")) }
-  if action is :report(_, _, _) {
+  if action is :report(_, _, _, _) {
     expect reply.status() == 201
     return :counted(json.decode<model.Counts>(reply.body))
   }
@@ -157,9 +164,10 @@ fn draw_action(edit rng: random.Rng) -> Action {
 
   // Each product stays near packets of its own, so that most recordings are accepted.
   packets = Stretch { first: (5 - id) * 5 + rng.below(3), length: 1 + rng.below(6) }
+  strays: model.Strays? = if rng.below(4) == 0 { 999_996 + rng.below(6) } else { none }
   match rng.below(24) {
     0..=5 => :record(id, packets, 3 + rng.below(5))
-    6..=11 => :report(pass_id, draw_stretches(edit rng, 2), draw_stretches(edit rng, 2))
+    6..=11 => :report(pass_id, draw_stretches(edit rng, 2), draw_stretches(edit rng, 2), strays)
     12..=14 => :waive(who, id)
     15..=17 => :withdraw(who, id)
     18..=19 => :clear(id)
@@ -199,7 +207,7 @@ test "the long missions reach each status and each refusal" {
     == [
       "blocked, cleared, complete, filled, incomplete, open, overwritten, ready",
       "refused as cleared, refused as has_reports, refused as not_recorded",
-      "refused as packets_taken, refused as still_owed, refused as waived",
-      "requested, short, waived",
+      "refused as packets_taken, refused as still_owed, refused as too_many_unmatched",
+      "refused as waived, requested, short, waived",
     ].join(", ")
 }

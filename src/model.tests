@@ -18,9 +18,12 @@ pub type Stretches = List<Stretch> where it.size <= 3
 
 pub fn Stretch.last(self) -> Int { @first + @length - 1 }
 
+// How many more good packets a mistyped report has, far from any product. It's about the limit.
+pub type Strays = Int where 999_996 <= it <= 1_000_001
+
 pub type Action =
   | record(ProductId, Stretch, MarchDay)
-  | report(PassId, Stretches, Stretches)  // Good, and then damaged.
+  | report(PassId, Stretches, Stretches, Strays?)  // Good, and then damaged.
   | waive(Who, ProductId)
   | withdraw(Who, ProductId)
   | clear(ProductId)
@@ -104,11 +107,8 @@ pub data Counts is Json {
 pub fn Model.apply(edit self, action: Action) -> Outcome {
   match action {
     :record(id, stretch, day) => return @record(id, packets_in([stretch]), day)
-    :report(id, good, damaged) => {
-      edit pass = @passes.first_where(each => each.id == id) else return :not_found
-      pass.has_reports = true
-      return :counted(@hear(packets_in(good), packets_in(damaged)))
-    }
+    :report(id, good, damaged, strays) =>
+      return @hear(id, packets_in(good), packets_in(damaged), strays else 0)
     :waive(who, id) | :withdraw(who, id) => {
       edit product = @products[id - 1]
       if product.team_id != scientists[who].team_id { return :not_found }
@@ -156,18 +156,21 @@ fn Model.record(edit self, id: Int, packets: List<Int>, overwrite_day: Int) -> O
   :done
 }
 
-fn Model.hear(edit self, good: [Int], damaged: [Int]) -> Counts {
+fn Model.hear(edit self, pass_id: Int, good: [Int], damaged: [Int], strays: Int) -> Outcome {
+  at = @passes.find_where(pass => pass.id == pass_id) else return :not_found
   matched = good.filter(packet => @products.any(product => product.packets.has(packet)))
   counts = Counts {
     new_packets: matched.count(packet => not @good.has(packet)),
     duplicate_packets: matched.count(packet => @good.has(packet)),
-    unmatched_packets: good.count(packet => not matched.has(packet)),
+    unmatched_packets: good.count(packet => not matched.has(packet)) + strays,
     damaged_packets: damaged.count(packet => not good.has(packet)),
   }
 
+  if counts.unmatched_packets > 1_000_000 { return :refused("too_many_unmatched") }
+  @passes[at].has_reports = true
   @good.extend(good)
   @damaged.extend(damaged)
-  counts
+  :counted(counts)
 }
 
 // ## What the service should show

@@ -72,6 +72,16 @@ test "a report with over 1,000,000 unmatched packets is refused, and nothing of 
   })
 }
 
+test "that limit leaves out packets that are damaged or that a product has, but not repeats" {
+  with_three_products(crew => {
+    _ = (crew.record(2, 1_000_000, 1_999_999), crew.record(3, 2_000_000, 2_999_999))
+    (good, damaged) = ([(1_000_000, 3_999_999)], [(5_000_000, 9_999_999)])
+    expect counts(crew.report(1, good, damaged)) == [2_000_000, 0, 1_000_000, 5_000_000]
+    expect counts(crew.report(1, good)) == [0, 2_000_000, 1_000_000, 0]
+    expect crew.report(1, [(0, 0), (3_000_000, 3_999_999)]).text_at("code") == "too_many_unmatched"
+  })
+}
+
 test "two reports and a recording that race lose no packet and count none twice" {
   with_crew(crew => {
     (id, pass_id) = (request_product(crew.scientist), crew.add_pass("03-01", 100))

@@ -7,7 +7,6 @@
 - **What is a pass's capacity?** Here it's the number of packets that may be resent in it, and all packets count the same.
 - **Is a packet that was never heard missing?** Here it is, since a report can't tell a lost packet from one that hasn't been sent yet. So a resend list may ask for a packet that the probe would have sent anyway.
 - **Can a report be taken back?** Here it can't, since data may have been erased on its word. A packet that's wrongly reported as good is never asked for again.
-- **Should a report's packets be limited?** Here any may be reported, for any pass, even if no product has them yet. So one mistyped `last`, such as 2^48 - 1, makes every product that's recorded afterward complete and ready to erase, for good. The other way is to refuse more packets than a pass could carry, or ones far past the last recorded product, which needs a figure from the mission.
 - **May a team learn how many requests the others have made?** Here ids of requests and products are shared by all teams, so the gaps in a team's own show that. Hiding it needs random ids, which would change the API.
 - **How much will be reported?** Nothing limits it, and recording a product, or correcting its overwrite time, rereads every report that overlaps it. That takes over the 30 s that's allowed once they have about 10 million runs in its packets, as 500 of the largest reports would. It then can't be recorded at all. Keeping a merged copy of the reports would end that, and make each report slower.
 
@@ -23,6 +22,7 @@
 9. What's saved as missing from a product is its packets less all that's been reported good, in any pass, and its count is the number of those.
 10. Once the admin is told that a token is revoked or replaced, nothing more is saved with it, even by a call that had already begun.
 11. A change that's waiting for its turn never holds up a read, a new request or a revocation.
+12. No new report has over 1,000,000 good packets that match no product. Older reports stand, whatever their size.
 
 ## Other rules
 - The next pass is the earliest that hasn't started, and of two that start together, the one that was added first. With none scheduled, the resend list is a 404.

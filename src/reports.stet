@@ -40,6 +40,10 @@ data Receipt is Json, Row {
   damaged_packets: Int,
 }
 
+// Unmatched packets count for whatever is recorded with them later, so one mistyped number could
+// otherwise complete every product to come.
+const max_unmatched = 1_000_000
+
 fn submit_report(
   operator: Operator,
   edit tx: Tx,
@@ -53,6 +57,14 @@ fn submit_report(
 
   rows = access.products_to_match(operator, turn)
   touched = products_touched(edit tx, rows.read_only(), Packets.of(new.good + new.damaged))
+  unmatched = heard.good.without(Packets.of(touched.map(place => place.span))).count()
+  if unmatched > max_unmatched {
+    fail error.conflict(
+      "It has over 1,000,000 good packets that match no product.",
+      code: "too_many_unmatched",
+    )
+  }
+
   var gained = 0
   for place in touched {
     if place.is_complete { continue }
@@ -63,7 +75,6 @@ fn submit_report(
     })
   }
 
-  unmatched = heard.good.without(Packets.of(touched.map(place => place.span))).count()
   duplicates = heard.good.count() - gained - unmatched
   Created(row.required(tx.execute_one<Receipt>("""
     insert into {access.reports_to_add(operator, turn)} (pass_id, operator_id, new_packets,

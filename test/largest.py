@@ -8,7 +8,7 @@ import contextlib
 import sys
 import time
 
-from service import add_crew, add_pass, call, record, request_products, run, server
+from service import add_crew, add_pass, call, record, refusal, request_products, run, server
 
 MILLION = 1_000_000
 BASE = 2**48 - 4 * MILLION  # These numbers have the most digits.
@@ -66,5 +66,10 @@ with server():
     with timed("what's owed"):
         assert call(planner, "GET", "/owed")["items"][0]["packets_aboard"] == many * 50
     with timed("a report of every packet that there can be"):
-        receipt = call(operator, "POST", reports, {"good": [run(0, 2**48 - 1)]})
+        body = {"good": [run(0, 2**48 - 1)]}
+        assert "too_many_unmatched" in refusal(operator, "POST", reports, body)
+    with timed("a report of every product's packets, and 1,000,000 more"):
+        body = {"good": [run(0, many * 100 + MILLION - 1), run(BASE, BASE + LARGE * MILLION - 1)]}
+        receipt = call(operator, "POST", reports, body)
+        assert receipt["unmatched_packets"] == MILLION
         assert receipt["new_packets"] == many * 50 + LARGE * 500_000 - 1

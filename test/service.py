@@ -13,6 +13,10 @@ PASS_TIME = "2100-01-01T00:00:00Z"
 OVERWRITE_TIME = "2100-02-01T00:00:00Z"
 
 
+class Refused(AssertionError):
+    pass
+
+
 def call(token, method, path, body=None, port=PORT):
     request = urllib.request.Request(
         f"http://127.0.0.1:{port}{path}",
@@ -24,7 +28,16 @@ def call(token, method, path, body=None, port=PORT):
         with urllib.request.urlopen(request, timeout=150) as reply:
             return json.load(reply)
     except urllib.error.HTTPError as e:
-        raise AssertionError(f"{method} {path}: {e.code} {e.read()[:300]}") from None
+        raise Refused(f"{method} {path}: {e.code} {e.read()[:300]}") from None
+
+
+def refusal(*arguments):
+    """Like `call`, but returns the text of its refusal, or "" if it's accepted."""
+    try:
+        call(*arguments)
+        return ""
+    except Refused as e:
+        return str(e)
 
 
 @contextlib.contextmanager

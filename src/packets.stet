@@ -147,6 +147,18 @@ pub fn Packets.without(self, other: Packets) -> Packets {
   Packets { runs: kept }
 }
 
+pub fn Packets.union(take self, other: Packets) -> Packets {
+  claim every number: Int { result.has(number) == (@has(number) or other.has(number)) }
+
+  Packets.of(@runs + other.runs)
+}
+
+pub fn Packets.intersection(self, other: Packets) -> Packets {
+  claim every number: Int { result.has(number) == (@has(number) and other.has(number)) }
+
+  @without(@without(other))
+}
+
 // `count` counts each packet once, however many times it was listed.
 pub proof fn counts_each_once(set: Packets) {
   claim total_size(set.runs) == range_list(0, max_number + 1).count(number => set.has(number))

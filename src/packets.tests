@@ -36,6 +36,14 @@ test "sets agree with plain lists of numbers" (ours: [(Small, Small)], theirs: [
   expect listed(rest.runs) == expected and rest.count() == expected.size
 }
 
+test "unions and intersections do too" (ours: [(Small, Small)], theirs: [(Small, Small)]) {
+  (left, right) = (listed(runs_of(ours)), listed(runs_of(theirs)))
+  (a, b) = (Packets.of(runs_of(ours)), Packets.of(runs_of(theirs)))
+  numbers = List.filled_by(24, number => number)
+  expect listed(a.union(b).runs) == numbers.filter(n => left.has(n) or right.has(n))
+  expect listed(a.intersection(b).runs) == numbers.filter(n => left.has(n) and right.has(n))
+}
+
 test "the lowest packets are the start of the plain list" (ends: [(Small, Small)], limit: Small) {
   set = Packets.of(runs_of(ends))
   expect listed(set.lowest(limit).runs) == listed(set.runs).first_items(limit)

@@ -4,12 +4,26 @@ import ./packets { Packets, Run }
 // What one or more reports say. A packet that's in both sets came twice, and once it was intact.
 pub data Heard { good: Packets, damaged: Packets }
 
+pub fn Heard.listed(self) -> Packets { @good.union(@damaged) }
+
+// What's no longer known once a report is withdrawn: that these packets came intact, and that these
+// came at all.
+pub data Loss { good: Packets, heard: Packets }
+
+// `standing` is what the other reports say, at least of the packets that `withdrawn` lists.
+pub fn Loss.of(withdrawn: Heard, standing: Heard) -> Loss {
+  Loss {
+    good: withdrawn.good.without(standing.good),
+    heard: withdrawn.listed().without(standing.good).without(standing.damaged),
+  }
+}
+
 // Where a product is aboard the probe, and how much of it has yet to come home.
 pub data Recording {
   span: Run,
   overwrite_at: Moment,
-  missing: Packets,  // Those that have never arrived intact.
-  unheard: Packets,  // Those that have never arrived at all. The rest of `missing` came damaged.
+  missing: Packets,  // Those that no standing report lists as good.
+  unheard: Packets,  // Those that none lists at all. The rest of `missing` came damaged.
 }
 
 pub type Product {
@@ -26,7 +40,7 @@ pub type Product {
   // A product never changes hands.
   claim every method { @id == old @id and @team_id == old @team_id }
 
-  // A clearance is final. After it, all that can happen is that more packets come home.
+  // A clearance is final. After it, more packets may come home, and none is ever lost.
   claim every method {
     if old @is_cleared {
       @is_cleared and @waived_by == old @waived_by and @is_placed_like(old self)
@@ -39,7 +53,7 @@ pub type Product {
     }
   }
 
-pub type Refusal = not_owner | not_recorded | still_owed | waived | cleared
+pub type Refusal = not_owner | not_recorded | still_owed | waived | cleared | would_lose_packets
 
 // Builds a product from its row, whose constraints say what this requires.
 pub fn Product.restored(
@@ -62,6 +76,8 @@ pub spec fn Product.includes(self, number: Int) -> Bool {
 pub spec fn Product.lacks(self, number: Int) -> Bool {
   @recording is some(recording) and recording.missing.has(number)
 }
+
+spec fn Product.has(self, number: Int) -> Bool { @includes(number) and not @lacks(number) }
 
 spec fn Product.never_heard(self, number: Int) -> Bool {
   @recording is some(recording) and recording.unheard.has(number)
@@ -136,6 +152,42 @@ pub fn Product.receive(edit self, heard: Heard) {
   recording.missing = recording.missing.without(heard.good)
   recording.unheard = recording.unheard.without(heard.good).without(heard.damaged)
   proof packets.counts_each_once(recording.missing)
+}
+
+// Takes back what only a withdrawn report had said.
+pub fn Product.forget(edit self, loss: Loss) {
+  spec loses_packets = any number: Int { (old self).has(number) and loss.good.has(number) }
+  claim fails == (@is_cleared and loses_packets)
+  claim @is_cleared == old @is_cleared and @is_placed_like(old self)
+  claim if succeeds {
+    every number: Int {
+      @lacks(number) == ((old self).lacks(number) or (@includes(number) and loss.good.has(number)))
+        and @never_heard(number)
+          == ((old self).never_heard(number) or (@includes(number) and loss.heard.has(number)))
+    }
+  } else {
+    self == old self
+  }
+
+  claim if succeeds {
+    @waived_by == if loses_packets { none } else { old @waived_by }
+  }
+
+  // No team is left having given up a packet that it thought it had.
+  claim every number: Int {
+    if @waived_by is not none and @lacks(number) { (old self).lacks(number) }
+  }
+
+  edit recording = @recording else return
+  whole = Packets.of([recording.span])
+  lost = whole.intersection(loss.good).without(recording.missing)
+  if not lost.is_empty() {
+    if @is_cleared { fail Refusal.would_lose_packets }
+    @waived_by = none
+    recording.missing = recording.missing.union(lost)
+  }
+
+  recording.unheard = recording.unheard.union(whole.intersection(loss.heard))
 }
 
 // Gives up whatever is still missing, or the whole observation if it hasn't been made.

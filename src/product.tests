@@ -43,3 +43,31 @@ test "the last packet, or the owner's waiver, lets a product be cleared" {
   product.clear()
   expect product.is_cleared
 }
+
+test "a withdrawal takes back what no other report says" {
+  wrong = heard([(0, 14)], damaged: [(15, 16)])
+  right = heard([(13, 15)], damaged: [(10, 10)])
+  var product = recorded(so_far: wrong)
+  product.receive(right)
+  product.forget(Loss.of(wrong, right))
+  expect product == recorded(so_far: right)
+}
+
+test "only the loss of a good packet ends a waiver, or is refused after a clearance" {
+  var product = recorded(so_far: heard([(10, 14)], damaged: [(15, 15)]))
+  product.waive(2, owner)
+  is_cleared = each(false, true)
+  if is_cleared { product.clear() }
+
+  product.forget(Loss.of(heard([(0, 9), (20, 29)], damaged: [(15, 15)]), heard([])))
+  expect product.waived_by == 2 and product.recording?.unheard == set([(15, 19)])
+
+  loss = Loss.of(heard([(14, 14)]), heard([]))
+  if is_cleared {
+    expect product.forget(loss) fails :would_lose_packets
+    expect product.waived_by == 2 and product.missing_count() == 5
+  } else {
+    product.forget(loss)
+    expect product.waived_by is none and product.missing_count() == 6
+  }
+}

@@ -37,17 +37,21 @@ pub fn update(
 ) {
   before = error.found(tx.find<StoredProduct>(rows, id))
   var changed = before.load()
-  change(edit changed) catch refusal { fail error_for(refusal) }
+  change(edit changed) catch refusal { fail error_for(refusal, id) }
   tx.save(rows, before, stored(changed))
 }
 
-fn error_for(refusal: Refusal) -> error.Error {
+fn error_for(refusal: Refusal, id: Int) -> error.Error {
   match refusal {
     :not_owner => error.not_found()  // A scientist isn't told that another team's product exists.
     :not_recorded => error.conflict("It hasn't been recorded.", code: "not_recorded")
     :still_owed => error.conflict("It's neither complete nor waived.", code: "still_owed")
     :waived => error.conflict("Its owner has to withdraw the waiver first.", code: "waived")
     :cleared => error.conflict("It's already cleared for erasing.", code: "cleared")
+    :would_lose_packets => error.conflict(
+      "Product {id} is cleared for erasing, and would lose packets.",
+      code: "cleared",
+    )
   }
 }
 

@@ -253,5 +253,102 @@ pub Migrations is db.Schema {
         alter table account drop constraint account_token_hash_key
         """,
     ),
+
+    // An older build would count a withdrawn report's packets, so it must not start.
+    db.step(
+      "add_withdrawal",
+      """
+        alter table report
+          add withdrawn_by bigint references account,
+          add withdrawn_at timestamptz,
+          add constraint withdrawn_whole check (num_nulls(withdrawn_by, withdrawn_at) in (0, 2))
+        """,
+    ).block_rollback(),
+
+    // From here on, what's missing is checked against just the reports that stand.
+    db.step(
+      "check_missing_against_standing_reports",
+      """
+        create function standing_good(wanted int8multirange) returns int8multirange
+        language plpgsql stable set jit = off as $$ begin
+          return (
+            select coalesce(range_agg(run), int8multirange())
+            from report, unnest(good * wanted) as run where withdrawn_by is null and good && wanted);
+        end $$;
+
+        create or replace function check_missing() returns trigger
+        language plpgsql set jit = off as $$
+        declare
+          saved int8multirange := packet_set(new.missing);
+          was int8multirange;
+        begin
+          if new.missing_count <> (
+            select coalesce(sum(upper(run) - lower(run)), 0) from unnest(saved) as run
+          ) then
+            raise 'product % has the wrong missing_count', new.id using errcode = 'P0101';
+          end if;
+
+          -- A report may change thousands of products. One that has only gained packets which the
+          -- latest standing report lists is accepted without reading the earlier reports. That it
+          -- gained all of those is for check_report.
+          if new.span = old.span then
+            was := packet_set(old.missing);
+            if saved <@ was and was - saved <@ (
+              select good from report where withdrawn_by is null order by id desc limit 1
+            ) then
+              return null;
+            end if;
+          end if;
+
+          perform from turn for update;
+          if new.span is null or saved <> multirange(new.span) - standing_good(multirange(new.span))
+          then
+            raise 'product % disagrees with the reports', new.id using errcode = 'P0102';
+          end if;
+
+          -- This covers a cleared product too, which has to keep its waiver or be complete.
+          if new.waived_by is not null and not saved <@ was then
+            raise 'product % lost packets but is waived', new.id using errcode = 'P0104';
+          end if;
+          return null;
+        end $$
+        """,
+    ),
+    db.step(
+      "check_missing_when_a_report_is_withdrawn",
+      """
+        create function check_withdrawal() returns trigger language plpgsql set jit = off as $$
+        declare
+          good int8multirange := new.good + int8multirange();
+          counted int8multirange;
+        begin
+          perform from turn for update;
+          select range_agg(run) * good into counted
+          from product, unnest(multirange(span) - packet_set(missing)) as run
+          where id = any(array(select id from unnest(good) as listed join product on span && listed));
+
+          if not counted <@ standing_good(good) then
+            raise 'report % is withdrawn but still counts', new.id using errcode = 'P0105';
+          end if;
+          return null;
+        end $$;
+
+        create constraint trigger check_withdrawal after update on report
+        initially deferred for each row execute function check_withdrawal()
+        """,
+    ),
+    db_rules.on_update(
+      "report_is_only_withdrawn",
+      "report",
+      """
+        old.withdrawn_by is null
+          and exists (select from account where id = new.withdrawn_by and role = 'operator')
+          and (new.id, new.pass_id, new.operator_id, new.submitted_at, new.good, new.damaged)
+            = (old.id, old.pass_id, old.operator_id, old.submitted_at, old.good, old.damaged)
+          and (new.new_packets, new.duplicate_packets, new.unmatched_packets, new.damaged_packets)
+            = (old.new_packets, old.duplicate_packets, old.unmatched_packets, old.damaged_packets)
+        """,
+    ),
+    db_rules.drop("report_is_final"),
   ]
 }

@@ -4,15 +4,19 @@ import sql
 import tasks
 import server/scenarios
 import server/test_db
-import ./scene { add_scientist, request_product, test_keys, with_crew }
+import ./scene { add_scientist, add_worker, request_product, test_keys, with_crew }
 
 with scenarios
 with Keys, keys.KeyChecks = test_keys()
 
-// Returns the name or the code of the rule that refused it, or "saved".
-fn send(statement: sql.Statement) -> Text {
+fn send(statement: sql.Statement) -> Text { send_together([statement]) }
+
+// Returns the name or the code of the rule that refused their transaction, or "saved".
+fn send_together(statements: [sql.Statement]) -> Text {
   with db.Pool = db.new_pool(), db.Db = test_db.of_scene() {
-    _ = db.execute(statement) catch e {
+    db.transaction(tx => {
+      for statement in statements { tx.execute(statement) }
+    }) catch e {
       expect e.status == 500
       return "{e.detail()}".strip_prefix("it broke the rule ") else "{e.code}"
     }
@@ -59,10 +63,43 @@ test "the database keeps a waiver's name and its packets, until it's withdrawn" 
   })
 }
 
-test "the database lets no report be changed or taken back" {
+// The crew's operator has the account 3. Unlike the route, this changes no product.
+fn bare_withdrawal(id: Int, by: Int = 3) -> sql.Statement {
+  "update report set withdrawn_by = {by}, withdrawn_at = now() where id = {id}"
+}
+
+type ReportChange {}
+
+test "the database lets an operator withdraw a report once, and nobody change or delete one" {
   with_crew(crew => {
+    _ = (add_worker("olga", :operator), crew.add_pass("02-28", 100))
     _ = crew.report(crew.add_pass("03-01", 100), [(0, 9)])
-    expect send("update report set good = damaged") == "report_is_final"
+    changes: List<sql.Fragment<ReportChange>> = [
+      "id = 2",
+      "pass_id = 1",
+      "operator_id = 5",
+      "submitted_at = now() - interval '1 day'",
+      "good = damaged",
+      "damaged = good",
+      "new_packets = 1",
+      "duplicate_packets = 1",
+      "unmatched_packets = 1",
+      "damaged_packets = 1",
+    ]
+
+    refused: Str = "report_is_only_withdrawn"
+    for change in changes {
+      expect send("update report set {change}") == refused
+      expect send("update report set {change}, withdrawn_by = 3, withdrawn_at = now()") == refused
+    }
+
+    for other in [1, 2, 4] { expect send(bare_withdrawal(1, by: other)) == refused }
+    expect send("delete from report") == "report_is_kept"
+
+    expect send(bare_withdrawal(1)) == "saved"
+    expect send(bare_withdrawal(1, by: 5)) == refused
+    expect send("update report set withdrawn_by = null, withdrawn_at = null") == refused
+    expect send("update report set good = damaged") == refused
     expect send("delete from report") == "report_is_kept"
   })
 }
@@ -71,10 +108,14 @@ test "the database lets no report be changed or taken back" {
 const wrong_count: Str = "P0101"
 const wrong_packets: Str = "P0102"
 const left_missing: Str = "P0103"
+const waiver_kept: Str = "P0104"
+const still_counted: Str = "P0105"
 
-fn set_missing(ends: [Int], count: Int) -> Text {
-  send("update product set missing = {ends}::bigint[], missing_count = {count}, unheard_count = 0")
+fn new_missing(ends: [Int], count: Int) -> sql.Statement {
+  "update product set missing = {ends}::bigint[], missing_count = {count}, unheard_count = 0"
 }
+
+fn set_missing(ends: [Int], count: Int) -> Text { send(new_missing(ends, count)) }
 
 test "the database keeps what's missing equal to a product's packets less the good ones" {
   with_crew(crew => {
@@ -134,6 +175,40 @@ test "the database refuses a report that leaves one of its good packets missing"
   })
 }
 
+test "the database has a withdrawal take just the packets that no standing report lists" {
+  with_crew(crew => {
+    _ = (crew.add_product(0, 9), crew.add_pass("03-01", 100))
+    _ = (crew.report(1, [(0, 3)]), crew.report(1, [(2, 7)]))
+
+    expect send(bare_withdrawal(2)) == still_counted
+    expect send_together([bare_withdrawal(2), new_missing([5, 9], 5)]) == still_counted
+    expect send_together([bare_withdrawal(2), new_missing([3, 9], 7)]) == wrong_packets
+    expect send_together([bare_withdrawal(2), new_missing([4, 10], 7)]) == wrong_packets
+    expect set_missing([4, 9], 6) == wrong_packets
+    expect send_together([bare_withdrawal(2), new_missing([4, 9], 6)]) == "saved"
+
+    // It's still the latest report, but its word no longer counts.
+    expect set_missing([8, 9], 2) == wrong_packets
+    expect set_missing([2, 9], 8) == wrong_packets
+  })
+}
+
+test "the database lets no waived or cleared product lose a packet" {
+  with_crew(crew => {
+    id = crew.add_product(0, 9)
+    _ = (crew.report(crew.add_pass("03-01", 100), [(0, 4)]), crew.report(1, [(5, 6)]))
+    _ = crew.waive(id)
+    unwaive: sql.Statement = "update product set waived_by = null"
+
+    expect send_together([bare_withdrawal(2), new_missing([5, 9], 5)]) == waiver_kept
+    expect send_together([bare_withdrawal(2), unwaive, new_missing([5, 9], 5)]) == "saved"
+
+    _ = (crew.waive(id), crew.clear(id))
+    expect send(bare_withdrawal(1)) == still_counted
+    expect send_together([bare_withdrawal(1), new_missing([0, 9], 10)]) == waiver_kept
+  })
+}
+
 fn bare_recording() -> sql.Statement {
   """
     update product set first_packet = 0, last_packet = 9, overwrite_at = now(),
@@ -153,10 +228,15 @@ test "a report and a recording that both skip the turn can't miss each other" {
 }
 
 // A simulation can't make two commits overlap, so this looks for the lock that keeps them apart.
-test "the check of a report or a recording holds the turn until its commit" {
-  statement = if each(true, false) { bare_report(0, 4) } else { bare_recording() }
+test "the check of a report, a withdrawal or a recording holds the turn until its commit" {
+  statement = match each(0..3) {
+    0 => bare_report(0, 4)
+    1 => bare_withdrawal(1)
+    else => bare_recording()
+  }
+
   with_crew(crew => {
-    _ = (request_product(crew.scientist), crew.add_pass("03-01", 100))
+    _ = (request_product(crew.scientist), crew.report(crew.add_pass("03-01", 100), [(20, 29)]))
     with db.Pool = db.new_pool(), db.Db = test_db.of_scene() {
       has_turn = db.transaction(tx => {
         tx.execute("set constraints all immediate")

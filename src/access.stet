@@ -227,8 +227,18 @@ pub fn reports_to_add(operator: Operator, _: Turn) -> sql.Writable<Reports, sql.
   Reports.rows().restrict_to("operator_id = {operator.id}")
 }
 
-// No report can be added while this transaction has the turn.
+// Any operator may withdraw any report.
+pub fn reports_to_withdraw(_: Operator, _: Turn) -> sql.Writable<Reports, sql.Everyone> {
+  Reports.rows()
+}
+
+// No other transaction can add or withdraw a report while this one has the turn.
 pub fn reports_so_far(_: Turn) -> sql.Rows<Reports> { Reports.rows().read_only() }
+
+// Only these reports' packets count.
+pub fn standing_reports(_: Turn) -> sql.Rows<Reports> {
+  Reports.rows().where("withdrawn_by is null").read_only()
+}
 
 // ## Taking turns
 // Changes to products take turns, across all copies of the server, by locking the one row of this

@@ -46,6 +46,7 @@ fn set_up_team(name: Str) -> Customer {
       "PUT /products/:id/clearance",
       "POST PUT DELETE /passes/*",
       "GET /passes/:pass_id/reports",
+      "PUT /reports/:id/withdrawal",
       "GET /resend-list",
     ],
   }

@@ -67,6 +67,7 @@ table Write       | account_id: Int | takes_turn: Bool {
   waive           | 2               | true
   withdraw_waiver | 2               | true
   report          | 3               | true
+  withdraw_report | 3               | true
   record          | 4               | true
   clear           | 4               | true
   add_pass        | 4               | false
@@ -76,10 +77,11 @@ table Write       | account_id: Int | takes_turn: Bool {
 
 const small_pass: Str = `{"starts_at":"2027-03-09T00:00:00Z","capacity":7}`
 
-// Product 1 is recorded and waived, and pass 1 is the next.
+// Product 1 is recorded and waived, and pass 1 is the next. Report 1 is of another pass.
 fn with_product(scene: fn(Crew)) {
   with_crew(crew => {
     _ = (crew.waive(crew.add_product(0, 9)), crew.add_pass("03-02", 100))
+    _ = crew.report(crew.add_pass("02-28", 100), [(9, 9)])
     scene(crew)
   })
 }
@@ -90,6 +92,7 @@ fn Crew.call(self, route: Write) -> Reply {
     :waive => @waive(1)
     :withdraw_waiver => @withdraw_waiver(1)
     :report => @report(1, [(0, 4)])
+    :withdraw_report => @withdraw_report(1)
     :record => @record(1, 0, 9, overwrite_on: "05-01")
     :clear => @clear(1)
     :add_pass => @planner.post("/passes", small_pass)

@@ -1,4 +1,5 @@
-// Operators' reports of what came down in each pass, and matching those to products.
+// Operators' reports of what came down in each pass, matching those to products, and taking a wrong
+// one back.
 import error
 import json { Json }
 import sql { Row }
@@ -6,18 +7,19 @@ import server/db { Page, Tx }
 import server/http { Created }
 import server/row
 import server/verbs { Verbs }
-import ./access { Identity, Operator, Overseer, Products, Turn }
+import ./access { Identity, Operator, Overseer, Products, Reports, Turn }
 import ./changes
 import ./inputs { Paging }
 import ./packets { Packets, Run }
 import ./passes { Pass }
-import ./product { Heard }
+import ./product { Heard, Loss }
 import ./store
 
 pub fn add_routes(edit router: http.Router<Identity>) {
   // A report may list 20,000 runs, and touch many thousands of products.
   router.with(http.Options { max_body: 4 << 20, time_limit: 2m }, group => {
     changes.add_in_turn(edit group, "POST /passes/:pass_id/reports", submit_report)
+    changes.add_in_turn(edit group, "PUT /reports/:id/withdrawal", withdraw_report)
   })
 
   router.query("GET /passes/:pass_id/reports", list_reports)
@@ -38,6 +40,8 @@ data Receipt is Json, Row {
   duplicate_packets: Int,  // Good, and a product already had them.
   unmatched_packets: Int,  // Good, and no product has been recorded with them yet.
   damaged_packets: Int,
+  withdrawn_by: Int?,  // These two are none while it stands.
+  withdrawn_at: Moment?,
 }
 
 // Unmatched packets count for whatever is recorded with them later, so one mistyped number could
@@ -85,6 +89,28 @@ fn submit_report(
     """)))
 }
 
+fn withdraw_report(operator: Operator, edit tx: Tx, turn: Turn, id: Int) -> Receipt {
+  reports = access.reports_to_withdraw(operator, turn)
+  receipt = tx.execute_one<Receipt>("""
+    update {reports} set withdrawn_by = {operator.id}, withdrawn_at = now()
+    where id = {id} and withdrawn_by is null returning *
+    """)
+    else return error.found(tx.find<Receipt>(reports, id))
+
+  every_packet = Packets.of([Run { first: 0, last: packets.max_number }])
+  withdrawn = heard_in(edit tx, reports.where("id = {id}").read_only(), every_packet)
+  listed = withdrawn.listed()
+  loss = Loss.of(withdrawn, heard_in(edit tx, access.standing_reports(turn), listed))
+
+  // In this order, a refusal names the lowest of the cleared products that would lose packets.
+  rows = access.products_to_match(operator, turn)
+  for place in products_touched(edit tx, rows.read_only(), listed).sorted_by(each => each.id) {
+    store.update(edit tx, turn, rows, place.id, changed => changed.forget(loss))
+  }
+
+  receipt
+}
+
 // A set as Postgres writes one, such as {[1,5],[9,9]}.
 fn multirange(set: Packets) -> Text {
   ranges = set.runs.map(run => "[{run.first},{run.last}]")
@@ -108,25 +134,35 @@ fn products_touched(edit tx: Tx, rows: sql.Rows<Products>, listed: Packets) -> L
     """)
 }
 
-// All that has ever been reported of the packets in `span`.
+// All that the standing reports say of the packets in `span`.
 pub fn heard_so_far(edit tx: Tx, turn: Turn, span: Run) -> Heard {
+  heard_in(edit tx, access.standing_reports(turn), Packets.of([span]))
+}
+
+fn heard_in(edit tx: Tx, reports: sql.Rows<Reports>, wanted: Packets) -> Heard {
   Heard {
-    good: reported(edit tx, turn, span, "good"),
-    damaged: reported(edit tx, turn, span, "damaged"),
+    good: reported(edit tx, reports, wanted, "good"),
+    damaged: reported(edit tx, reports, wanted, "damaged"),
   }
 }
 
 type SetColumn {}
 
-// The database merges the runs, since repeated reports could make them too many to load.
-fn reported(edit tx: Tx, turn: Turn, span: Run, column: sql.Fragment<SetColumn>) -> Packets {
-  wanted = multirange(Packets.of([span]))
+// The database merges the runs, since repeated reports could make them too many to load. It parses
+// `wanted` in a subquery, or it would do that again for each report.
+fn reported(
+  edit tx: Tx,
+  reports: sql.Rows<Reports>,
+  wanted: Packets,
+  column: sql.Fragment<SetColumn>,
+) -> Packets {
+  text = multirange(wanted)
   Packets.of(tx.all<Run>("""
     select lower(merged) as first, upper(merged) - 1 as last
     from unnest((
       select range_agg(run)
-      from {access.reports_so_far(turn)}, unnest({column} * {wanted}::text::int8multirange) as run
-      where {column} && {wanted}::text::int8multirange
+      from {reports}, unnest({column} * (select {text}::text::int8multirange)) as run
+      where {column} && (select {text}::text::int8multirange)
     )) as merged
     """))
 }

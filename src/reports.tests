@@ -1,7 +1,10 @@
 import keys
 import tasks
 import server/scenarios { Reply, becomes_true, kill, start, wait }
-import ./scene { request_product, test_keys, with_crew, with_three_products }
+import server/test_db
+import ./scene {
+  Crew, add_worker, admin, request_product, test_keys, with_crew, with_three_products,
+}
 
 with scenarios
 with Keys, keys.KeyChecks = test_keys()
@@ -127,5 +130,122 @@ test "whatever fails, a report counts for all of its products or for none, and a
     received = ids.map(id => crew.planner.get("/products/{id}").int_at("progress.received"))
     expect received == [5, 5] or (received == [0, 0] and reply.end is not :status(201))
     expect crew.report(pass_id, [(5, 14)]).int_at("new_packets") == 10 - received.sum()
+  })
+}
+
+// ## Withdrawals
+
+fn Crew.product(self, id: Int) -> Reply { @planner.get("/products/{id}") }
+
+fn Crew.reports(self) -> Reply { @planner.get("/passes/1/reports") }
+
+test "a mistyped report is corrected by sending the right one, and withdrawing it" {
+  with_three_products(crew => {
+    expect counts(crew.report(1, [(100, 1990)])) == [100, 0, 1791, 0]
+    expect crew.record_for_long(2, 200, 299).text_at("status") == "complete"
+    expect counts(crew.report(1, [(100, 199)])) == [0, 100, 0, 0]
+    expect crew.withdraw_report(1).status() == 200
+
+    expect crew.status_of(1) == "complete"
+    expect crew.status_of(2) == "incomplete" and crew.product(2).text_at("erasure") == "blocked"
+    expect crew.received(2) == 0 and crew.resend_runs() == [(200, 299)]
+    expect crew.scientist.get("/owed").int_at("items.0.packets_aboard") == 100
+    expect crew.record_for_long(3, 300, 399).int_at("progress.received") == 0
+  })
+}
+
+test "a withdrawn report's packets count only if another lists them, and both keep their counts" {
+  with_three_products(crew => {
+    wrong = crew.report(1, [(100, 149)], damaged: [(150, 159)])
+    right = crew.report(1, [(140, 154)], damaged: [(100, 101)])
+    expect counts(wrong) == [50, 0, 0, 10] and counts(right) == [5, 10, 0, 2]
+    expect crew.progress_of(1) == `{"total":100,"received":55,"missing":45,"damaged":5}`
+
+    withdrawn = crew.withdraw_report(1)
+    expect crew.progress_of(1) == `{"total":100,"received":15,"missing":85,"damaged":2}`
+    expect crew.resend_runs() == [(100, 139), (155, 199)]
+    expect counts(withdrawn) == counts(wrong)
+    expect crew.reports().json_at("items") == "[{withdrawn.body},{right.body}]"
+    expect not right.contains("withdrawn")
+    expect counts(crew.report(1, [(100, 149)])) == [40, 10, 0, 0]
+  })
+}
+
+test "a withdrawal ends the waivers of just the products that lose a good packet" {
+  with_three_products(crew => {
+    _ = crew.record_for_long(2, 200, 299)
+    _ = (crew.report(1, [(100, 194), (200, 209)]), crew.report(1, [(200, 249)]))
+    _ = (crew.waive(1), crew.waive(2))
+    expect crew.withdraw_report(1).status() == 200
+
+    expect not crew.product(1).contains("waived_by") and crew.status_of(1) == "incomplete"
+    expect crew.clear(1).text_at("code") == "still_owed"
+    expect crew.status_of(2) == "waived" and crew.product(2).text_at("erasure") == "ready"
+    expect crew.received(2) == 50
+  })
+}
+
+test "a withdrawal is refused until a cleared product's packets are reported again" {
+  with_three_products(crew => {
+    _ = (crew.record_for_long(2, 200, 299), crew.report(1, [(100, 249)]), crew.clear(1))
+    refusal = crew.withdraw_report(1)
+    expect refusal.status() == 409 and refusal.text_at("code") == "cleared"
+    expect refusal.text_at("error").starts_with("Product 1 ")
+    expect not crew.reports().contains("withdrawn") and crew.received(2) == 50
+
+    _ = crew.report(1, [(100, 199)])
+    expect crew.withdraw_report(1).status() == 200
+    expect crew.status_of(1) == "complete" and crew.product(1).text_at("erasure") == "cleared"
+    expect crew.received(2) == 0
+  })
+}
+
+test "that refusal names the lowest id, waived or not, and undoes what came before it" {
+  with_three_products(crew => {
+    _ = (crew.record(3, 0, 9), crew.record(2, 200, 299))
+    _ = (crew.report(1, [(0, 149), (200, 200)]), crew.waive(1), crew.waive(2))
+    _ = (crew.clear(3), crew.clear(2))
+    expect crew.withdraw_report(1).text_at("error").starts_with("Product 2 ")
+    expect crew.status_of(1) == "waived" and crew.received(1) == 50
+  })
+}
+
+test "any operator withdraws a report, once, and its pass still can't be canceled" {
+  with_three_products(crew => {
+    (otto_id, second) = (3, Crew { ..crew, operator: add_worker("olga", :operator) })
+    _ = second.report(1, [(100, 199)])
+    for other in [crew.scientist, crew.planner, admin()] {
+      expect other.put("/reports/1/withdrawal", "").status() == 403
+    }
+
+    wait(1h)
+    first = crew.withdraw_report(1)
+    expect first.int_at("withdrawn_by") == otto_id
+    expect first.text_at("withdrawn_at").starts_with("2027-03-01T10:00:")
+
+    wait(1h)
+    rows = test_db.read_rows()
+    again = second.withdraw_report(1)
+    expect again.status() == 200 and again.body == first.body and test_db.read_rows() == rows
+    expect crew.withdraw_report(999).status() == 404
+    expect crew.planner.delete("/passes/1").text_at("code") == "has_reports"
+  })
+}
+
+test "when a withdrawal races a clearance, exactly one of them happens" {
+  with_three_products(crew => {
+    _ = crew.report(1, [(100, 199)])
+    replies = simulate(only: [], () => tasks.map_index(2, i => {
+      if i == 0 { crew.withdraw_report(1) } else { crew.clear(1) }
+    }))
+
+    (withdrawal, clearance) = (replies[0], replies[1])
+    if clearance.status() == 200 {
+      expect withdrawal.text_at("code") == "cleared" and not crew.reports().contains("withdrawn")
+      expect crew.received(1) == 100 and crew.product(1).text_at("erasure") == "cleared"
+    } else {
+      expect clearance.text_at("code") == "still_owed" and withdrawal.status() == 200
+      expect crew.received(1) == 0 and crew.product(1).text_at("erasure") == "blocked"
+    }
   })
 }

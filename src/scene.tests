@@ -121,6 +121,10 @@ pub fn Crew.report(self, pass_id: Int, good: [(Int, Int)], damaged: [(Int, Int)]
   @operator.post("/passes/{pass_id}/reports", body)
 }
 
+pub fn Crew.withdraw_report(self, id: Int) -> Reply {
+  @operator.put("/reports/{id}/withdrawal", "")
+}
+
 pub fn Crew.waive(self, id: Int) -> Reply { @scientist.put("/products/{id}/waiver", "") }
 
 pub fn Crew.withdraw_waiver(self, id: Int) -> Reply { @scientist.delete("/products/{id}/waiver") }

@@ -53,6 +53,7 @@ fn World.apply(self, action: Action) -> Outcome {
       crew.record(id, packets.first, packets.last(), "03-{on.zero_pad(2)}")
     :report(pass_id, good, damaged, strays) =>
       crew.report(pass_id, ends(good) + stray_runs(strays), damaged: ends(damaged))
+    :withdraw_report(id) => crew.withdraw_report(id)
     :waive(who, id) => @scientists[who].put("/products/{id}/waiver", "")
     :withdraw(who, id) => @scientists[who].delete("/products/{id}/waiver")
     :clear(id) => crew.clear(id)
@@ -66,6 +67,12 @@ fn World.apply(self, action: Action) -> Outcome {
   }
 
   if reply.status() == 404 { return :not_found }
+  if reply.status() == 409 and action is :withdraw_report(_) {
+    expect reply.text_at("code") == "cleared"
+    [id] = reply.text_at("error").words().filter_map(word => word.to_int()) else panic("no one id")
+    return :would_lose(id)
+  }
+
   if reply.status() == 409 { return :refused(reply.text_at("code")) }
   if action is :report(_, _, _, _) {
     expect reply.status() == 201
@@ -118,6 +125,12 @@ fn World.expect_agreement(self, expected: Model) {
   expect items<ShownProduct>(planner.get("/products?is_owed=true")) == expected.owed_products()
   expect items<ShownProduct>(planner.get("/products?erasure=ready"))
     == expected.shown_products().filter(product => product.erasure == "ready")
+
+  reports = expected.shown_reports()
+  for pass_id in Set.of(reports.map(report => report.pass_id)) {
+    expect items<model.ShownReport>(planner.get("/passes/{pass_id}/reports"))
+      == reports.filter(report => report.pass_id == pass_id)
+  }
 }
 
 fn play(actions: [Action]) {
@@ -165,7 +178,7 @@ fn draw_action(edit rng: random.Rng) -> Action {
   // Each product stays near packets of its own, so that most recordings are accepted.
   packets = Stretch { first: (5 - id) * 5 + rng.below(3), length: 1 + rng.below(6) }
   strays: model.Strays? = if rng.below(4) == 0 { 999_996 + rng.below(6) } else { none }
-  match rng.below(24) {
+  match rng.below(28) {
     0..=5 => :record(id, packets, 3 + rng.below(5))
     6..=11 => :report(pass_id, draw_stretches(edit rng, 2), draw_stretches(edit rng, 2), strays)
     12..=14 => :waive(who, id)
@@ -174,6 +187,7 @@ fn draw_action(edit rng: random.Rng) -> Action {
     20 => :add_pass(starts_on, capacity)
     21 => :move_pass(pass_id, starts_on, capacity)
     22 => :cancel_pass(pass_id)
+    23..=26 => :withdraw_report(1 + rng.below(12))
     else => :next_day
   }
 }
@@ -181,7 +195,7 @@ fn draw_action(edit rng: random.Rng) -> Action {
 fn mission(seed: Int) -> List<Action> {
   var rng = random.new(u64(seed))
   passes: List<Action> = List.filled_by(4, _ => :add_pass(2 + rng.below(4), rng.below(13)))
-  passes + List.filled_by(80, _ => draw_action(edit rng))
+  passes + List.filled_by(94, _ => draw_action(edit rng))
 }
 
 const mission_count = 8
@@ -192,12 +206,22 @@ test "the service agrees with the model all through a long mission" {
 }
 
 // Otherwise a change to `draw_action` could leave the test above with little to compare.
-test "the long missions reach each status and each refusal" {
+test "the long missions reach each status, each refusal and each end of a withdrawal" {
   var seen = Set<Text>()
   for seed in 0..mission_count {
     var state = Model.new()
     for action in mission(seed) {
-      if state.apply(action) is :refused(code) { seen.add("refused as {code}") }
+      before = state.shown_products()
+      outcome = state.apply(action)
+      if outcome is :refused(code) { seen.add("refused as {code}") }
+      if outcome is :would_lose(_) { seen.add("withdrawal refused") }
+      if action is :withdraw_report(_) {
+        for at, product in state.shown_products() {
+          if before[at].waived_by is none or product.progress == before[at].progress { continue }
+          seen.add(if product.waived_by is none { "waiver lost" } else { "waiver kept" })
+        }
+      }
+
       for product in state.shown_products() { seen.extend([product.status, product.erasure]) }
       for request in model.requests { seen.add(state.shown_request(request).status) }
     }
@@ -209,5 +233,6 @@ test "the long missions reach each status and each refusal" {
       "refused as cleared, refused as has_reports, refused as not_recorded",
       "refused as packets_taken, refused as still_owed, refused as too_many_unmatched",
       "refused as waived, requested, short, waived",
+      "waiver kept, waiver lost, withdrawal refused",
     ].join(", ")
 }

@@ -1,5 +1,6 @@
 // A plain model of the service, written from NOTES.md and README.md. It keeps everything that was
 // reported, works each answer out afresh one packet at a time, and shares no code with the service.
+import format
 import json { Json }
 
 // ## The world
@@ -7,6 +8,7 @@ import json { Json }
 
 pub type ProductId = Int where 1 <= it <= 5
 pub type PassId = Int where 1 <= it <= 5
+pub type ReportId = Int where 1 <= it <= 16
 pub type Who = Int where 0 <= it < 3  // A position in `scientists`.
 pub type MarchDay = Int where 1 <= it <= 9
 pub type Capacity = Int where 0 <= it <= 16
@@ -24,6 +26,7 @@ pub type Strays = Int where 999_996 <= it <= 1_000_001
 pub type Action =
   | record(ProductId, Stretch, MarchDay)
   | report(PassId, Stretches, Stretches, Strays?)  // Good, and then damaged.
+  | withdraw_report(ReportId)
   | waive(Who, ProductId)
   | withdraw(Who, ProductId)
   | clear(ProductId)
@@ -59,15 +62,18 @@ data Product {
   is_cleared: Bool = false,
 }
 
-data Pass { id: Int, day: Int, capacity: Int, has_reports: Bool = false }
+data Pass { id: Int, day: Int, capacity: Int }
+
+const operator_id = 3
+
+data Report { shown: ShownReport, good: List<Int>, damaged: List<Int> }
 
 // Passes start, and products are overwritten, at midnight. It's always later in the day than that.
 pub type Model {
   products: List<Product> = [],
   passes: List<Pass> = [],
   passes_added: Int = 0,
-  good: Set<Int> = Set(),
-  damaged: Set<Int> = Set(),
+  reports: List<Report> = [],
   today: Int = 1,
 }
 
@@ -89,13 +95,21 @@ fn packets_in(stretches: [Stretch]) -> List<Int> {
   Set.of(stretches.flat_map(each => List.filled_by(each.length, at => each.first + at))).keys()
 }
 
+fn Model.is_good(self, packet: Int) -> Bool {
+  @reports.any(report => report.shown.withdrawn_by is none and report.good.has(packet))
+}
+
+fn Model.is_damaged(self, packet: Int) -> Bool {
+  @reports.any(report => report.shown.withdrawn_by is none and report.damaged.has(packet))
+}
+
 fn Model.missing(self, product: Product) -> List<Int> {
-  product.packets.filter(packet => not @good.has(packet))
+  product.packets.filter(packet => not @is_good(packet))
 }
 
 // ## Actions
 
-pub type Outcome = done | counted(Counts) | not_found | refused(Text)
+pub type Outcome = done | counted(Counts) | not_found | refused(Text) | would_lose(Int)
 
 pub data Counts is Json {
   new_packets: Int,
@@ -109,6 +123,7 @@ pub fn Model.apply(edit self, action: Action) -> Outcome {
     :record(id, stretch, day) => return @record(id, packets_in([stretch]), day)
     :report(id, good, damaged, strays) =>
       return @hear(id, packets_in(good), packets_in(damaged), strays else 0)
+    :withdraw_report(id) => return @withdraw_report(id)
     :waive(who, id) | :withdraw(who, id) => {
       edit product = @products[id - 1]
       if product.team_id != scientists[who].team_id { return :not_found }
@@ -134,7 +149,7 @@ pub fn Model.apply(edit self, action: Action) -> Outcome {
     }
     :cancel_pass(id) => {
       at = @passes.find_where(each => each.id == id) else return :not_found
-      if @passes[at].has_reports { return :refused("has_reports") }
+      if @reports.any(report => report.shown.pass_id == id) { return :refused("has_reports") }
       @passes.remove(at)
     }
     :next_day => @today += 1
@@ -157,20 +172,33 @@ fn Model.record(edit self, id: Int, packets: List<Int>, overwrite_day: Int) -> O
 }
 
 fn Model.hear(edit self, pass_id: Int, good: [Int], damaged: [Int], strays: Int) -> Outcome {
-  at = @passes.find_where(pass => pass.id == pass_id) else return :not_found
+  if not @passes.any(pass => pass.id == pass_id) { return :not_found }
   matched = good.filter(packet => @products.any(product => product.packets.has(packet)))
   counts = Counts {
-    new_packets: matched.count(packet => not @good.has(packet)),
-    duplicate_packets: matched.count(packet => @good.has(packet)),
+    new_packets: matched.count(packet => not @is_good(packet)),
+    duplicate_packets: matched.count(packet => @is_good(packet)),
     unmatched_packets: good.count(packet => not matched.has(packet)) + strays,
     damaged_packets: damaged.count(packet => not good.has(packet)),
   }
 
   if counts.unmatched_packets > 1_000_000 { return :refused("too_many_unmatched") }
-  @passes[at].has_reports = true
-  @good.extend(good)
-  @damaged.extend(damaged)
+  shown = ShownReport { id: @reports.size + 1, pass_id, counts: format.Flat(counts) }
+  @reports.push(Report { shown, good, damaged })
   :counted(counts)
+}
+
+fn Model.withdraw_report(edit self, id: Int) -> Outcome {
+  if id > @reports.size { return :not_found }
+  var after = copy self
+  after.reports[id - 1].shown.withdrawn_by = operator_id
+  for at, product in @products {
+    if after.missing(product) == @missing(product) { continue }
+    if product.is_cleared { return :would_lose(product.id) }
+    after.products[at].waived_by = none
+  }
+
+  self = after
+  :done
 }
 
 // ## What the service should show
@@ -212,8 +240,8 @@ fn Model.erasure(self, product: Product) -> Text {
 
 fn Model.show(self, product: Product) -> ShownProduct {
   (total, missing) = (product.packets.size, @missing(product))
-  received = product.packets.count(packet => @good.has(packet))
-  damaged = missing.count(packet => @damaged.has(packet))
+  received = product.packets.count(packet => @is_good(packet))
+  damaged = missing.count(packet => @is_damaged(packet))
   span = product.packets.first().map(first => Ends { first, last: first + total - 1 })
   ShownProduct {
     id: product.id,
@@ -250,6 +278,15 @@ pub fn Model.shown_request(self, request: Request) -> ShownRequest {
 
   ShownRequest { id: request.id, team_id: request.team_id, status, products }
 }
+
+pub data ShownReport is Json {
+  id: Int,
+  pass_id: Int,
+  counts: format.Flat<Counts>,
+  withdrawn_by: Int? = none,
+}
+
+pub fn Model.shown_reports(self) -> List<ShownReport> { @reports.map(report => report.shown) }
 
 pub data Owed is Json {
   team_id: Int,

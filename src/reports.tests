@@ -2,8 +2,10 @@ import keys
 import tasks
 import server/scenarios { Reply, becomes_true, kill, start, wait }
 import server/test_db
+import ./database
+import ./main
 import ./scene {
-  Crew, add_worker, admin, request_product, test_keys, with_crew, with_three_products,
+  Crew, add_crew, add_worker, admin, request_product, test_keys, with_crew, with_three_products,
 }
 
 with scenarios
@@ -247,5 +249,80 @@ test "when a withdrawal races a clearance, exactly one of them happens" {
       expect clearance.text_at("code") == "still_owed" and withdrawal.status() == 200
       expect crew.received(1) == 0 and crew.product(1).text_at("erasure") == "blocked"
     }
+  })
+}
+
+test "a clearance that races a withdrawal can't use the waiver that it ends" {
+  with_three_products(crew => {
+    _ = (crew.report(1, [(100, 194)]), crew.waive(1))
+    statuses = simulate(only: [], () => tasks.map_index(2, i => {
+      if i == 0 { crew.withdraw_report(1).status() } else { crew.clear(1).status() }
+    }))
+
+    outcome = (crew.product(1).text_at("erasure"), crew.received(1))
+    expect (statuses == [409, 200] and outcome == ("cleared", 95))
+      or (statuses == [200, 409] and outcome == ("blocked", 0))
+  })
+}
+
+test "two withdrawals, a report and a recording that race leave just the standing packets" {
+  with_three_products(crew => {
+    _ = (crew.report(1, [(100, 249)]), crew.report(1, [(150, 299)]))
+    statuses = simulate(only: [], () => tasks.map_index(4, i => match i {
+      0 | 1 => crew.withdraw_report(i + 1).status()
+      2 => crew.report(1, [(190, 204)]).status()
+      else => crew.record(2, 200, 299).status()
+    }))
+
+    expect statuses == [200, 200, 201, 200]
+    expect crew.received(1) == 10 and crew.received(2) == 5
+  })
+}
+
+test "whatever fails, a withdrawal is done for all of its products or for none" {
+  set_time_limit(5m)
+  with_three_products(crew => {
+    _ = (crew.record(2, 200, 299), crew.report(1, [(195, 204)]), crew.waive(2))
+    reply = simulate(() => crew.withdraw_report(1))
+    expect becomes_true(2m, () => crew.planner.get("/products").end is :status(200))
+    wait(2m)
+
+    found = (crew.received(1), crew.received(2), crew.status_of(2))
+    if crew.reports().contains("withdrawn_by") {
+      expect found == (0, 0, "incomplete")
+    } else {
+      expect found == (5, 5, "waived") and reply.end is not :status(200)
+    }
+
+    expect crew.withdraw_report(1).status() == 200 and crew.received(2) == 0
+  })
+}
+
+// An older build took 100 to 2^48 - 1 as good, and so recorded product 1 as complete.
+const old_rows: Sql = """
+  insert into account (name, role) values ('olga', 'operator');
+  insert into team (name) values ('Dust');
+  insert into account (name, role, team_id) values ('cy', 'scientist', 1);
+  insert into pass (starts_at, capacity) values (now(), 10);
+  insert into report (pass_id, operator_id, new_packets, duplicate_packets, unmatched_packets,
+    damaged_packets, good, damaged)
+  values (1, 2, 0, 0, 281474976710556, 0, int8multirange(int8range(100, 281474976710656)),
+    int8multirange());
+  insert into request (team_id, requested_by, title) values (1, 3, 'Flyby');
+  insert into product (request_id, team_id, name, usable_percent, first_packet, last_packet,
+    overwrite_at, missing, unheard, missing_count, unheard_count)
+  values (1, 1, 'Limb', 100, 100, 199, '2099-02-01', array[]::bigint[], array[]::bigint[], 0, 0)
+  """
+
+test "an older build's report stands, whatever its size, and can be withdrawn" {
+  before_withdrawals = database.Migrations.steps[..19]
+  test_db.run(main.main, before_withdrawals, inserts: [old_rows], scene: () => {
+    crew = add_crew()
+    later = crew.add_product(200, 299)
+    expect crew.received(1) == 100 and crew.received(later) == 100
+
+    _ = crew.report(1, [(100, 149)])
+    expect counts(crew.withdraw_report(1)) == [0, 0, 281_474_976_710_556, 0]
+    expect crew.received(1) == 50 and crew.received(later) == 0
   })
 }

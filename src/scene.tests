@@ -44,14 +44,16 @@ pub fn add_scientist(name: Str, team_id: Int) -> TestClient {
 
 pub data Crew { scientist: TestClient, operator: TestClient, planner: TestClient }
 
-// Starts the server with one person in each role. The scientist's team has the id 1.
-pub fn with_crew(scene: fn(Crew)) {
-  with_server(() => scene(Crew {
+pub fn add_crew() -> Crew {
+  Crew {
     scientist: add_scientist("ann", add_team("Imaging")),
     operator: add_worker("otto", :operator),
     planner: add_worker("pat", :planner),
-  }))
+  }
 }
+
+// Starts the server with one person in each role. The scientist's team has the id 1.
+pub fn with_crew(scene: fn(Crew)) { with_server(() => scene(add_crew())) }
 
 // Makes a request for one observation, and returns its product's id.
 pub fn request_product(scientist: TestClient, usable_percent: Int = 100) -> Int {

@@ -46,6 +46,11 @@ with server():
             assert record(planner, id, first, first + MILLION - 1)["progress"]["missing"] == 500_000
     with timed("a report that touches one"):
         assert call(operator, "POST", reports, {"good": singles([BASE + 1])})["new_packets"] == 1
+    with timed("a mistyped report that completes them"):
+        wrong = call(operator, "POST", reports, {"good": [run(BASE, BASE + LARGE * MILLION - 1)]})
+        assert wrong["new_packets"] == LARGE * 500_000 - 1
+    with timed("withdrawing it"):
+        call(operator, "PUT", f"/reports/{wrong['id']}/withdrawal")
     with timed("a resend list of up to 1,000,000 runs"):
         items = call(operator, "GET", "/resend-list")["items"]
         assert [len(item["packets"]) for item in items] == [499_999, 500_000, 1][:LARGE]
@@ -61,6 +66,11 @@ with server():
     with timed("a report that touches them all"):
         body = {"good": [run(at * 100, at * 100 + 49) for at in range(many)]}
         assert call(operator, "POST", reports, body)["new_packets"] == many * 50
+    with timed("a report of 10,000 good and 10,000 damaged runs in them, and its withdrawal"):
+        body = {"good": singles(range(0, many * 100, 10)), "damaged": singles(range(5, many * 100, 10))}
+        wrong = call(operator, "POST", reports, body)
+        assert wrong["new_packets"] == many * 5
+        call(operator, "PUT", f"/reports/{wrong['id']}/withdrawal")
     with timed("a resend list that has them all"):
         assert len(call(operator, "GET", "/resend-list")["items"]) == many
     with timed("what's owed"):

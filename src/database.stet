@@ -265,6 +265,35 @@ pub Migrations is db.Schema {
         """,
     ).block_rollback(),
 
+    // A withdrawal may take packets from thousands of products, and can't be split. Their checks
+    // gather those packets here, so that the reports are read once for them all. The first row's
+    // trigger then empties the table, so no row is ever committed.
+    db.step(
+      "check_losses_together",
+      """
+        create table unchecked_loss (id bigserial primary key, packets int8multirange not null);
+
+        create function check_losses() returns trigger
+        language plpgsql set jit = off set enable_seqscan = off as $$
+        declare
+          lost int8multirange;
+        begin
+          if not exists (select from unchecked_loss where id = new.id) then return null; end if;
+
+          perform from turn for update;
+          with taken as (delete from unchecked_loss returning packets)
+          select range_agg(run) into lost from taken, unnest(packets) as run;
+          if exists (select from report where withdrawn_by is null and good && lost) then
+            raise 'a product lost a packet that a standing report lists' using errcode = 'P0102';
+          end if;
+          return null;
+        end $$;
+
+        create constraint trigger check_losses after insert on unchecked_loss
+        initially deferred for each row execute function check_losses()
+        """,
+    ),
+
     // From here on, what's missing is checked against just the reports that stand.
     db.step(
       "check_missing_against_standing_reports",
@@ -288,14 +317,23 @@ pub Migrations is db.Schema {
             raise 'product % has the wrong missing_count', new.id using errcode = 'P0101';
           end if;
 
-          -- A report may change thousands of products. One that has only gained packets which the
-          -- latest standing report lists is accepted without reading the earlier reports. That it
-          -- gained all of those is for check_report.
           if new.span = old.span then
             was := packet_set(old.missing);
-            if saved <@ was and was - saved <@ (
-              select good from report where withdrawn_by is null order by id desc limit 1
-            ) then
+            if saved <@ was then
+              -- A report may change thousands of products. One that has only gained packets which
+              -- the latest standing report lists is accepted without reading the earlier reports.
+              -- That it gained all of those is for check_report.
+              if was - saved <@ (
+                select good from report where withdrawn_by is null order by id desc limit 1
+              ) then
+                return null;
+              end if;
+            elsif new.waived_by is not null then
+              -- This covers a cleared product too, which has to keep its waiver or be complete.
+              raise 'product % lost packets but is waived', new.id using errcode = 'P0104';
+            elsif was <@ saved and saved <@ new.span then
+              -- It has only lost packets. That it lost all that it should is for check_withdrawal.
+              insert into unchecked_loss (packets) values (saved - was);
               return null;
             end if;
           end if;
@@ -304,11 +342,6 @@ pub Migrations is db.Schema {
           if new.span is null or saved <> multirange(new.span) - standing_good(multirange(new.span))
           then
             raise 'product % disagrees with the reports', new.id using errcode = 'P0102';
-          end if;
-
-          -- This covers a cleared product too, which has to keep its waiver or be complete.
-          if new.waived_by is not null and not saved <@ was then
-            raise 'product % lost packets but is waived', new.id using errcode = 'P0104';
           end if;
           return null;
         end $$

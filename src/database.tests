@@ -193,6 +193,31 @@ test "the database has a withdrawal take just the packets that no standing repor
   })
 }
 
+test "the database checks what each product lost, whether at once or at the commit" {
+  timing: sql.Statement = if each(true, false) {
+    "set constraints all immediate"
+  } else {
+    "set constraints all deferred"
+  }
+
+  with_crew(crew => {
+    _ = (crew.add_product(0, 9), crew.add_product(10, 19), crew.add_product(20, 29))
+    _ = (crew.report(crew.add_pass("03-01", 100), [(0, 29)]), crew.report(1, [(20, 20)]))
+    forget_all: sql.Statement = """
+      update product set missing = array[first_packet, last_packet], missing_count = 10
+      """
+
+    // Only the last product is wrong.
+    expect send_together([bare_withdrawal(1), forget_all, timing]) == wrong_packets
+
+    // This withdrawal takes nothing, so its own check passes.
+    expect send_together([timing, bare_withdrawal(2), forget_all]) == wrong_packets
+
+    expect send_together([bare_withdrawal(1), bare_withdrawal(2), forget_all, timing]) == "saved"
+    expect test_db.rows("select id from unchecked_loss").is_empty()
+  })
+}
+
 test "the database lets no waived or cleared product lose a packet" {
   with_crew(crew => {
     id = crew.add_product(0, 9)

@@ -1,9 +1,9 @@
 #!/usr/bin/env python3
-"""Races overlapping reports and recordings through two copies of the server on one database."""
+"""Races reports, recordings, withdrawals and clearances through two copies of the server on one database."""
 import random
 from concurrent.futures import ThreadPoolExecutor
 
-from service import PORT, add_crew, add_pass, call, record, request_products, run, server
+from service import PORT, add_crew, add_pass, call, record, refusal, request_products, run, server
 
 with server(PORT), server(PORT + 1):
     scientist, operator, planner = add_crew()
@@ -13,6 +13,7 @@ with server(PORT), server(PORT + 1):
     rng = random.Random(1)
     starts = [rng.randrange(3970) for _ in range(160)]
     jobs = [("record", at) for at in range(len(ids))] + [("report", start) for start in starts]
+    jobs += [("mistake", rng.randrange(3700)) for _ in range(40)]
     rng.shuffle(jobs)
 
     def do(numbered_job):
@@ -20,8 +21,11 @@ with server(PORT), server(PORT + 1):
         port = PORT + number % 2
         if kind == "record":
             record(planner, ids[value], value * 100, value * 100 + 99, port)
-        else:
+        elif kind == "report":
             call(operator, "POST", reports, {"good": [run(value, value + 29)]}, port)
+        else:
+            wrong = call(operator, "POST", reports, {"good": [run(value, value + 299)]}, port)
+            call(operator, "PUT", f"/reports/{wrong['id']}/withdrawal", None, port)
 
     with ThreadPoolExecutor(12) as pool:
         list(pool.map(do, enumerate(jobs)))
@@ -33,3 +37,22 @@ with server(PORT), server(PORT + 1):
     items = call(planner, "GET", "/resend-list")["items"]
     asked = [n for item in items for r in item["packets"] for n in range(r["first"], r["last"] + 1)]
     assert asked == sorted(set(range(4000)) - good)
+
+    # One copy withdraws a product's only report, while the other clears the product.
+    for id in request_products(scientist, 40):
+        first = id * 1000
+        record(planner, id, first, first + 99)
+        report_id = call(operator, "POST", reports, {"good": [run(first, first + 99)]})["id"]
+        calls = [
+            (operator, "PUT", f"/reports/{report_id}/withdrawal", None, PORT),
+            (planner, "PUT", f"/products/{id}/clearance", None, PORT + 1),
+        ]
+        with ThreadPoolExecutor(2) as pool:
+            withdrawal, clearance = pool.map(lambda arguments: refusal(*arguments), calls)
+
+        product = call(planner, "GET", f"/products/{id}")
+        outcome = (product["erasure"], product["progress"]["received"])
+        if clearance:
+            assert '"still_owed"' in clearance and not withdrawal and outcome == ("blocked", 0)
+        else:
+            assert '"cleared"' in withdrawal and outcome == ("cleared", 100)

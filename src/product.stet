@@ -227,3 +227,38 @@ pub fn Product.clear(edit self) {
   if not @is_complete() and @waived_by is none { fail Refusal.still_owed }
   @is_cleared = true
 }
+
+// It has just the packets that `heard` lists as good, and has heard of just those that it lists.
+spec fn Product.agrees_with(self, heard: Heard) -> Bool {
+  every number: Int {
+    @lacks(number) == (@includes(number) and not heard.good.has(number))
+      and @never_heard(number) == (@lacks(number) and not heard.damaged.has(number))
+  }
+}
+
+// Once a report is withdrawn, a product's packets are as if it had never come. `rest` is what all
+// the other reports say, and `standing` need only be the part of that which `withdrawn` lists.
+pub proof fn withdrawal_undoes_report(
+  without_it: Product,
+  withdrawn: Heard,
+  rest: Heard,
+  standing: Heard,
+) {
+  require without_it.agrees_with(rest)
+  require every number: Int {
+    if withdrawn.good.has(number) or withdrawn.damaged.has(number) {
+      standing.good.has(number) == rest.good.has(number)
+        and standing.damaged.has(number) == rest.damaged.has(number)
+    }
+  }
+
+  claim if reported_and_withdrawn(without_it, withdrawn, standing) returns after {
+    after.agrees_with(rest)
+  }
+}
+
+fn reported_and_withdrawn(take product: Product, report: Heard, standing: Heard) -> Product {
+  product.receive(report)
+  product.forget(Loss.of(report, standing))
+  product
+}

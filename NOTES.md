@@ -2,11 +2,12 @@
 
 ## Open questions
 - **Should a waiver say what its scientist saw?** Here it counts from when it gets its turn. So one that's sent while a report is being withdrawn, or from a page that was loaded before, gives up what's missing after the withdrawal. Its reply shows that. To refuse it, a waiver would have to carry the count that it gives up, which would change the API.
+- **Is 2 minutes enough for every withdrawal?** It rereads the standing reports that overlap it, and unlike a report it can't be split. One that takes packets from over about 10 products that have each lost every other packet of a million always gets a 503, though the report itself was accepted. Ending that needs a longer limit, or a merged copy of the reports.
 
 ## What must always hold
 1. A product is cleared for erasing only when it's complete or its owner has waived the rest.
 2. Duplicate packets never add to progress.
-3. A resend list never includes a packet that was already received intact, by a standing report's word.
+3. A resend list never includes a packet that was already received intact, which is one that a standing report lists as good.
 4. A resend list never exceeds the pass's capacity.
 5. Data that will be overwritten sooner is asked for first, and no room is left unused while something could still be fetched.
 6. A packet that arrived intact is never forgotten, whatever order the reports come in, unless every report that lists it as good is withdrawn.

@@ -1,15 +1,14 @@
 # Notes
 
 ## Open questions
-- **Should a waiver say what its scientist saw?** Here it counts from when it gets its turn. So one that's sent while a report is being withdrawn, or from a page that was loaded before, gives up what's missing after the withdrawal. Its reply shows that. To refuse it, a waiver would have to carry the count that it gives up, which would change the API.
-- **Is 2 minutes enough for every withdrawal?** It rereads the standing reports that overlap it, and unlike a report it can't be split. One that takes packets from over about 10 products that have each lost every other packet of a million always gets a 503, though the report itself was accepted. Ending that needs a longer limit, or a merged copy of the reports.
+- **Should an open uplink lapse?** Here only an operator's closure ends it. So if a pass is lost and nobody closes it, its packets stay awaited, get only the room that's left over, and can be overwritten while less urgent data is fetched. `GET /passes?uplink=open` shows such passes. To lapse by itself, an uplink would need a time by which its reports are due.
 
 ## What must always hold
 1. A product is cleared for erasing only when it's complete or its owner has waived the rest.
 2. Duplicate packets never add to progress.
 3. A resend list never includes a packet that was already received intact, which is one that a standing report lists as good.
 4. A resend list never exceeds the pass's capacity.
-5. Data that will be overwritten sooner is asked for first, and no room is left unused while something could still be fetched.
+5. Within a resend list's items, and within its repeats, data that will be overwritten sooner is asked for first. No room is left unused while something could still be fetched.
 6. A packet that arrived intact is never forgotten, whatever order the reports come in, unless every report that lists it as good is withdrawn.
 7. A scientist never sees or waives another team's products.
 8. A clearance is final: the product's waiver and recording can't change afterward.
@@ -20,6 +19,9 @@
 13. A cleared product never loses a packet, even if its clearance and a withdrawal come at the same moment.
 14. No product is cleared under a waiver that was given before it lost packets to a withdrawal. Nothing else ends a waiver, apart from its team.
 15. A report is never deleted, and the only change to one is its withdrawal by an operator, which is final.
+16. No list spends room on an awaited packet while it leaves out one that could be fetched and isn't awaited.
+17. An uplink never changes, never exceeds its pass's capacity, and has no packet that was home when it was saved, whatever else is sent at the same moment. Its closure is final.
+18. An awaited packet is still missing. It never adds to progress, or lets a product be cleared.
 
 ## Other rules
 - A product's owner is the team that requested it, so any of that team's scientists may waive it.
@@ -28,8 +30,12 @@
 - A pass's capacity is the number of packets that may be resent in it, and all packets count the same.
 - A packet that was never heard is missing. So a resend list may ask for one that the probe would have sent anyway.
 - Ids of requests and products are shared by all teams, so the gaps in a team's own show how many the others have made.
-- The next pass is the earliest that hasn't started, and of two that start together, the one that was added first. With none scheduled, the resend list is a 404.
-- A resend list is drafted afresh on each call, and the service doesn't remember what was asked for. A packet stays wanted until it's reported as good.
+- The next pass is the earliest that hasn't started and has no uplink, and of two that start together, the one that was added first. With no such pass, the resend list is a 404.
+- A resend list is drafted afresh on each call, and only an uplink is remembered. A packet stays wanted until it's reported as good.
+- A missing packet is awaited if some pass's uplink is open and lists its number, no standing report of that pass lists it as damaged, and that pass starts before the product's overwrite time. That goes by number, so it follows a corrected recording, even to another product.
+- An uplink is drafted when it gets its turn, and that's its `uplinked_at`. So it gets `not_next` if its pass started while it waited.
+- An uplink is a record, so it goes on listing packets that have since come home, with the products and overwrite times that they had.
+- A closed uplink still keeps its pass from being canceled, or from having a capacity below its count.
 - Products with the same overwrite time go in the order that they were requested, and a product's packets go lowest first. The last product may be cut short to fit.
 - A usable product's missing packets are still asked for, until its owner waives them.
 - A product that's overwritten by the time that the pass starts is left off the list. It's still owed, and can't be cleared, until it's waived or a late report completes it.
@@ -41,7 +47,8 @@
 - Two products can't share a packet, even after one is cleared.
 - Once a recorded product is waived, its packet numbers can't be corrected until the waiver is withdrawn. Its overwrite time can.
 - A waiver names the scientist who gave it. Waiving again changes nothing, even if a teammate does it.
+- A waiver counts from when it gets its turn. So one that's sent during a withdrawal, or from a page that was loaded before, gives up what's missing after it.
 - Waiving an observation that hasn't been recorded gives up all of it. If it's recorded anyway, it's ready to erase at once.
 - A report may name any pass, whatever its time or capacity. A pass that has reports can't be canceled, even if they're all withdrawn.
 - An account's role and team never change. To move someone, revoke their token and add a new account.
-- Changes to products take turns across the whole service, so a report that touches thousands of products delays the others by seconds. A change that isn't done in 30 s, or a report or its withdrawal in 2 minutes, gets a 503. So a report has to be split if it touches over about 200,000 products, or 35 that have lost every other packet of a million.
+- Changes to products and to existing passes take turns across the whole service, so a report that touches thousands of products delays the others by seconds. A change that isn't done in 30 s, or a report, its withdrawal or an uplink in 2 minutes, gets a 503. So a report has to be split if it touches over about 200,000 products, or 35 that have lost every other packet of a million. A withdrawal can't be split, and always gets a 503 if it takes packets from over about 10 of those.

@@ -209,7 +209,7 @@ pub fn visible_products(viewer: Viewer) -> sql.Rows<Products> {
   Products.rows().where("team_id = {team_id}").read_only()
 }
 
-// ## Passes and reports
+// ## Passes, uplinks and reports
 
 pub type Passes {}
 Passes is tables.Shared { name = "pass" }
@@ -217,6 +217,20 @@ Passes is tables.Shared { name = "pass" }
 pub fn passes() -> sql.Rows<Passes> { Passes.rows().read_only() }
 
 pub fn passes_to_plan(_: Planner) -> sql.Writable<Passes, sql.Everyone> { Passes.rows() }
+
+// Any operator may uplink or close any pass.
+pub fn passes_to_uplink(_: Operator, _: Turn) -> sql.Writable<Passes, sql.Everyone> {
+  Passes.rows()
+}
+
+pub type UplinkItems {}
+UplinkItems is tables.Shared { name = "uplink_item" }
+
+pub fn uplink_items(_: Overseer) -> sql.Rows<UplinkItems> { UplinkItems.rows().read_only() }
+
+pub fn uplink_items_to_add(_: Operator, _: Turn) -> sql.Writable<UplinkItems, sql.Everyone> {
+  UplinkItems.rows()
+}
 
 pub type Reports {}
 Reports is tables.Shared { name = "report" }

@@ -30,8 +30,8 @@ fn set_up_team(name: Str) -> Customer {
   id = crew.scientist.post("/requests", body.replace("NAME", name)).int_at("products.0.id")
   _ = crew.scientist.post("/requests", body.replace("NAME", "{name} team"))
   _ = crew.record(id, team_id * 100, team_id * 100 + 9)
-  _ = crew.report(crew.add_pass("03-02", 5), [(team_id * 100, team_id * 100 + 4)])
-  _ = crew.waive(id)
+  _ = crew.report(crew.add_pass("03-03", 5), [(team_id * 100, team_id * 100 + 4)])
+  _ = (crew.uplink(crew.add_pass("03-02", 5)), crew.waive(id))
   for list in ["/products", "/requests"] {
     _ = crew.scientist.get("{list}?after={crew.scientist.get("{list}?limit=1").text_at("next")}")
   }
@@ -46,6 +46,7 @@ fn set_up_team(name: Str) -> Customer {
       "PUT /products/:id/clearance",
       "POST PUT DELETE /passes/*",
       "GET /passes/:pass_id/reports",
+      "GET /passes/:id/uplink",
       "PUT /reports/:id/withdrawal",
       "GET /resend-list",
     ],

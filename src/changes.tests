@@ -1,4 +1,5 @@
 // What happens around a change, above all one that has to wait.
+import json
 import keys
 import sql
 import tasks
@@ -68,6 +69,7 @@ table Write       | account_id: Int | takes_turn: Bool {
   withdraw_waiver | 2               | true
   report          | 3               | true
   withdraw_report | 3               | true
+  uplink          | 3               | true
   record          | 4               | true
   clear           | 4               | true
   add_pass        | 4               | false
@@ -93,6 +95,7 @@ fn Crew.call(self, route: Write) -> Reply {
     :withdraw_waiver => @withdraw_waiver(1)
     :report => @report(1, [(0, 4)])
     :withdraw_report => @withdraw_report(1)
+    :uplink => @uplink(1)
     :record => @record(1, 0, 9, overwrite_on: "05-01")
     :clear => @clear(1)
     :add_pass => @planner.post("/passes", small_pass)
@@ -122,6 +125,21 @@ test "whatever is waiting for the turn, calls that don't need it are answered at
       :cancel_pass => [204] + List.filled(19, 404)
       else => List.filled(20, 200)
     }
+  })
+}
+
+test "a pass that starts while its uplink is waiting for the turn is no longer the next" {
+  with_crew(crew => {
+    body = json.object().put("starts_at", Clock.now() + 5s).put("capacity", 5).finish()
+    id = crew.planner.post("/passes", body).int_at("id")
+    statuses = held_up(
+      "lock table turn",
+      1,
+      () => crew.uplink(id),
+      () => { expect crew.resend_list().int_at("pass.id") == id },
+    )
+
+    expect statuses == [409]
   })
 }
 

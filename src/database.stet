@@ -383,5 +383,37 @@ pub Migrations is db.Schema {
         """,
     ),
     db_rules.drop("report_is_final"),
+    db.step(
+      "add_uplink",
+      """
+        alter table pass
+          add uplink text not null default 'none' check (uplink in ('none', 'open', 'closed')),
+          add uplinked_by bigint references account,
+          add uplinked_at timestamptz,
+          add uplinked_packets bigint,
+          add constraint uplinked_whole check (num_nulls(uplinked_by, uplinked_at, uplinked_packets)
+            = case when uplink = 'none' then 3 else 0 end),
+          add constraint uplink_fits check (uplinked_packets <= capacity);
+        create index pass_by_uplink on pass (uplink, starts_at, id)
+        """,
+    ),
+
+    // `packets` has the first and the last number of each run, in rising order.
+    db.step(
+      "create_uplink_item",
+      """
+        create table uplink_item (
+          pass_id bigint not null references pass,
+          is_repeat boolean not null,
+          product_id bigint not null references product,
+          overwrite_at timestamptz not null,
+          packet_count bigint not null check (packet_count > 0),
+          packets bigint[] not null,
+          span int8range not null generated always as (
+            int8range(packets[1], packets[cardinality(packets)], '[]')) stored,
+          primary key (pass_id, is_repeat, product_id));
+        create index uplink_item_by_span on uplink_item using gist (span)
+        """,
+    ),
   ]
 }

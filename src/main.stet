@@ -20,6 +20,7 @@ import ./reports
 import ./requests
 import ./resend_list
 import ./teams
+import ./uplinks
 
 fn add_routes(edit router: http.Router<Identity>) {
   teams.add_routes(edit router)
@@ -30,6 +31,7 @@ fn add_routes(edit router: http.Router<Identity>) {
   reports.add_routes(edit router)
   erasing.add_routes(edit router)
   resend_list.add_routes(edit router)
+  uplinks.add_routes(edit router)
   owed.add_routes(edit router)
   router.health("/healthz", () => true)
 }

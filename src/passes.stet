@@ -21,7 +21,12 @@ pub fn add_routes(edit router: http.Router<Identity>) {
 // How many packets may be resent in a pass.
 pub type Capacity = Int where 0 <= it <= 1_000_000
 
-pub data Pass { id: Int, starts_at: Moment, capacity: Capacity }
+// An uplink is open until an operator says that nothing more is expected of it.
+pub type UplinkState = absent | open | closed
+pub UplinkState is Json { absent as "none" }
+pub UplinkState is Row { absent as "none" }
+
+pub data Pass { id: Int, starts_at: Moment, capacity: Capacity, uplink: UplinkState }
 pub Pass is Json
 pub Pass is Row
 
@@ -40,6 +45,14 @@ fn list_passes(_: Viewer, edit tx: Tx, paging: Paging) -> Page<Pass> {
 
 fn show_pass(_: Viewer, edit tx: Tx, id: Int) -> Pass {
   error.found(tx.find<Pass>(access.passes(), id))
+}
+
+// In a change, `now()` would be from before it waited for its turn.
+pub fn find_next(edit tx: Tx) -> Pass? {
+  tx.one<Pass>("""
+    select * from {access.passes()} where uplink = 'none' and starts_at > statement_timestamp()
+    order by starts_at, id limit 1
+    """)
 }
 
 fn replace_pass(planner: Planner, edit tx: Tx, id: Int, new: NewPass) -> Pass {

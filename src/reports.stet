@@ -15,9 +15,11 @@ import ./passes { Pass }
 import ./product { Heard, Loss }
 import ./store
 
+pub const time_limit = 2m
+
 pub fn add_routes(edit router: http.Router<Identity>) {
   // A report may list 20,000 runs, and touch many thousands of products.
-  router.with(http.Options { max_body: 4 << 20, time_limit: 2m }, group => {
+  router.with(http.Options { max_body: 4 << 20, time_limit }, group => {
     changes.add_in_turn(edit group, "POST /passes/:pass_id/reports", submit_report)
     changes.add_in_turn(edit group, "PUT /reports/:id/withdrawal", withdraw_report)
   })

@@ -14,7 +14,7 @@ fn aboard(id: Int, overwrite_day: Int) -> Product {
 
 // The runs that a pass on day 5 asks for.
 fn asked(products: [Product], capacity: passes.Capacity) -> List<(Int, Int)> {
-  draft(products, Pass { id: 1, starts_at: on_day(5), capacity })
+  draft(products, Pass { id: 1, starts_at: on_day(5), capacity, uplink: :absent })
     .flat_map(ask => ask.packets.runs.map(run => (Int(run.first), Int(run.last))))
 }
 

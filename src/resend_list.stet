@@ -1,11 +1,12 @@
-// The resend list for the next pass. It's drafted afresh for each caller and never stored, so it
-// can't go on asking for a packet that has since come home.
+// The resend list for the next pass. It's drafted afresh for each caller, so it can't go on asking
+// for a packet that has since come home.
 import error
 import json { Json }
+import sql
 import server/db { Tx }
 import server/http
 import server/verbs { Verbs }
-import ./access { Identity, Overseer }
+import ./access { Identity, Overseer, Products }
 import ./packets { Run, total_size }
 import ./passes { Pass }
 import ./resend { Ask }
@@ -15,8 +16,9 @@ pub fn add_routes(edit router: http.Router<Identity>) {
   router.query("GET /resend-list", show_resend_list)
 }
 
-data ResendList is Json { pass: Pass, packet_count: Int, items: List<Item> }
-data Item is Json { product_id: Int, overwrite_at: Moment, packet_count: Int, packets: List<Run> }
+pub data ResendList { pass: Pass, packet_count: Int, items: List<Item> }
+pub ResendList is Json
+pub data Item { product_id: Int, overwrite_at: Moment, packet_count: Int, packets: List<Run> }
 
 spec fn Item.shows(self, ask: Ask) -> Bool {
   @product_id == ask.product_id
@@ -26,6 +28,13 @@ spec fn Item.shows(self, ask: Ask) -> Bool {
 }
 
 fn show_resend_list(overseer: Overseer, edit tx: Tx) -> ResendList {
+  pass = passes.find_next(edit tx)
+    else fail error.new(404, "No pass is scheduled.", code: "no_next_pass")
+
+  draft_for(edit tx, access.all_products(overseer), pass)
+}
+
+pub fn draft_for(edit tx: Tx, rows: sql.Rows<Products>, pass: Pass) -> ResendList {
   // The reply is the draft for the pass that it names, item for item, with true counts.
   claim if succeeds {
     any resend.draft(_, drafted_for) returned asks {
@@ -40,11 +49,7 @@ fn show_resend_list(overseer: Overseer, edit tx: Tx) -> ResendList {
       and result.packet_count <= result.pass.capacity
   }
 
-  pass = tx.one<Pass>(
-    "select * from {access.passes()} where starts_at > now() order by starts_at, id limit 1"
-  ) else fail error.new(404, "No pass is scheduled.", code: "no_next_pass")
-
-  products = store.most_urgent(edit tx, access.all_products(overseer), pass)
+  products = store.most_urgent(edit tx, rows, pass)
   items = resend.draft(products, pass).map(ask => Item {
     product_id: ask.product_id,
     overwrite_at: ask.overwrite_at,

@@ -73,7 +73,7 @@ pub fn Crew.record_for_long(self, id: Int, first: Int, last: Int) -> Reply {
   @record_until(id, first, last, "2099-02-01T00:00:00Z")
 }
 
-fn Crew.record_until(self, id: Int, first: Int, last: Int, overwrite_at: Str) -> Reply {
+pub fn Crew.record_until(self, id: Int, first: Int, last: Int, overwrite_at: Str) -> Reply {
   body = json
     .object()
     .object("packets", json.object().put("first", first).put("last", last))
@@ -91,6 +91,30 @@ pub fn with_three_products(scene: fn(Crew)) {
     _ = crew.planner.post("/passes", `{"starts_at":"2099-01-01T00:00:00Z","capacity":1000}`)
     scene(crew)
   })
+}
+
+// Product 1 is missing 180 to 199, and product 2, which is overwritten a month later, 270 to 299.
+// Pass 1 is past. Passes 2 to 4 start on the first three days of 2099, with room for 25 each.
+pub fn with_three_passes_ahead(scene: fn(Crew)) {
+  with_crew(crew => {
+    for _ in 0..2 { _ = request_product(crew.scientist) }
+    _ = crew.record_until(1, 100, 199, "2099-02-01T00:00:00Z")
+    _ = crew.record_until(2, 200, 299, "2099-03-01T00:00:00Z")
+    _ = crew.report(crew.add_pass("01-01", 25), [(100, 179), (200, 269)])
+    for day in 1..=3 {
+      _ = crew.planner.post("/passes", pass_in_2099("01-0{day}", 25))
+    }
+
+    scene(crew)
+  })
+}
+
+fn pass_in_2099(on_date: Str, capacity: Int) -> Text {
+  json.object().put("starts_at", "2099-{on_date}T00:00:00Z").put("capacity", capacity).finish()
+}
+
+pub fn Crew.move_pass_to_2099(self, id: Int, on_date: Str, capacity: Int) -> Reply {
+  @planner.put("/passes/{id}", pass_in_2099(on_date, capacity))
 }
 
 // Requests a product and records it.
@@ -133,11 +157,13 @@ pub fn Crew.withdraw_waiver(self, id: Int) -> Reply { @scientist.delete("/produc
 
 pub fn Crew.clear(self, id: Int) -> Reply { @planner.put("/products/{id}/clearance", "") }
 
-// The runs on the resend list, in its order.
-pub fn Crew.resend_runs(self) -> List<(Int, Int)> {
-  list = json.parse(@planner.get("/resend-list").body)
+pub fn Crew.uplink(self, pass_id: Int) -> Reply { @operator.put("/passes/{pass_id}/uplink", "") }
+
+// The runs in one part of a resend list or an uplink, in its order.
+pub fn runs_in(list: Reply, part: Str) -> List<(Int, Int)> {
+  body = json.parse(list.body)
   var runs = List<(Int, Int)>()
-  for item in list.at("items").items() {
+  for item in body.at(part).items() {
     for run in item.at("packets").items() {
       runs.push((run.at("first").int(), run.at("last").int()))
     }
@@ -145,3 +171,7 @@ pub fn Crew.resend_runs(self) -> List<(Int, Int)> {
 
   runs
 }
+
+pub fn Crew.resend_list(self) -> Reply { @planner.get("/resend-list") }
+
+pub fn Crew.resend_runs(self) -> List<(Int, Int)> { runs_in(@resend_list(), "items") }

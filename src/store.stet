@@ -98,23 +98,23 @@ fn columns_of(recording: Recording) -> RecordingColumns {
     first_packet: recording.span.first,
     last_packet: recording.span.last,
     overwrite_at: recording.overwrite_at,
-    missing: to_ends(recording.missing),
-    unheard: to_ends(recording.unheard),
+    missing: to_ends(recording.missing.runs),
+    unheard: to_ends(recording.unheard.runs),
     missing_count: recording.missing.count(),
     unheard_count: recording.unheard.count(),
   }
 }
 
-fn to_ends(set: Packets) -> List<Number> {
-  claim are_ends_of(result, set.runs)
+pub fn to_ends(runs: [Run]) -> List<Number> {
+  claim are_ends_of(result, runs)
 
   var ends = List<Number>()
-  for run in set.runs { ends.extend([run.first, run.last]) }
+  for run in runs { ends.extend([run.first, run.last]) }
 
   ends
 }
 
-fn from_ends(ends: [Number]) -> Packets {
+pub fn from_ends(ends: [Number]) -> Packets {
   claim every number: Int {
     result.has(number) == any at in 0..ends.size / 2 { ends[2 * at] <= number <= ends[2 * at + 1] }
   }

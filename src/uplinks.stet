@@ -1,0 +1,110 @@
+// An uplink is the record of the resend list that was sent to the probe for a pass.
+import error
+import format
+import json { Json }
+import sql { Row }
+import server/db { Tx }
+import server/http
+import server/row
+import server/verbs { Verbs }
+import ./access { Identity, Operator, Overseer, Turn, UplinkItems }
+import ./changes
+import ./packets { Number }
+import ./passes { Pass }
+import ./reports
+import ./resend_list { Item, ResendList }
+import ./store
+
+pub fn add_routes(edit router: http.Router<Identity>) {
+  router.with(http.Options { time_limit: reports.time_limit }, group => {
+    changes.add_in_turn(edit group, "PUT /passes/:id/uplink", uplink_pass)
+  })
+
+  router.query("GET /passes/:id/uplink", show_uplink)
+}
+
+data Uplink is Json { list: format.Flat<ResendList>, uplinked_by: Int, uplinked_at: Moment }
+
+data UplinkedPass is Row {
+  pass: Pass,
+  uplinked_by: Int,
+  uplinked_at: Moment,
+  uplinked_packets: Int,
+}
+
+// `packets` has the first and the last number of each run.
+data StoredItem is Row {
+  pass_id: Int,
+  is_repeat: Bool,
+  product_id: Int,
+  overwrite_at: Moment,
+  packet_count: Int,
+  packets: List<Number>,
+}
+
+fn uplink_pass(operator: Operator, edit tx: Tx, turn: Turn, id: Int) -> Uplink {
+  pass = error.found(tx.find<Pass>(access.passes(), id))
+  if pass.uplink is :absent { save_uplink(operator, edit tx, turn, pass) }
+  row.required(find_uplink(edit tx, access.uplink_items_to_add(operator, turn).read_only(), id))
+}
+
+fn save_uplink(operator: Operator, edit tx: Tx, turn: Turn, pass: Pass) {
+  if passes.find_next(edit tx)?.id != pass.id {
+    fail error.conflict("Only the next pass can be uplinked.", code: "not_next")
+  }
+
+  products = access.products_to_match(operator, turn).read_only()
+  list = resend_list.draft_for(edit tx, products, pass)
+  tx.must_change("""
+    update {access.passes_to_uplink(operator, turn)}
+    set uplink = 'open', uplinked_by = {operator.id}, uplinked_at = statement_timestamp(),
+      uplinked_packets = {list.packet_count}
+    where id = {pass.id}
+    """)
+
+  _ = tx.insert_all(
+    access.uplink_items_to_add(operator, turn),
+    list.items.map(item => stored(item, pass.id, false)),
+  )
+}
+
+fn show_uplink(overseer: Overseer, edit tx: Tx, id: Int) -> Uplink {
+  error.found(find_uplink(edit tx, access.uplink_items(overseer), id))
+}
+
+fn find_uplink(edit tx: Tx, rows: sql.Rows<UplinkItems>, id: Int) -> Uplink? {
+  found = try tx.one<UplinkedPass>("""
+    select * from {access.passes()} where id = {id}
+      and uplinked_by is not null and uplinked_at is not null and uplinked_packets is not null
+    """)
+
+  items = tx.all<StoredItem>(
+    "select * from {rows} where pass_id = {id} order by overwrite_at, product_id"
+  ).map(item => item.load())
+
+  Uplink {
+    list: format.Flat(ResendList { pass: found.pass, packet_count: found.uplinked_packets, items }),
+    uplinked_by: found.uplinked_by,
+    uplinked_at: found.uplinked_at,
+  }
+}
+
+fn stored(item: Item, pass_id: Int, is_repeat: Bool) -> StoredItem {
+  StoredItem {
+    pass_id,
+    is_repeat,
+    product_id: item.product_id,
+    overwrite_at: item.overwrite_at,
+    packet_count: item.packet_count,
+    packets: store.to_ends(item.packets),
+  }
+}
+
+fn StoredItem.load(self) -> Item {
+  Item {
+    product_id: @product_id,
+    overwrite_at: @overwrite_at,
+    packet_count: @packet_count,
+    packets: store.from_ends(@packets).runs,
+  }
+}

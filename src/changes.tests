@@ -73,7 +73,7 @@ table Write       | account_id: Int | takes_turn: Bool {
   record          | 4               | true
   clear           | 4               | true
   add_pass        | 4               | false
-  move_pass       | 4               | false
+  move_pass       | 4               | true
   cancel_pass     | 4               | true
 }
 

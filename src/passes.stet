@@ -14,7 +14,7 @@ pub fn add_routes(edit router: http.Router<Identity>) {
   changes.add(edit router, "POST /passes", create_pass)
   router.query("GET /passes", list_passes)
   router.query("GET /passes/:id", show_pass)
-  changes.add(edit router, "PUT /passes/:id", replace_pass)
+  changes.add_in_turn(edit router, "PUT /passes/:id", replace_pass)
   changes.add_in_turn(edit router, "DELETE /passes/:id", cancel_pass)
 }
 
@@ -55,9 +55,16 @@ pub fn find_next(edit tx: Tx) -> Pass? {
     """)
 }
 
-fn replace_pass(planner: Planner, edit tx: Tx, id: Int, new: NewPass) -> Pass {
+// It takes the turn so that no uplink is being drafted to the old time and capacity.
+fn replace_pass(planner: Planner, edit tx: Tx, _: Turn, id: Int, new: NewPass) -> Pass {
+  rows = access.passes_to_plan(planner)
+  if tx.one<Int>("select id from {rows} where id = {id} and uplinked_packets > {new.capacity}")
+      is not none {
+    fail error.conflict("Its uplink has more packets than that.", code: "below_uplink")
+  }
+
   error.found(tx.execute_one<Pass>("""
-    update {access.passes_to_plan(planner)}
+    update {rows}
     set starts_at = {new.starts_at}, capacity = {new.capacity} where id = {id} returning *
     """))
 }
@@ -66,6 +73,10 @@ fn cancel_pass(planner: Planner, edit tx: Tx, turn: Turn, id: Int) {
   reports = access.reports_so_far(turn)
   if tx.one<Int>("select id from {reports} where pass_id = {id} limit 1") is not none {
     fail error.conflict("That pass has reports.", code: "has_reports")
+  }
+
+  if error.found(tx.find<Pass>(access.passes(), id)).uplink is not :absent {
+    fail error.conflict("That pass has an uplink.", code: "has_uplink")
   }
 
   tx.must_change("delete from {access.passes_to_plan(planner)} where id = {id}")

@@ -1,4 +1,5 @@
 import keys
+import tasks
 import server/scenarios { kill, start, wait }
 import server/test_db
 import ./scene { Crew, add_worker, admin, runs_in, test_keys, with_crew, with_three_passes_ahead }
@@ -72,5 +73,51 @@ test "only operators uplink, scientists can't read one, and what isn't there is 
     expect crew.uplink(2).status() == 200
     expect crew.scientist.get("/passes/2/uplink").body == refused.body
     expect crew.operator.get("/passes/2/uplink").status() == 200
+  })
+}
+
+test "a pass with an uplink can be moved, but not canceled or made too small for it" {
+  with_three_passes_ahead(crew => {
+    uplink = crew.uplink(2)
+    too_small = crew.move_pass_to_2099(2, "02-01", 24)
+    expect too_small.status() == 409 and too_small.text_at("code") == "below_uplink"
+    canceling = crew.planner.delete("/passes/2")
+    expect canceling.status() == 409 and canceling.text_at("code") == "has_uplink"
+    expect crew.saved_uplink(2).body == uplink.body
+
+    moved = crew.move_pass_to_2099(2, "02-01", 25)
+    expect moved.text_at("starts_at") == "2099-02-01T00:00:00.000Z"
+    expect crew.saved_uplink(2).body == uplink.body.replace(uplink.json_at("pass"), moved.body)
+
+    _ = crew.report(2, [])
+    expect crew.planner.delete("/passes/2").text_at("code") == "has_reports"
+  })
+}
+
+test "when an uplink races a cut in capacity, it still fits its pass" {
+  with_three_passes_ahead(crew => {
+    replies = simulate(only: [], () => tasks.map_index(2, i => {
+      if i == 0 { crew.uplink(2) } else { crew.move_pass_to_2099(2, "01-01", 10) }
+    }))
+
+    (uplink, change) = (replies[0], replies[1])
+    capacity = crew.planner.get("/passes/2").int_at("capacity")
+    if change.status() == 200 {
+      expect runs_in(uplink, "items") == [(180, 189)] and capacity == 10
+    } else {
+      expect change.text_at("code") == "below_uplink"
+      expect uplink.int_at("packet_count") == 25 and capacity == 25
+    }
+  })
+}
+
+test "when an uplink races a cancellation, exactly one of them happens" {
+  with_three_passes_ahead(crew => {
+    statuses = simulate(only: [], () => tasks.map_index(2, i => {
+      if i == 0 { crew.uplink(2).status() } else { crew.planner.delete("/passes/2").status() }
+    }))
+
+    expect statuses == [200, 409] or statuses == [404, 204]
+    expect crew.saved_uplink(2).status() == statuses[0]
   })
 }

@@ -70,6 +70,7 @@ table Write       | account_id: Int | takes_turn: Bool {
   report          | 3               | true
   withdraw_report | 3               | true
   uplink          | 3               | true
+  close           | 3               | true
   record          | 4               | true
   clear           | 4               | true
   add_pass        | 4               | false
@@ -79,11 +80,13 @@ table Write       | account_id: Int | takes_turn: Bool {
 
 const small_pass: Str = `{"starts_at":"2027-03-09T00:00:00Z","capacity":7}`
 
-// Product 1 is recorded and waived, and pass 1 is the next. Report 1 is of another pass.
+// Product 1 is recorded and waived, and pass 1 is the next. Report 1 is of pass 2, and pass 3 has
+// an open uplink.
 fn with_product(scene: fn(Crew)) {
   with_crew(crew => {
-    _ = (crew.waive(crew.add_product(0, 9)), crew.add_pass("03-02", 100))
+    _ = (crew.waive(crew.add_product(0, 9)), crew.add_pass("03-03", 100))
     _ = crew.report(crew.add_pass("02-28", 100), [(9, 9)])
+    _ = (crew.uplink(crew.add_pass("03-02", 100)), crew.add_pass("03-20", 100))
     scene(crew)
   })
 }
@@ -96,6 +99,7 @@ fn Crew.call(self, route: Write) -> Reply {
     :report => @report(1, [(0, 4)])
     :withdraw_report => @withdraw_report(1)
     :uplink => @uplink(1)
+    :close => @close(3)
     :record => @record(1, 0, 9, overwrite_on: "05-01")
     :clear => @clear(1)
     :add_pass => @planner.post("/passes", small_pass)

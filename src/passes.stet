@@ -25,6 +25,7 @@ pub type Capacity = Int where 0 <= it <= 1_000_000
 pub type UplinkState = absent | open | closed
 pub UplinkState is Json { absent as "none" }
 pub UplinkState is Row { absent as "none" }
+pub UplinkState is http.Query { absent as "none" }
 
 pub data Pass { id: Int, starts_at: Moment, capacity: Capacity, uplink: UplinkState }
 pub Pass is Json
@@ -39,8 +40,12 @@ fn create_pass(planner: Planner, edit tx: Tx, new: NewPass) -> Created<Pass> {
     """)))
 }
 
-fn list_passes(_: Viewer, edit tx: Tx, paging: Paging) -> Page<Pass> {
-  tx.page<Pass>(access.passes(), "starts_at, id", paging.page())
+data Filter is http.Query { uplink: UplinkState? = none }
+
+fn list_passes(_: Viewer, edit tx: Tx, filter: Filter, paging: Paging) -> Page<Pass> {
+  var rows = access.passes()
+  if filter.uplink is some(uplink) { rows = rows.where("uplink = {uplink}") }
+  tx.page<Pass>(rows, "starts_at, id", paging.page())
 }
 
 fn show_pass(_: Viewer, edit tx: Tx, id: Int) -> Pass {

@@ -159,6 +159,8 @@ pub fn Crew.clear(self, id: Int) -> Reply { @planner.put("/products/{id}/clearan
 
 pub fn Crew.uplink(self, pass_id: Int) -> Reply { @operator.put("/passes/{pass_id}/uplink", "") }
 
+pub fn Crew.close(self, pass_id: Int) -> Reply { @operator.put("/passes/{pass_id}/closure", "") }
+
 // The runs in one part of a resend list or an uplink, in its order.
 pub fn runs_in(list: Reply, part: Str) -> List<(Int, Int)> {
   body = json.parse(list.body)

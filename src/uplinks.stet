@@ -21,6 +21,7 @@ pub fn add_routes(edit router: http.Router<Identity>) {
   })
 
   router.query("GET /passes/:id/uplink", show_uplink)
+  changes.add_in_turn(edit router, "PUT /passes/:id/closure", close_uplink)
 }
 
 data Uplink is Json { list: format.Flat<ResendList>, uplinked_by: Int, uplinked_at: Moment }
@@ -66,6 +67,18 @@ fn save_uplink(operator: Operator, edit tx: Tx, turn: Turn, pass: Pass) {
     access.uplink_items_to_add(operator, turn),
     list.items.map(item => stored(item, pass.id, false)),
   )
+}
+
+fn close_uplink(operator: Operator, edit tx: Tx, turn: Turn, id: Int) -> Pass {
+  rows = access.passes_to_uplink(operator, turn)
+  pass = error.found(tx.find<Pass>(rows, id))
+  if pass.uplink is :absent {
+    fail error.conflict("That pass has no uplink.", code: "no_uplink")
+  }
+
+  closed = Pass { ..pass, uplink: :closed }
+  tx.save(rows, pass, closed)
+  closed
 }
 
 fn show_uplink(overseer: Overseer, edit tx: Tx, id: Int) -> Uplink {

@@ -1,3 +1,4 @@
+import json
 import keys
 import tasks
 import server/scenarios { kill, start, wait }
@@ -58,15 +59,16 @@ test "an uplink may be empty, and with no next pass none is saved" {
   })
 }
 
-test "only operators uplink, scientists can't read one, and what isn't there is a 404" {
+test "only operators uplink or close, scientists can't read an uplink, and what isn't there is a 404" {
   with_three_passes_ahead(crew => {
     refused = crew.scientist.post("/passes/1/reports", "\{}")
     for other in [crew.scientist, crew.planner, admin()] {
-      reply = other.put("/passes/2/uplink", "")
-      expect reply.status() == 403 and reply.body == refused.body
+      for reply in [other.put("/passes/2/uplink", ""), other.put("/passes/2/closure", "")] {
+        expect reply.status() == 403 and reply.body == refused.body
+      }
     }
 
-    for reply in [crew.uplink(999), crew.saved_uplink(999), crew.saved_uplink(2)] {
+    for reply in [crew.uplink(999), crew.close(999), crew.saved_uplink(999), crew.saved_uplink(2)] {
       expect reply.status() == 404
     }
 
@@ -91,6 +93,42 @@ test "a pass with an uplink can be moved, but not canceled or made too small for
 
     _ = crew.report(2, [])
     expect crew.planner.delete("/passes/2").text_at("code") == "has_reports"
+  })
+}
+
+fn Crew.passes_with(self, state: Str) -> List<Int> {
+  page = json.parse(@scientist.get("/passes?uplink={state}").body)
+  page.at("items").items().map(pass => pass.at("id").int())
+}
+
+test "any operator closes an uplink, for good, and a late report still counts" {
+  with_three_passes_ahead(crew => {
+    second = Crew { ..crew, operator: add_worker("olga", :operator) }
+    uplink = crew.uplink(2)
+    expect crew.passes_with("open") == [2] and crew.passes_with("closed").is_empty()
+
+    closed = second.close(2)
+    expect closed.status() == 200 and closed.text_at("uplink") == "closed"
+    expect closed.body == crew.planner.get("/passes/2").body
+    expect crew.resend_list().int_at("pass.id") == 3
+    expect crew.resend_runs() == [(180, 199), (270, 274)]
+
+    rows = test_db.read_rows()
+    again = crew.close(2)
+    expect again.status() == 200 and again.body == closed.body
+    expect crew.uplink(2).body == uplink.body.replace(uplink.json_at("pass"), closed.body)
+    refusal = crew.close(3)
+    expect refusal.status() == 409 and refusal.text_at("code") == "no_uplink"
+    expect crew.move_pass_to_2099(2, "01-01", 24).text_at("code") == "below_uplink"
+    expect crew.planner.delete("/passes/2").text_at("code") == "has_uplink"
+    expect test_db.read_rows() == rows
+
+    expect crew.passes_with("closed") == [2] and crew.passes_with("open").is_empty()
+    expect crew.passes_with("none") == [1, 3, 4]
+    expect crew.planner.get("/passes?uplink=absent").status() == 400
+
+    _ = crew.report(2, [(180, 199)])
+    expect crew.status_of(1) == "complete"
   })
 }
 

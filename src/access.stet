@@ -232,6 +232,13 @@ pub fn uplink_items_to_add(_: Operator, _: Turn) -> sql.Writable<UplinkItems, sq
   UplinkItems.rows()
 }
 
+// A scientist's calls read these too, to count what their own products await.
+pub fn open_uplink_items() -> sql.Rows<UplinkItems> {
+  UplinkItems.rows()
+    .where("pass_id in (select pass.id from {passes()} where pass.uplink = 'open')")
+    .read_only()
+}
+
 pub type Reports {}
 Reports is tables.Shared { name = "report" }
 
@@ -252,6 +259,11 @@ pub fn reports_so_far(_: Turn) -> sql.Rows<Reports> { Reports.rows().read_only()
 // Only these reports' packets count.
 pub fn standing_reports(_: Turn) -> sql.Rows<Reports> {
   Reports.rows().where("withdrawn_by is null").read_only()
+}
+
+// A scientist's calls read these too, as they do `open_uplink_items`.
+pub fn standing_reports_of(pass_id: Int) -> sql.Rows<Reports> {
+  Reports.rows().where("pass_id = {pass_id} and withdrawn_by is null").read_only()
 }
 
 // ## Taking turns

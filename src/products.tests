@@ -11,9 +11,9 @@ test "the planner says which packets a product has, and can correct that" {
     id = request_product(crew.scientist)
     expect crew.status_of(id) == "requested"
     expect crew.record(id, 10, 19).json_at("progress")
-      == `{"total":10,"received":0,"missing":10,"damaged":0}`
+      == `{"total":10,"received":0,"missing":10,"damaged":0,"awaited":0}`
     expect crew.record(id, 15, 34).json_at("packets") == `{"first":15,"last":34}`
-    expect crew.progress_of(id) == `{"total":20,"received":0,"missing":20,"damaged":0}`
+    expect crew.progress_of(id) == `{"total":20,"received":0,"missing":20,"damaged":0,"awaited":0}`
     expect crew.status_of(id) == "incomplete"
   })
 }

@@ -1,8 +1,9 @@
 // Judges a recorded product by how many of its packets have come home.
 import json { Json }
 
-// `missing` includes `damaged`, which are those that have only ever arrived damaged.
-pub data Progress is Json { total: Int, received: Int, missing: Int, damaged: Int }
+// `missing` includes `damaged`, which are those that have only ever arrived damaged, and `awaited`,
+// which may still come. A packet can be both.
+pub data Progress is Json { total: Int, received: Int, missing: Int, damaged: Int, awaited: Int }
 
 pub type Percent = Int where 1 <= it <= 100
 

@@ -1,5 +1,5 @@
 fn is_usable(received: Int, total: Int, needed: Percent) -> Bool {
-  Progress { total, received, missing: total - received, damaged: 0 }.is_usable(needed)
+  Progress { total, received, missing: total - received, damaged: 0, awaited: 0 }.is_usable(needed)
 }
 
 test is_usable {

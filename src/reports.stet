@@ -144,8 +144,12 @@ pub fn heard_so_far(edit tx: Tx, turn: Turn, span: Run) -> Heard {
 fn heard_in(edit tx: Tx, reports: sql.Rows<Reports>, wanted: Packets) -> Heard {
   Heard {
     good: reported(edit tx, reports, wanted, "good"),
-    damaged: reported(edit tx, reports, wanted, "damaged"),
+    damaged: damaged_in(edit tx, reports, wanted),
   }
+}
+
+pub fn damaged_in(edit tx: Tx, reports: sql.Rows<Reports>, wanted: Packets) -> Packets {
+  reported(edit tx, reports, wanted, "damaged")
 }
 
 type SetColumn {}

@@ -24,7 +24,8 @@ test "a report is matched to each product that it touches, and outlasts a kill" 
     kill()
     start([])
     expect crew.status_of(limb) == "complete" and crew.status_of(plume) == "incomplete"
-    expect crew.progress_of(plume) == `{"total":10,"received":3,"missing":7,"damaged":2}`
+    expect crew.progress_of(plume)
+      == `{"total":10,"received":3,"missing":7,"damaged":2,"awaited":0}`
     expect counts(crew.report(pass_id, [(5, 13)])) == [1, 8, 0, 0]
     expect crew.planner.get("/passes/{pass_id}/reports").int_at("items.size") == 2
   })
@@ -38,7 +39,7 @@ test "duplicates add nothing, in one report, in a repeat of it or in another pas
     expect counts(crew.report(first, runs)) == [5, 0, 0, 0]
     expect counts(crew.report(first, runs)) == [0, 5, 0, 0]
     expect counts(crew.report(second, runs, damaged: [(0, 4)])) == [0, 5, 0, 0]
-    expect crew.progress_of(id) == `{"total":10,"received":5,"missing":5,"damaged":0}`
+    expect crew.progress_of(id) == `{"total":10,"received":5,"missing":5,"damaged":0,"awaited":0}`
   })
 }
 
@@ -57,10 +58,10 @@ test "packets that came before a product was recorded, or corrected, still count
   with_crew(crew => {
     _ = crew.report(crew.add_pass("03-01", 100), [(0, 11), (30, 39)], damaged: [(19, 20)])
     id = crew.add_product(10, 19)
-    expect crew.progress_of(id) == `{"total":10,"received":2,"missing":8,"damaged":1}`
+    expect crew.progress_of(id) == `{"total":10,"received":2,"missing":8,"damaged":1,"awaited":0}`
     expect crew.record(id, 30, 39).text_at("status") == "complete"
     expect crew.record(id, 20, 29).json_at("progress")
-      == `{"total":10,"received":0,"missing":10,"damaged":1}`
+      == `{"total":10,"received":0,"missing":10,"damaged":1,"awaited":0}`
   })
 }
 
@@ -97,7 +98,7 @@ test "two reports and a recording that race lose no packet and count none twice"
     }))
 
     expect statuses == [201, 200, 201]
-    expect crew.progress_of(id) == `{"total":10,"received":9,"missing":1,"damaged":0}`
+    expect crew.progress_of(id) == `{"total":10,"received":9,"missing":1,"damaged":0,"awaited":0}`
   })
 }
 
@@ -161,10 +162,10 @@ test "a withdrawn report's packets count only if another lists them, and both ke
     wrong = crew.report(1, [(100, 149)], damaged: [(150, 159)])
     right = crew.report(1, [(140, 154)], damaged: [(100, 101)])
     expect counts(wrong) == [50, 0, 0, 10] and counts(right) == [5, 10, 0, 2]
-    expect crew.progress_of(1) == `{"total":100,"received":55,"missing":45,"damaged":5}`
+    expect crew.progress_of(1) == `{"total":100,"received":55,"missing":45,"damaged":5,"awaited":0}`
 
     withdrawn = crew.withdraw_report(1)
-    expect crew.progress_of(1) == `{"total":100,"received":15,"missing":85,"damaged":2}`
+    expect crew.progress_of(1) == `{"total":100,"received":15,"missing":85,"damaged":2,"awaited":0}`
     expect crew.resend_runs() == [(100, 139), (155, 199)]
     expect counts(withdrawn) == counts(wrong)
     expect crew.reports().json_at("items") == "[{withdrawn.body},{right.body}]"

@@ -39,12 +39,12 @@ fn create_request(scientist: Scientist, edit tx: Tx, new: NewRequest) -> Created
     usable_percent: wanted.usable_percent,
   }))
 
-  Created(request.view(edit tx, products.read_only()))
+  Created(views.of_requests(edit tx, products.read_only(), [request])[0])
 }
 
 fn show_request(viewer: Viewer, edit tx: Tx, id: Int) -> RequestView {
   request = error.found(tx.find<RequestRow>(access.visible_requests(viewer), id))
-  request.view(edit tx, access.visible_products(viewer))
+  views.of_requests(edit tx, access.visible_products(viewer), [request])[0]
 }
 
 data Filter is http.Query { team_id: Int? = none }
@@ -55,5 +55,5 @@ fn list_requests(viewer: Viewer, edit tx: Tx, filter: Filter, paging: Paging) ->
 
   page = tx.page<RequestRow>(rows, "id", paging.page())
   products = access.visible_products(viewer)
-  Page { items: page.items.map(request => request.view(edit tx, products)), next: page.next }
+  Page { items: views.of_requests(edit tx, products, page.items), next: page.next }
 }

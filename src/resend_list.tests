@@ -75,7 +75,7 @@ test "what came intact in any pass isn't asked for after a recording or a correc
     _ = crew.report(passes[1], [(8, 8), (14, 14)])
 
     id = crew.add_product(0, 9)
-    expect crew.progress_of(id) == `{"total":10,"received":5,"missing":5,"damaged":2}`
+    expect crew.progress_of(id) == `{"total":10,"received":5,"missing":5,"damaged":2,"awaited":0}`
     expect crew.resend_runs() == [(2, 3), (6, 7), (9, 9)]
 
     _ = crew.record(id, 1, 15)

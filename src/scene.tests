@@ -132,6 +132,10 @@ pub fn Crew.received(self, id: Int) -> Int {
   @planner.get("/products/{id}").int_at("progress.received")
 }
 
+pub fn Crew.awaited(self, id: Int) -> Int {
+  @scientist.get("/products/{id}").int_at("progress.awaited")
+}
+
 pub fn Crew.add_pass(self, on_date: Str, capacity: Int) -> Int {
   body = json.object().put("starts_at", midnight_on(on_date)).put("capacity", capacity)
   @planner.post("/passes", body.finish()).int_at("id")

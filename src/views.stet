@@ -5,6 +5,7 @@ import sql { Row }
 import server/db { Page, Tx }
 import server/row_ids { Id }
 import ./access { Products, Requests }
+import ./open_uplinks
 import ./packets { Number, Run }
 import ./progress { Percent, Progress }
 
@@ -58,10 +59,11 @@ fn summaries(rows: sql.Rows<Products>) -> sql.Rows<Summary> {
 
 fn Summary.span(self) -> Run? { Run { first: try @first_packet, last: try @last_packet } }
 
-fn Summary.progress(self) -> Progress? {
+fn Summary.progress(self, awaited: Int) -> Progress? {
   total = (try @span()).size()
   missing = try @missing_count
-  Progress { total, received: total - missing, missing, damaged: missing - (try @unheard_count) }
+  damaged = missing - (try @unheard_count)
+  Progress { total, received: total - missing, missing, damaged, awaited }
 }
 
 fn Summary.status(self) -> Status {
@@ -71,7 +73,7 @@ fn Summary.status(self) -> Status {
   if @is_overwritten == true { :overwritten } else { :incomplete }
 }
 
-fn Summary.view(self) -> ProductView {
+fn Summary.view(self, awaited: Int) -> ProductView {
   // Nobody is told that they have more than has come home.
   claim (result.status is :complete) == (@missing_count == 0)
   claim if @first_packet is some(first)
@@ -81,6 +83,7 @@ fn Summary.view(self) -> ProductView {
     result.progress is some(shown)
       and shown.total == last - first + 1
       and shown.missing == missing
+      and shown.awaited == awaited
       and shown.received == shown.total - missing
       and result.is_usable == (shown.received * 100 >= shown.total * @usable_percent)
   } else {
@@ -93,18 +96,26 @@ fn Summary.view(self) -> ProductView {
     team_id: @team_id,
     name: @name,
     status: @status(),
-    is_usable: @progress() is some(so_far) and so_far.is_usable(@usable_percent),
+    is_usable: @progress(awaited) is some(so_far) and so_far.is_usable(@usable_percent),
     usable_percent: @usable_percent,
     packets: @span(),
     overwrite_at: @overwrite_at,
-    progress: @progress(),
+    progress: @progress(awaited),
     waived_by: @waived_by,
     erasure: @erasure,
   }
 }
 
+fn view_all(edit tx: Tx, rows: sql.Rows<Products>, found: [Summary]) -> List<ProductView> {
+  ids = found.map(summary => summary.id.value)
+  counts = open_uplinks.count_awaited(edit tx, rows.where("id = any({ids})"))
+  awaited = Map.of(counts, count => (count.product_id, count.awaited))
+  found.map(summary => summary.view(awaited.get(summary.id.value) else 0))
+}
+
 pub fn find_product(edit tx: Tx, rows: sql.Rows<Products>, id: Int) -> ProductView {
-  error.found(tx.find<Summary>(summaries(rows), id)).view()
+  summary = error.found(tx.find<Summary>(summaries(rows), id))
+  view_all(edit tx, rows, [summary])[0]
 }
 
 pub fn page_of_products(
@@ -113,7 +124,7 @@ pub fn page_of_products(
   wanted: db.PageRequest,
 ) -> Page<ProductView> {
   page = tx.page<Summary>(summaries(rows), "id", wanted)
-  Page { items: page.items.map(summary => summary.view()), next: page.next }
+  Page { items: view_all(edit tx, rows, page.items), next: page.next }
 }
 
 // ## Requests
@@ -145,10 +156,23 @@ pub data RequestView is Json {
   products: List<ProductView>,
 }
 
-pub fn RequestRow.view(self, edit tx: Tx, rows: sql.Rows<Products>) -> RequestView {
-  products = tx.all<Summary>("select * from {summaries(rows)} where request_id = {@id} order by id")
-    .map(summary => summary.view())
+// Their products are read together, so that the open uplinks are read once.
+pub fn of_requests(
+  edit tx: Tx,
+  rows: sql.Rows<Products>,
+  requests: [RequestRow],
+) -> List<RequestView> {
+  ids = requests.map(request => request.id.value)
+  found =
+    tx.all<Summary>("select * from {summaries(rows)} where request_id = any({ids}) order by id")
 
+  products = view_all(edit tx, rows, found)
+  requests.map(
+    request => request.view(products.filter(each => each.request_id == request.id.value))
+  )
+}
+
+fn RequestRow.view(self, take products: List<ProductView>) -> RequestView {
   RequestView {
     id: @id,
     team_id: @team_id,

@@ -1,0 +1,26 @@
+import ./packets { Run }
+
+fn set(ends: [(Int, Int)]) -> Packets {
+  Packets.of(ends.map(((first, last)) => Run { first, last }))
+}
+
+fn on_day(day: Int) -> Moment { Moment.epoch() + 24h * day }
+
+fn uplink(day: Int, listed: [(Int, Int)], damaged: [(Int, Int)] = []) -> OpenUplink {
+  OpenUplink { starts_at: on_day(day), listed: set(listed), damaged: set(damaged) }
+}
+
+// The product is missing 10 to 19, and is overwritten on day 5.
+fn awaited(uplinks: [OpenUplink]) -> Packets { among(set([(10, 19)]), on_day(5), uplinks) }
+
+test "only a missing packet is awaited, and only from a pass that starts in time" {
+  expect awaited([]).is_empty()
+  expect awaited([uplink(4, [(0, 11), (19, 30)])]) == set([(10, 11), (19, 19)])
+  expect awaited([uplink(90_000, [(10, 19)]), uplink(5, [(10, 19)])]).is_empty()
+}
+
+test "a packet that came damaged in one pass is still awaited from another" {
+  first = uplink(1, [(10, 15)], damaged: [(12, 17)])
+  expect awaited([first]) == set([(10, 11)])
+  expect awaited([first, uplink(2, [(11, 13), (17, 17)])]) == set([(10, 13), (17, 17)])
+}

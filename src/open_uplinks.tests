@@ -1,0 +1,76 @@
+import keys
+import server/scenarios { day, move_clock }
+import ./scene {
+  Crew, add_scientist, add_team, request_product, test_keys, with_crew, with_three_passes_ahead,
+}
+
+with scenarios
+with Keys, keys.KeyChecks = test_keys()
+
+// The packets that the crew's team is owed aboard, and those that it awaits.
+fn Crew.owed(self) -> (Int, Int) {
+  owed = @scientist.get("/owed")
+  (owed.int_at("items.0.packets_aboard"), owed.int_at("items.0.packets_awaited"))
+}
+
+test "what an open uplink lists is awaited until it's closed, and is still missing" {
+  with_three_passes_ahead(crew => {
+    _ = crew.uplink(2)
+    expect crew.progress_of(1)
+      == `{"total":100,"received":80,"missing":20,"damaged":0,"awaited":20}`
+    expect crew.status_of(1) == "incomplete" and crew.clear(1).text_at("code") == "still_owed"
+    expect crew.owed() == (50, 25)
+    expect crew.scientist.get("/products").int_at("items.1.progress.awaited") == 5
+    expect crew.scientist.get("/requests").int_at("items.1.products.0.progress.awaited") == 5
+    expect crew.scientist.get("/requests/2").int_at("products.0.progress.awaited") == 5
+
+    _ = crew.close(2)
+    expect crew.awaited(1) == 0 and crew.awaited(2) == 0 and crew.owed() == (50, 0)
+  })
+}
+
+test "a packet that came damaged in its own pass isn't awaited, unless that report is withdrawn" {
+  with_three_passes_ahead(crew => {
+    _ = crew.uplink(2)
+    id = crew.report(2, [(180, 189)], damaged: [(190, 192)]).int_at("id")
+    _ = crew.report(1, [], damaged: [(193, 194)])
+    expect crew.progress_of(1) == `{"total":100,"received":90,"missing":10,"damaged":5,"awaited":7}`
+
+    _ = crew.withdraw_report(id)
+    expect crew.awaited(1) == 20
+  })
+}
+
+test "nothing is awaited from a pass that's moved to the overwrite time" {
+  with_three_passes_ahead(crew => {
+    _ = (crew.uplink(2), crew.move_pass_to_2099(2, "02-01", 25))
+    expect crew.awaited(1) == 0 and crew.awaited(2) == 5
+  })
+}
+
+test "a waived or cleared product still counts what it awaits, but its team isn't owed that" {
+  with_three_passes_ahead(crew => {
+    _ = crew.uplink(2)
+    expect crew.waive(1).int_at("progress.awaited") == 20 and crew.owed() == (30, 5)
+    expect crew.clear(1).text_at("erasure") == "cleared" and crew.awaited(1) == 20
+  })
+}
+
+test "an overwritten product still awaits what was sent in time" {
+  with_crew(crew => {
+    id = crew.add_product(0, 9, overwrite_on: "03-03")
+    _ = crew.uplink(crew.add_pass("03-02", 6))
+    move_clock(2 * day)
+    expect crew.status_of(id) == "overwritten" and crew.awaited(id) == 6 and crew.owed() == (0, 6)
+  })
+}
+
+test "what's awaited goes by number, so a correction can move it to another team's product" {
+  with_three_passes_ahead(crew => {
+    rival = add_scientist("cy", add_team("Dust"))
+    _ = crew.uplink(2)
+    expect crew.record_for_long(2, 200, 272).int_at("progress.awaited") == 3
+    expect crew.record_for_long(request_product(rival), 273, 299).int_at("progress.awaited") == 2
+    expect crew.owed() == (23, 23) and rival.get("/owed").int_at("items.0.packets_awaited") == 2
+  })
+}

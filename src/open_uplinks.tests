@@ -1,7 +1,8 @@
 import keys
 import server/scenarios { day, move_clock }
 import ./scene {
-  Crew, add_scientist, add_team, request_product, test_keys, with_crew, with_three_passes_ahead,
+  Crew, add_scientist, add_team, parts_of, request_product, test_keys, with_crew,
+  with_three_passes_ahead,
 }
 
 with scenarios
@@ -35,9 +36,10 @@ test "a packet that came damaged in its own pass isn't awaited, unless that repo
     id = crew.report(2, [(180, 189)], damaged: [(190, 192)]).int_at("id")
     _ = crew.report(1, [], damaged: [(193, 194)])
     expect crew.progress_of(1) == `{"total":100,"received":90,"missing":10,"damaged":5,"awaited":7}`
+    expect parts_of(crew.resend_list()) == ([(190, 192), (275, 296)], [])
 
     _ = crew.withdraw_report(id)
-    expect crew.awaited(1) == 20
+    expect crew.awaited(1) == 20 and parts_of(crew.resend_list()) == ([(275, 299)], [])
   })
 }
 
@@ -45,14 +47,21 @@ test "nothing is awaited from a pass that's moved to the overwrite time" {
   with_three_passes_ahead(crew => {
     _ = (crew.uplink(2), crew.move_pass_to_2099(2, "02-01", 25))
     expect crew.awaited(1) == 0 and crew.awaited(2) == 5
+    expect crew.resend_list().int_at("pass.id") == 3
+    expect parts_of(crew.resend_list()) == ([(180, 199), (275, 279)], [])
   })
 }
 
 test "a waived or cleared product still counts what it awaits, but its team isn't owed that" {
   with_three_passes_ahead(crew => {
-    _ = crew.uplink(2)
+    _ = (crew.uplink(2), crew.move_pass_to_2099(3, "01-02", 100))
     expect crew.waive(1).int_at("progress.awaited") == 20 and crew.owed() == (30, 5)
     expect crew.clear(1).text_at("erasure") == "cleared" and crew.awaited(1) == 20
+    expect parts_of(crew.resend_list()) == ([(275, 299)], [(270, 274)])
+
+    _ = crew.record_until(2, 200, 272, "2099-03-01T00:00:00Z")
+    expect crew.progress_of(2) == `{"total":73,"received":70,"missing":3,"damaged":0,"awaited":3}`
+    expect parts_of(crew.resend_list()) == ([], [(270, 272)])
   })
 }
 

@@ -1,4 +1,5 @@
 // Chooses which missing packets to ask for in a pass.
+import ./awaited { OpenUplink, is_coming }
 import ./packets { Packets, total_size }
 import ./passes { Pass }
 import ./product { Product }
@@ -6,63 +7,63 @@ import ./product { Product }
 // Some packets of one product.
 pub data Ask { product_id: Int, overwrite_at: Moment, packets: Packets }
 
-// Returns all that the product is missing, if its owner wants it and it's still aboard for the
-// pass.
-fn whole_ask(product: Product, pass: Pass) -> Ask? {
-  recording = try product.recording
-  if product.waived_by is not none or recording.missing.is_empty() { return none }
-  if recording.overwrite_at <= pass.starts_at { return none }
-  Ask { product_id: product.id, overwrite_at: recording.overwrite_at, packets: recording.missing }
+// `repeats` has awaited packets, and `items` the others.
+pub data Draft { items: List<Ask>, repeats: List<Ask> }
+
+type Part = items | repeats
+
+// Fills the pass with what isn't awaited, and then any room that's left with what is.
+pub fn draft(products: [Product], uplinks: [OpenUplink], pass: Pass) -> Draft {
+  claim total(result.items) + total(result.repeats) <= pass.capacity
+  claim is_filled(result.items, :items, pass.capacity, products, uplinks, pass)
+  claim is_filled(
+    result.repeats,
+    :repeats,
+    pass.capacity - total(result.items),
+    products,
+    uplinks,
+    pass,
+  )
+
+  items = fill(:items, pass.capacity, products, uplinks, pass)
+  room = pass.capacity - items.sum(ask => ask.packets.count())
+  Draft { items, repeats: fill(:repeats, room, products, uplinks, pass) }
 }
 
-// Fills the pass, starting with what will be overwritten soonest. Products that tie go in the
-// order that they were requested, which is that of their ids.
-pub fn draft(products: [Product], pass: Pass) -> List<Ask> {
-  claim total(result) <= pass.capacity
+// Starts with what will be overwritten soonest. Products that tie go in the order that they were
+// requested, which is that of their ids.
+fn fill(
+  part: Part,
+  room: Int,
+  products: [Product],
+  uplinks: [OpenUplink],
+  pass: Pass,
+) -> List<Ask> {
+  require room >= 0
+  claim total(result) <= room
+  claim is_filled(result, part, room, products, uplinks, pass)
 
-  // It asks only for packets that have never come intact, and that can and should be fetched. Of
-  // each product, it takes the lowest.
-  claim every ask in result {
-    any product in products {
-      product.id == ask.product_id
-        and can_fetch(product, pass)
-        and product.recording?.overwrite_at == ask.overwrite_at
-        and every number: Int {
-          if ask.packets.has(number) { product.lacks(number) }
-        }
-        and product.recording is some(recording)
-        and ask.packets.is_start_of(recording.missing)
-    }
-  }
-
-  // The list is in order of urgency, and none of its items is empty.
-  claim every later in 0..result.size {
-    every earlier in 0..later {
-      is_due_by(result[earlier], result[later].overwrite_at, result[later].product_id)
-    }
-  }
-
-  claim every ask in result { ask.packets.runs.size > 0 }
-
-  // A packet is left out only if the pass is full, of data that's at least as urgent.
-  claim every product in products {
-    if can_fetch(product, pass) and product.recording is some(recording) {
-      result.any(ask => ask.product_id == product.id and ask.packets == recording.missing)
-        or is_full_by(result, pass.capacity, recording.overwrite_at, product.id)
-    }
-  }
-
-  // No room is spent on asking for a product twice.
-  claim every id: Int {
-    times_asked(result, id) <= products.count(product => product.id == id)
-  }
-
-  wanted = products.filter_map(product => whole_ask(product, pass))
+  wanted = products.filter_map(product => whole_ask(part, product, uplinks, pass))
   prove every id: Int {
     times_asked(wanted, id) <= products.count(product => product.id == id)
   }
 
-  fit(wanted.sorted_by(ask => (ask.overwrite_at, ask.product_id)), pass.capacity)
+  fit(wanted.sorted_by(ask => (ask.overwrite_at, ask.product_id)), room)
+}
+
+// Returns all of the product that belongs in this part, if its owner wants it and it's still aboard
+// for the pass.
+fn whole_ask(part: Part, product: Product, uplinks: [OpenUplink], pass: Pass) -> Ask? {
+  recording = try product.recording
+  if product.waived_by is not none or recording.overwrite_at <= pass.starts_at { return none }
+  coming = awaited.among(recording.missing, recording.overwrite_at, uplinks)
+  wanted = match part {
+    :items => recording.missing.without(coming)
+    :repeats => coming
+  }
+
+  if wanted.is_empty() { return none }
+  Ask { product_id: product.id, overwrite_at: recording.overwrite_at, packets: wanted }
 }
 
 // Returns as much of the start of `wanted` as there's room for.
@@ -90,6 +91,69 @@ fn fit(wanted: [Ask], capacity: Int) -> List<Ask> {
   }
 
   asks
+}
+
+// Whether `asks` is the right way to spend `room` on that part of the list.
+spec fn is_filled(
+  asks: [Ask],
+  part: Part,
+  room: Int,
+  products: [Product],
+  uplinks: [OpenUplink],
+  pass: Pass,
+) -> Bool {
+  // It asks only for packets that have never come intact, and that can and should be fetched. Of
+  // each product, it takes the lowest that belong in this part.
+  takes_lowest = every ask in asks {
+    any product in products {
+      product.id == ask.product_id
+        and can_fetch(product, pass)
+        and product.recording?.overwrite_at == ask.overwrite_at
+        and every number: Int {
+          if ask.packets.has(number) {
+            belongs(number, part, product, uplinks) and every lower: Int {
+              if lower < number and belongs(lower, part, product, uplinks) {
+                ask.packets.has(lower)
+              }
+            }
+          }
+        }
+    }
+  }
+
+  // It's in order of urgency, and none of its items is empty.
+  is_ordered = every later in 0..asks.size {
+    asks[later].packets.runs.size > 0 and every earlier in 0..later {
+      is_due_by(asks[earlier], asks[later].overwrite_at, asks[later].product_id)
+    }
+  }
+
+  // A packet is left out only if the room is full, of data that's at least as urgent.
+  leaves_out_least = every product in products {
+    if can_fetch(product, pass) and product.recording is some(recording) {
+      is_full_by(asks, room, recording.overwrite_at, product.id) or every number: Int {
+        if belongs(number, part, product, uplinks) { asks_for(asks, product.id, number) }
+      }
+    }
+  }
+
+  // No room is spent on asking for a product twice.
+  asks_once = every id: Int {
+    times_asked(asks, id) <= products.count(product => product.id == id)
+  }
+
+  takes_lowest and is_ordered and leaves_out_least and asks_once
+}
+
+// Whether the product is missing that packet, and it's awaited just if `part` is the repeats.
+spec fn belongs(number: Int, part: Part, product: Product, uplinks: [OpenUplink]) -> Bool {
+  product.lacks(number)
+    and product.recording is some(recording)
+    and is_coming(number, recording.overwrite_at, uplinks) == (part is :repeats)
+}
+
+spec fn asks_for(asks: [Ask], id: Int, number: Int) -> Bool {
+  any ask in asks { ask.product_id == id and ask.packets.has(number) }
 }
 
 spec fn total(asks: [Ask]) -> Int { asks.sum(ask => total_size(ask.packets.runs)) }

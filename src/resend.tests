@@ -12,10 +12,19 @@ fn aboard(id: Int, overwrite_day: Int) -> Product {
   product
 }
 
-// The runs that a pass on day 5 asks for.
+fn runs_of(asks: [Ask]) -> List<(Int, Int)> {
+  asks.flat_map(ask => ask.packets.runs.map(run => (Int(run.first), Int(run.last))))
+}
+
+fn pass_on_day_5(capacity: passes.Capacity) -> Pass {
+  Pass { id: 1, starts_at: on_day(5), capacity, uplink: :absent }
+}
+
+// The runs that a pass asks for, when nothing is awaited.
 fn asked(products: [Product], capacity: passes.Capacity) -> List<(Int, Int)> {
-  draft(products, Pass { id: 1, starts_at: on_day(5), capacity, uplink: :absent })
-    .flat_map(ask => ask.packets.runs.map(run => (Int(run.first), Int(run.last))))
+  drafted = draft(products, [], pass_on_day_5(capacity))
+  expect drafted.repeats.is_empty()
+  runs_of(drafted.items)
 }
 
 test "the soonest to be overwritten goes first, and the last is cut to fit" {
@@ -34,4 +43,17 @@ test "no room goes to what's waived, or gone by the time that the pass starts" {
   var waived = aboard(3, 6)
   waived.waive(2, 1)
   expect asked([aboard(1, 4), aboard(2, 5), waived, aboard(4, 9)], 2) == [(40, 41)]
+}
+
+test "what's awaited gets only the room that's left, however urgent it is" {
+  products = [aboard(2, 9), aboard(1, 6), aboard(3, 5)]
+  listed = Packets.of([Run { first: 10, last: 25 }, Run { first: 30, last: 39 }])
+  uplinks = [OpenUplink { starts_at: on_day(4), listed, damaged: Packets.of([]) }]
+
+  full = draft(products, uplinks, pass_on_day_5(4))
+  expect runs_of(full.items) == [(26, 29)] and full.repeats.is_empty()
+
+  roomy = draft(products, uplinks, pass_on_day_5(13))
+  expect roomy.items == full.items and runs_of(roomy.repeats) == [(10, 11), (14, 19), (20, 20)]
+  expect runs_of(draft(products, uplinks, pass_on_day_5(99)).repeats).last() == (24, 25)
 }

@@ -7,6 +7,7 @@ import server/db { Tx }
 import server/http
 import server/verbs { Verbs }
 import ./access { Identity, Overseer, Products }
+import ./open_uplinks
 import ./packets { Run, total_size }
 import ./passes { Pass }
 import ./resend { Ask }
@@ -16,15 +17,17 @@ pub fn add_routes(edit router: http.Router<Identity>) {
   router.query("GET /resend-list", show_resend_list)
 }
 
-pub data ResendList { pass: Pass, packet_count: Int, items: List<Item> }
+pub data ResendList { pass: Pass, packet_count: Int, items: List<Item>, repeats: List<Item> }
 pub ResendList is Json
 pub data Item { product_id: Int, overwrite_at: Moment, packet_count: Int, packets: List<Run> }
 
-spec fn Item.shows(self, ask: Ask) -> Bool {
-  @product_id == ask.product_id
-    and @overwrite_at == ask.overwrite_at
-    and @packets == ask.packets.runs
-    and @packet_count == total_size(@packets)
+spec fn shows(items: [Item], asks: [Ask]) -> Bool {
+  items.size == asks.size and every at, item in items {
+    item.product_id == asks[at].product_id
+      and item.overwrite_at == asks[at].overwrite_at
+      and item.packets == asks[at].packets.runs
+      and item.packet_count == total_size(item.packets)
+  }
 }
 
 fn show_resend_list(overseer: Overseer, edit tx: Tx) -> ResendList {
@@ -35,27 +38,35 @@ fn show_resend_list(overseer: Overseer, edit tx: Tx) -> ResendList {
 }
 
 pub fn draft_for(edit tx: Tx, rows: sql.Rows<Products>, pass: Pass) -> ResendList {
-  // The reply is the draft for the pass that it names, item for item, with true counts.
+  // The list is the draft for the pass that it names, item for item, with true counts.
   claim if succeeds {
-    any resend.draft(_, drafted_for) returned asks {
+    any resend.draft(_, _, drafted_for) returned drafted {
       result.pass == drafted_for
-        and result.items.size == asks.size
-        and every at, item in result.items { item.shows(asks[at]) }
+        and drafted_for == pass
+        and shows(result.items, drafted.items)
+        and shows(result.repeats, drafted.repeats)
     }
   }
 
   claim if succeeds {
-    result.packet_count == result.items.sum(item => total_size(item.packets))
+    result.packet_count == (result.items + result.repeats).sum(item => total_size(item.packets))
       and result.packet_count <= result.pass.capacity
   }
 
   products = store.most_urgent(edit tx, rows, pass)
-  items = resend.draft(products, pass).map(ask => Item {
+  ids = products.map(product => product.id)
+  draft = resend.draft(products, open_uplinks.find(edit tx, rows.where("id = any({ids})")), pass)
+  (items, repeats) =
+    (draft.items.map(ask => item_for(ask)), draft.repeats.map(ask => item_for(ask)))
+  packet_count = items.sum(item => item.packet_count) + repeats.sum(item => item.packet_count)
+  ResendList { pass, packet_count, items, repeats }
+}
+
+fn item_for(ask: Ask) -> Item {
+  Item {
     product_id: ask.product_id,
     overwrite_at: ask.overwrite_at,
     packet_count: ask.packets.count(),
     packets: ask.packets.runs,
-  })
-
-  ResendList { pass, packet_count: items.sum(item => item.packet_count), items }
+  }
 }

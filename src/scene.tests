@@ -166,7 +166,7 @@ pub fn Crew.uplink(self, pass_id: Int) -> Reply { @operator.put("/passes/{pass_i
 pub fn Crew.close(self, pass_id: Int) -> Reply { @operator.put("/passes/{pass_id}/closure", "") }
 
 // The runs in one part of a resend list or an uplink, in its order.
-pub fn runs_in(list: Reply, part: Str) -> List<(Int, Int)> {
+fn runs_in(list: Reply, part: Str) -> List<(Int, Int)> {
   body = json.parse(list.body)
   var runs = List<(Int, Int)>()
   for item in body.at(part).items() {
@@ -176,6 +176,11 @@ pub fn runs_in(list: Reply, part: Str) -> List<(Int, Int)> {
   }
 
   runs
+}
+
+// Its items, and then its repeats.
+pub fn parts_of(list: Reply) -> (List<(Int, Int)>, List<(Int, Int)>) {
+  (runs_in(list, "items"), runs_in(list, "repeats"))
 }
 
 pub fn Crew.resend_list(self) -> Reply { @planner.get("/resend-list") }

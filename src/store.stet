@@ -3,6 +3,7 @@ import error
 import sql { Row }
 import server/db { Tx }
 import ./access { Products, Turn }
+import ./open_uplinks
 import ./packets { Number, Packets, Run }
 import ./passes { Pass }
 import ./product { Product, Recording, Refusal }
@@ -55,14 +56,19 @@ fn error_for(refusal: Refusal, id: Int) -> error.Error {
   }
 }
 
-// Loads only the products that `resend.draft` would choose from all of them, since those it has no
-// room for could be too many to load.
+// Loads only the products that `resend.draft` might choose from all of them, since those it has no
+// room for could be too many to load. One that an open uplink touches may be wholly awaited, so it
+// isn't counted as taking any room ahead of the rest.
 pub fn most_urgent(edit tx: Tx, rows: sql.Rows<Products>, pass: Pass) -> List<Product> {
   found = tx.all<StoredProduct>("""
     select * from (
-      select *, sum(missing_count) over (order by overwrite_at, id) - missing_count as packets_ahead
-      from {rows}
-      where waived_by is null and missing_count > 0 and overwrite_at > {pass.starts_at}
+      select *, sum(sure_count) over (order by overwrite_at, id) - sure_count as packets_ahead
+      from (
+        select *, case when id in (select id from {open_uplinks.touched(rows)}) then 0
+          else missing_count end as sure_count
+        from {rows}
+        where waived_by is null and missing_count > 0 and overwrite_at > {pass.starts_at}
+      ) as wanted
     ) as queue
     where packets_ahead < {pass.capacity} order by overwrite_at, id
     """)

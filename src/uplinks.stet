@@ -63,10 +63,9 @@ fn save_uplink(operator: Operator, edit tx: Tx, turn: Turn, pass: Pass) {
     where id = {pass.id}
     """)
 
-  _ = tx.insert_all(
-    access.uplink_items_to_add(operator, turn),
-    list.items.map(item => stored(item, pass.id, false)),
-  )
+  items = list.items.map(item => stored(item, pass.id, is_repeat: false))
+  repeats = list.repeats.map(item => stored(item, pass.id, is_repeat: true))
+  _ = tx.insert_all(access.uplink_items_to_add(operator, turn), items + repeats)
 }
 
 fn close_uplink(operator: Operator, edit tx: Tx, turn: Turn, id: Int) -> Pass {
@@ -91,15 +90,18 @@ fn find_uplink(edit tx: Tx, rows: sql.Rows<UplinkItems>, id: Int) -> Uplink? {
       and uplinked_by is not null and uplinked_at is not null and uplinked_packets is not null
     """)
 
-  items = tx.all<StoredItem>(
+  saved = tx.all<StoredItem>(
     "select * from {rows} where pass_id = {id} order by overwrite_at, product_id"
-  ).map(item => item.load())
+  )
 
-  Uplink {
-    list: format.Flat(ResendList { pass: found.pass, packet_count: found.uplinked_packets, items }),
-    uplinked_by: found.uplinked_by,
-    uplinked_at: found.uplinked_at,
+  list = ResendList {
+    pass: found.pass,
+    packet_count: found.uplinked_packets,
+    items: saved.filter(item => not item.is_repeat).map(item => item.load()),
+    repeats: saved.filter(item => item.is_repeat).map(item => item.load()),
   }
+
+  Uplink { list: format.Flat(list), uplinked_by: found.uplinked_by, uplinked_at: found.uplinked_at }
 }
 
 fn stored(item: Item, pass_id: Int, is_repeat: Bool) -> StoredItem {

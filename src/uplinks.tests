@@ -3,7 +3,7 @@ import keys
 import tasks
 import server/scenarios { kill, start, wait }
 import server/test_db
-import ./scene { Crew, add_worker, admin, runs_in, test_keys, with_crew, with_three_passes_ahead }
+import ./scene { Crew, add_worker, admin, parts_of, test_keys, with_crew, with_three_passes_ahead }
 
 with scenarios
 with Keys, keys.KeyChecks = test_keys()
@@ -22,10 +22,26 @@ test "only the next pass is uplinked, with its resend list, and then the one aft
 
     uplink = crew.uplink(2)
     expect uplink.status() == 200 and uplink.json_at("items") == list.json_at("items")
-    expect runs_in(uplink, "items") == [(180, 199), (270, 274)]
+    expect parts_of(uplink) == ([(180, 199), (270, 274)], [])
     expect uplink.int_at("packet_count") == 25 and uplink.text_at("pass.uplink") == "open"
     expect uplink.json_at("pass") == crew.scientist.get("/passes/2").body
     expect crew.resend_list().int_at("pass.id") == 3
+    expect parts_of(crew.resend_list()) == ([(275, 299)], [])
+  })
+}
+
+test "spare room goes to repeats, which are awaited in their turn" {
+  with_three_passes_ahead(crew => {
+    _ = (crew.uplink(2), crew.move_pass_to_2099(3, "01-02", 47))
+    uplink = crew.uplink(3)
+    expect parts_of(uplink) == ([(275, 299)], [(180, 199), (270, 271)])
+    expect uplink.int_at("packet_count") == 47 and crew.saved_uplink(3).body == uplink.body
+    expect crew.awaited(1) == 20 and crew.awaited(2) == 30
+
+    _ = crew.close(2)
+    expect crew.resend_list().int_at("pass.id") == 4
+    expect parts_of(crew.resend_list()) == ([(272, 274)], [(180, 199), (270, 271)])
+    expect crew.uplink(4).status() == 200 and crew.resend_list().status() == 404
   })
 }
 
@@ -53,7 +69,7 @@ test "an uplink may be empty, and with no next pass none is saved" {
   with_crew(crew => {
     (past, next) = (crew.add_pass("02-28", 5), crew.add_pass("03-02", 5))
     uplink = crew.uplink(next)
-    expect uplink.int_at("packet_count") == 0 and uplink.json_at("items") == "[]"
+    expect uplink.int_at("packet_count") == 0 and parts_of(uplink) == ([], [])
     expect crew.saved_uplink(next).body == uplink.body
     expect crew.uplink(past).text_at("code") == "not_next"
   })
@@ -141,7 +157,7 @@ test "when an uplink races a cut in capacity, it still fits its pass" {
     (uplink, change) = (replies[0], replies[1])
     capacity = crew.planner.get("/passes/2").int_at("capacity")
     if change.status() == 200 {
-      expect runs_in(uplink, "items") == [(180, 189)] and capacity == 10
+      expect parts_of(uplink) == ([(180, 189)], []) and capacity == 10
     } else {
       expect change.text_at("code") == "below_uplink"
       expect uplink.int_at("packet_count") == 25 and capacity == 25

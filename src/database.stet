@@ -415,5 +415,55 @@ pub Migrations is db.Schema {
         create index uplink_item_by_span on uplink_item using gist (span)
         """,
     ),
+
+    // An uplink has been sent to the probe, so all that's left is to close it. An item can't be
+    // added later, since the count would then be wrong.
+    db_rules.on_update(
+      "uplink_is_only_closed",
+      "pass",
+      """
+        old.uplink = 'none' or (new.uplink in (old.uplink, 'closed')
+          and (new.id, new.uplinked_by, new.uplinked_at, new.uplinked_packets)
+            = (old.id, old.uplinked_by, old.uplinked_at, old.uplinked_packets))
+        """,
+    ),
+    db_rules.on_delete("uplink_is_kept", "pass", "old.uplink = 'none'"),
+    db_rules.on_update("uplink_item_is_final", "uplink_item", "false"),
+    db_rules.on_delete("uplink_item_is_kept", "uplink_item", "false"),
+    db_rules.always(
+      "uplink_adds_up",
+      "pass",
+      """
+        coalesce(uplinked_packets, 0)
+          = (select coalesce(sum(packet_count), 0) from uplink_item where pass_id = pass.id)
+        """,
+    ),
+    db.step(
+      "check_uplink_items",
+      """
+        create function check_uplink_item() returns trigger language plpgsql set jit = off as $$
+        declare
+          listed int8multirange := packet_set(new.packets);
+        begin
+          if new.span <> range_merge(listed) or new.packet_count <> (
+            select coalesce(sum(upper(run) - lower(run)), 0) from unnest(listed) as run
+          ) then
+            raise 'an uplink miscounts product %', new.product_id using errcode = 'P0101';
+          end if;
+
+          perform from turn for update;
+          if (select listed <@ packet_set(missing) from product where id = new.product_id)
+            is not true
+          then
+            raise 'an uplink lists what product % does not lack', new.product_id
+              using errcode = 'P0106';
+          end if;
+          return null;
+        end $$;
+
+        create constraint trigger check_uplink_item after insert on uplink_item
+        initially deferred for each row execute function check_uplink_item()
+        """,
+    ),
   ]
 }

@@ -1,10 +1,13 @@
 // No route should be able to break the database's own rules, so these send it plain statements.
+import error
 import keys
 import sql
 import tasks
 import server/scenarios
 import server/test_db
-import ./scene { add_scientist, add_worker, request_product, test_keys, with_crew }
+import ./scene {
+  add_scientist, add_worker, request_product, test_keys, with_crew, with_three_passes_ahead,
+}
 
 with scenarios
 with Keys, keys.KeyChecks = test_keys()
@@ -110,6 +113,7 @@ const wrong_packets: Str = "P0102"
 const left_missing: Str = "P0103"
 const waiver_kept: Str = "P0104"
 const still_counted: Str = "P0105"
+const not_missing: Str = "P0106"
 
 fn new_missing(ends: [Int], count: Int) -> sql.Statement {
   "update product set missing = {ends}::bigint[], missing_count = {count}, unheard_count = 0"
@@ -271,5 +275,77 @@ test "the check of a report, a withdrawal or a recording holds the turn until it
 
       expect has_turn == true
     }
+  })
+}
+
+// ## Uplinks
+
+fn bare_item(pass_id: Int, ends: [Int], count: Int) -> sql.Statement {
+  """
+    insert into uplink_item (pass_id, is_repeat, product_id, overwrite_at, packet_count, packets)
+    values ({pass_id}, true, 1, now(), {count}, {ends}::bigint[])
+    """
+}
+
+fn bare_uplink(count: Int) -> sql.Statement {
+  """
+    update pass set uplink = 'open', uplinked_by = 3, uplinked_at = now(), uplinked_packets = {count}
+    where id = 2
+    """
+}
+
+test "the database takes an uplink only of missing packets, truly counted" {
+  with_three_passes_ahead(_ => {
+    for ends in [[179, 181], [198, 200], [270, 272]] {
+      expect send_together([bare_uplink(3), bare_item(2, ends, 3)]) == not_missing
+    }
+
+    expect send_together([bare_uplink(3), bare_item(2, [180, 199], 3)]) == wrong_count
+    expect send_together([bare_uplink(3), bare_item(2, [180, 183], 4)]) == "uplink_adds_up"
+    expect send(bare_item(2, [180, 182], 3)) == "uplink_adds_up"
+    expect send_together([bare_uplink(3), bare_item(2, [180, 181, 199, 199], 3)]) == "saved"
+  })
+}
+
+type PassChange {}
+
+test "the database lets an uplink be closed once, and nobody change or delete one" {
+  with_three_passes_ahead(crew => {
+    _ = (crew.uplink(2), crew.move_pass_to_2099(3, "01-02", 0), crew.uplink(3))
+    changes: List<sql.Fragment<PassChange>> = [
+      "id = 9",
+      "uplinked_by = 4",
+      "uplinked_at = now() - interval '1 day'",
+      "uplink = 'none', uplinked_by = null, uplinked_at = null, uplinked_packets = null",
+    ]
+
+    for change in changes {
+      expect send("update pass set {change} where id = 3") == "uplink_is_only_closed"
+    }
+
+    expect send("delete from pass where id = 3") == "uplink_is_kept"
+    expect send("update uplink_item set is_repeat = true") == "uplink_item_is_final"
+    expect send(bare_item(3, [180, 180], 1)) == "uplink_adds_up"
+    expect send_together([
+      "delete from uplink_item where product_id = 1",
+      bare_item(2, [180, 199], 20),
+    ]) == "uplink_item_is_kept"
+
+    expect send("update pass set uplink = 'closed' where id = 2") == "saved"
+    expect send("update pass set uplink = 'open' where id = 2") == "uplink_is_only_closed"
+  })
+}
+
+test "the database keeps a pass's capacity from falling below its uplink" {
+  with_three_passes_ahead(crew => {
+    _ = crew.uplink(2)
+    with db.Pool = db.new_pool(), db.Db = test_db.of_scene() {
+      expect db.execute("update pass set capacity = 24 where id = 2") fails error.Error {
+        status: 400,
+        ..,
+      }
+    }
+
+    expect crew.planner.get("/passes/2").int_at("capacity") == 25
   })
 }

@@ -111,7 +111,11 @@ pub fn Packets.without(self, other: Packets) -> Packets {
   }
 
   holes = other.runs
-  var kept = List<Run>(), passed = 0
+  var kept = List<Run>()
+
+  // A product's few runs are often taken against an uplink's million.
+  start = (@runs.first() else return self).first
+  var passed = holes.partition_point(hole => hole.last < start)
   for at, run in @runs {
     invariant 0 <= passed <= holes.size and are_apart(kept)
 

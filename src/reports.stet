@@ -114,7 +114,7 @@ fn withdraw_report(operator: Operator, edit tx: Tx, turn: Turn, id: Int) -> Rece
 }
 
 // A set as Postgres writes one, such as {[1,5],[9,9]}.
-fn multirange(set: Packets) -> Text {
+pub fn multirange(set: Packets) -> Text {
   ranges = set.runs.map(run => "[{run.first},{run.last}]")
   "\{{ranges.join(",")}}"
 }

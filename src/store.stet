@@ -3,7 +3,6 @@ import error
 import sql { Row }
 import server/db { Tx }
 import ./access { Products, Turn }
-import ./open_uplinks
 import ./packets { Number, Packets, Run }
 import ./passes { Pass }
 import ./product { Product, Recording, Refusal }
@@ -64,8 +63,8 @@ pub fn most_urgent(edit tx: Tx, rows: sql.Rows<Products>, pass: Pass) -> List<Pr
     select * from (
       select *, sum(sure_count) over (order by overwrite_at, id) - sure_count as packets_ahead
       from (
-        select *, case when id in (select id from {open_uplinks.touched(rows)}) then 0
-          else missing_count end as sure_count
+        select *, case when span && (select range_agg(span) from {access.open_uplink_items()})
+          then 0 else missing_count end as sure_count
         from {rows}
         where waived_by is null and missing_count > 0 and overwrite_at > {pass.starts_at}
       ) as wanted

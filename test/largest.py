@@ -8,7 +8,7 @@ import contextlib
 import sys
 import time
 
-from service import add_crew, add_pass, call, record, refusal, request_products, run, server
+from service import PASS_TIME, add_crew, add_pass, call, record, refusal, request_products, run, server
 
 MILLION = 1_000_000
 BASE = 2**48 - 4 * MILLION  # These numbers have the most digits.
@@ -54,6 +54,20 @@ with server():
     with timed("a resend list of up to 1,000,000 runs"):
         items = call(operator, "GET", "/resend-list")["items"]
         assert [len(item["packets"]) for item in items] == [499_999, 500_000, 1][:LARGE]
+    with timed("uplinking it, and reading that back"):
+        uplink = call(operator, "PUT", "/passes/1/uplink")
+        assert uplink["items"] == items and call(planner, "GET", "/passes/1/uplink") == uplink
+    with timed("what they await"):
+        assert call(scientist, "GET", f"/products/{ids[0]}")["progress"]["awaited"] == 499_999
+        assert call(scientist, "GET", "/owed")["items"][0]["packets_awaited"] == uplink["packet_count"]
+    with timed("a resend list that repeats them"):
+        add_pass(planner, MILLION)
+        later = call(operator, "GET", "/resend-list")
+        assert [item["packet_count"] for item in later["items"]] == ([499_999] if LARGE > 2 else [])
+        assert later["repeats"][0] == items[0] and later["packet_count"] == uplink["packet_count"]
+    with timed("moving its pass, and closing it"):
+        call(planner, "PUT", "/passes/1", {"starts_at": PASS_TIME, "capacity": uplink["packet_count"]})
+        assert call(operator, "PUT", "/passes/1/closure")["uplink"] == "closed"
     with timed("waiving and clearing them"):
         for id in ids[:LARGE]:
             call(scientist, "PUT", f"/products/{id}/waiver")
@@ -73,8 +87,15 @@ with server():
         call(operator, "PUT", f"/reports/{wrong['id']}/withdrawal")
     with timed("a resend list that has them all"):
         assert len(call(operator, "GET", "/resend-list")["items"]) == many
+    with timed("uplinking it, and a report of 10,000 damaged runs in that pass"):
+        assert len(call(operator, "PUT", "/passes/2/uplink")["items"]) == many
+        call(operator, "POST", "/passes/2/reports", {"damaged": singles(range(5, many * 100, 10))})
+    with timed("a page of all the requests, with what they await"):
+        products = [each for item in call(planner, "GET", "/requests")["items"] for each in item["products"]]
+        assert [each["progress"]["awaited"] for each in products[LARGE : LARGE + many]] == [45] * many
     with timed("what's owed"):
-        assert call(planner, "GET", "/owed")["items"][0]["packets_aboard"] == many * 50
+        owed = call(planner, "GET", "/owed")["items"][0]
+        assert owed["packets_aboard"] == many * 50 and owed["packets_awaited"] == many * 45
     with timed("a report of every packet that there can be"):
         body = {"good": [run(0, 2**48 - 1)]}
         assert "too_many_unmatched" in refusal(operator, "POST", reports, body)

@@ -60,6 +60,8 @@ fn World.apply(self, action: Action) -> Outcome {
     :add_pass(on, capacity) => planner.post("/passes", pass_body(on, capacity))
     :move_pass(id, on, capacity) => planner.put("/passes/{id}", pass_body(on, capacity))
     :cancel_pass(id) => planner.delete("/passes/{id}")
+    :uplink(id) => crew.uplink(id)
+    :close(id) => crew.close(id)
     :next_day => {
       move_clock(day)
       return :done
@@ -85,6 +87,10 @@ fn World.apply(self, action: Action) -> Outcome {
     else => 200
   }
 
+  if action is :uplink(_) {
+    return :uplinked(read_resend_list(reply) else panic("no list"))
+  }
+
   :done
 }
 
@@ -101,10 +107,9 @@ fn expect_view(client: TestClient, teams: [Int], expected: Model) {
   expect items<Owed>(client.get("/owed")) == teams.map(team_id => expected.owed(team_id))
 }
 
-fn read_resend_list(reply: Reply) -> model.ResendList? {
-  if reply.status() == 404 { return none }
+fn read_part(reply: Reply, part: Str) -> List<(Int, Int)> {
   var packets = List<(Int, Int)>()
-  for item in json.parse(reply.body).at("items").items() {
+  for item in json.parse(reply.body).at(part).items() {
     before = packets.size
     for run in item.at("packets").decode<List<model.Ends>>() {
       for packet in run.first..=run.last { packets.push((item.at("product_id").int(), packet)) }
@@ -113,8 +118,14 @@ fn read_resend_list(reply: Reply) -> model.ResendList? {
     expect item.at("packet_count").int() == packets.size - before > 0
   }
 
-  expect reply.int_at("packet_count") == packets.size
-  model.ResendList { pass_id: reply.int_at("pass.id"), packets }
+  packets
+}
+
+fn read_resend_list(reply: Reply) -> model.ResendList? {
+  if reply.status() == 404 { return none }
+  (fresh, repeats) = (read_part(reply, "items"), read_part(reply, "repeats"))
+  expect reply.int_at("packet_count") == fresh.size + repeats.size
+  model.ResendList { pass_id: reply.int_at("pass.id"), items: fresh, repeats }
 }
 
 fn World.expect_agreement(self, expected: Model) {
@@ -125,6 +136,11 @@ fn World.expect_agreement(self, expected: Model) {
   expect items<ShownProduct>(planner.get("/products?is_owed=true")) == expected.owed_products()
   expect items<ShownProduct>(planner.get("/products?erasure=ready"))
     == expected.shown_products().filter(product => product.erasure == "ready")
+
+  expect items<model.ShownPass>(planner.get("/passes")) == expected.shown_passes()
+  for uplink in expected.uplinks() {
+    expect read_resend_list(planner.get("/passes/{uplink.pass_id}/uplink")) == uplink
+  }
 
   reports = expected.shown_reports()
   for pass_id in Set.of(reports.map(report => report.pass_id)) {
@@ -200,12 +216,37 @@ fn mission(seed: Int) -> List<Action> {
 
 const mission_count = 8
 
+// The products are recorded first, and most of the passes are ahead, so that uplinks overlap.
+fn mission_with_uplinks(seed: Int) -> List<Action> {
+  var rng = random.new(u64(seed))
+  start: List<Action> = List.filled_by(10, at => if at < 5 {
+    :add_pass(2 + rng.below(4), 4 + rng.below(13))
+  } else {
+    :record(at - 4, Stretch { first: (9 - at) * 5, length: 2 + rng.below(4) }, 4 + rng.below(5))
+  })
+
+  start + List.filled_by(50, at => match rng.below(14) {
+    0..=2 => :uplink(1 + rng.below(5))
+    3 if at > 15 => :close(1 + rng.below(5))
+    4 if at > 5 => :move_pass(1 + rng.below(5), 4 + rng.below(6), 8 + rng.below(9))
+    5 | 6 => :report(1 + rng.below(5), [], draw_stretches(edit rng, 3), none)
+    7 | 8 => :withdraw_report(1 + rng.below(1 + at / 6))
+    9 if at > 8 => :cancel_pass(1 + rng.below(5))
+    else => draw_action(edit rng)
+  })
+}
+
 test "the service agrees with the model all through a long mission" {
   set_time_limit(5m)
   play(mission(each(0..mission_count)))
 }
 
-// Otherwise a change to `draw_action` could leave the test above with little to compare.
+test "the service agrees with the model all through a mission with uplinks" {
+  set_time_limit(5m)
+  play(mission_with_uplinks(each(0..mission_count)))
+}
+
+// Otherwise a change to `draw_action` could leave the tests above with little to compare.
 test "the long missions reach each status, each refusal and each end of a withdrawal" {
   var seen = Set<Text>()
   for seed in 0..mission_count {
@@ -235,4 +276,29 @@ test "the long missions reach each status, each refusal and each end of a withdr
       "refused as waived, requested, short, waived",
       "waiver kept, waiver lost, withdrawal refused",
     ].join(", ")
+}
+
+test "the missions with uplinks reach their refusals, repeats and each change to what's awaited" {
+  var seen = Set<Text>()
+  for seed in 0..mission_count {
+    var state = Model.new()
+    for action in mission_with_uplinks(seed) {
+      before = awaited_counts(state)
+      outcome = state.apply(action)
+      if outcome is :refused(code) { seen.add(code) }
+      if outcome is :uplinked(list) and not list.items.is_empty() and not list.repeats.is_empty() {
+        seen.add("both parts")
+      }
+
+      if awaited_counts(state) != before { seen.add("{action}".cut('(').0) }
+    }
+  }
+
+  refusals: List<Text> = ["not_next", "no_uplink", "below_uplink", "has_uplink"]
+  changes: List<Text> = ["uplink", "close", "move_pass", "record", "report", "withdraw_report"]
+  expect (refusals + changes + ["both parts"]).filter(each => not seen.has(each)) == []
+}
+
+fn awaited_counts(state: Model) -> List<Int?> {
+  state.shown_products().map(product => product.progress?.awaited)
 }

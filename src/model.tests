@@ -33,6 +33,8 @@ pub type Action =
   | add_pass(MarchDay, Capacity)
   | move_pass(PassId, MarchDay, Capacity)
   | cancel_pass(PassId)
+  | uplink(PassId)
+  | close(PassId)
   | next_day
 
 data Scientist { id: Int, team_id: Int }
@@ -62,7 +64,7 @@ data Product {
   is_cleared: Bool = false,
 }
 
-data Pass { id: Int, day: Int, capacity: Int }
+data Pass { id: Int, day: Int, capacity: Int, uplink: ResendList? = none, is_closed: Bool = false }
 
 const operator_id = 3
 
@@ -107,9 +109,35 @@ fn Model.missing(self, product: Product) -> List<Int> {
   product.packets.filter(packet => not @is_good(packet))
 }
 
+fn Model.is_awaited(self, product: Product, packet: Int) -> Bool {
+  @missing(product).has(packet) and @passes.any(pass => {
+    came_damaged = @reports.any(report => {
+      report.shown.pass_id == pass.id
+        and report.shown.withdrawn_by is none
+        and report.damaged.has(packet)
+    })
+
+    pass.uplink is some(list)
+      and not pass.is_closed
+      and list.numbers().has(packet)
+      and not came_damaged
+      and pass.day < product.overwrite_day
+  })
+}
+
+fn Model.awaited(self, product: Product) -> Int {
+  product.packets.count(packet => @is_awaited(product, packet))
+}
+
 // ## Actions
 
-pub type Outcome = done | counted(Counts) | not_found | refused(Text) | would_lose(Int)
+pub type Outcome =
+  | done
+  | counted(Counts)
+  | uplinked(ResendList)
+  | not_found
+  | refused(Text)
+  | would_lose(Int)
 
 pub data Counts is Json {
   new_packets: Int,
@@ -145,12 +173,29 @@ pub fn Model.apply(edit self, action: Action) -> Outcome {
     }
     :move_pass(id, day, capacity) => {
       edit pass = @passes.first_where(each => each.id == id) else return :not_found
+      if pass.uplink is some(list) and capacity < list.numbers().size {
+        return :refused("below_uplink")
+      }
+
       pass = Pass { ..pass, day, capacity }
     }
     :cancel_pass(id) => {
       at = @passes.find_where(each => each.id == id) else return :not_found
       if @reports.any(report => report.shown.pass_id == id) { return :refused("has_reports") }
+      if @passes[at].uplink is not none { return :refused("has_uplink") }
       @passes.remove(at)
+    }
+    :uplink(id) => {
+      at = @passes.find_where(each => each.id == id) else return :not_found
+      list = @passes[at].uplink else @resend_list() else return :refused("not_next")
+      if list.pass_id != id { return :refused("not_next") }
+      @passes[at].uplink = list
+      return :uplinked(list)
+    }
+    :close(id) => {
+      edit pass = @passes.first_where(each => each.id == id) else return :not_found
+      if pass.uplink is none { return :refused("no_uplink") }
+      pass.is_closed = true
     }
     :next_day => @today += 1
   }
@@ -205,7 +250,7 @@ fn Model.withdraw_report(edit self, id: Int) -> Outcome {
 // A reply is read into one of these records, and compared whole.
 
 pub data Ends is Json { first: Int, last: Int }
-pub data Progress is Json { total: Int, received: Int, missing: Int, damaged: Int }
+pub data Progress is Json { total: Int, received: Int, missing: Int, damaged: Int, awaited: Int }
 
 pub data ShownProduct is Json {
   id: Int,
@@ -242,6 +287,7 @@ fn Model.show(self, product: Product) -> ShownProduct {
   (total, missing) = (product.packets.size, @missing(product))
   received = product.packets.count(packet => @is_good(packet))
   damaged = missing.count(packet => @is_damaged(packet))
+  awaited = @awaited(product)
   span = product.packets.first().map(first => Ends { first, last: first + total - 1 })
   ShownProduct {
     id: product.id,
@@ -252,7 +298,7 @@ fn Model.show(self, product: Product) -> ShownProduct {
     usable_percent: product.usable_percent,
     packets: span,
     overwrite_at: span.map(_ => march(product.overwrite_day)),
-    progress: span.map(_ => Progress { total, received, missing: missing.size, damaged }),
+    progress: span.map(_ => Progress { total, received, missing: missing.size, damaged, awaited }),
     waived_by: product.waived_by,
     erasure: @erasure(product),
   }
@@ -295,6 +341,7 @@ pub data Owed is Json {
   overwritten_products: Int,
   packets_aboard: Int,
   packets_overwritten: Int,
+  packets_awaited: Int,
   next_overwrite_at: Text?,
 }
 
@@ -309,19 +356,41 @@ pub fn Model.owed(self, team_id: Int) -> Owed {
     overwritten_products: overwritten.size,
     packets_aboard: aboard.sum(product => @missing(product).size),
     packets_overwritten: overwritten.sum(product => @missing(product).size),
+    packets_awaited: own.filter(product => @is_owed(product)).sum(product => @awaited(product)),
     next_overwrite_at: aboard.map(product => product.overwrite_day).min().map(day => march(day)),
   }
 }
 
-// Each of `packets` is a product's id and a packet's number.
-pub data ResendList { pass_id: Int, packets: List<(Int, Int)> }
+pub data ShownPass is Json { id: Int, starts_at: Text, capacity: Int, uplink: Text }
+
+pub fn Model.shown_passes(self) -> List<ShownPass> {
+  @passes.sorted_by(pass => (pass.day, pass.id)).map(pass => ShownPass {
+    id: pass.id,
+    starts_at: march(pass.day),
+    capacity: pass.capacity,
+    uplink: if pass.uplink is none { "none" } else if pass.is_closed { "closed" } else { "open" },
+  })
+}
+
+// Each of `items` and `repeats` is a product's id and a packet's number.
+pub data ResendList { pass_id: Int, items: List<(Int, Int)>, repeats: List<(Int, Int)> }
+
+fn ResendList.numbers(self) -> List<Int> { (@items + @repeats).map(each => each.1) }
+
+pub fn Model.uplinks(self) -> List<ResendList> { @passes.filter_map(pass => pass.uplink) }
 
 pub fn Model.resend_list(self) -> ResendList? {
-  pass = try @passes.filter(each => each.day > @today).min_by(each => (each.day, each.id))
+  pass = try @passes
+    .filter(each => each.day > @today and each.uplink is none)
+    .min_by(each => (each.day, each.id))
+
   wanted = @products
     .filter(product => product.waived_by is none and product.overwrite_day > pass.day)
     .sorted_by(product => (product.overwrite_day, product.id))
     .flat_map(product => @missing(product).map(packet => (product.id, packet)))
 
-  ResendList { pass_id: pass.id, packets: copy wanted.first_items(pass.capacity) }
+  awaited = wanted.filter(((id, packet)) => @is_awaited(@products[id - 1], packet))
+  items = copy wanted.filter(each => not awaited.has(each)).first_items(pass.capacity)
+  repeats = copy awaited.first_items(pass.capacity - items.size)
+  ResendList { pass_id: pass.id, items, repeats }
 }

@@ -1,9 +1,13 @@
 import json
 import keys
 import tasks
-import server/scenarios { kill, start, wait }
+import server/scenarios { becomes_true, kill, start, wait }
 import server/test_db
-import ./scene { Crew, add_worker, admin, parts_of, test_keys, with_crew, with_three_passes_ahead }
+import ./database
+import ./main
+import ./scene {
+  Crew, add_crew, add_worker, admin, parts_of, test_keys, with_crew, with_three_passes_ahead,
+}
 
 with scenarios
 with Keys, keys.KeyChecks = test_keys()
@@ -173,5 +177,59 @@ test "when an uplink races a cancellation, exactly one of them happens" {
 
     expect statuses == [200, 409] or statuses == [404, 204]
     expect crew.saved_uplink(2).status() == statuses[0]
+  })
+}
+
+test "when two passes' uplinks race, the later one doesn't ask for the same packets" {
+  with_three_passes_ahead(crew => {
+    replies = simulate(only: [], () => tasks.map_index(2, i => crew.uplink(2 + i)))
+    expect parts_of(replies[0]) == ([(180, 199), (270, 274)], [])
+    if replies[1].status() == 200 {
+      expect parts_of(replies[1]) == ([(275, 299)], [])
+    } else {
+      expect replies[1].text_at("code") == "not_next"
+    }
+  })
+}
+
+test "two operators who uplink a pass at once get the same list, even while a report comes in" {
+  with_three_passes_ahead(crew => {
+    second = Crew { ..crew, operator: add_worker("olga", :operator) }
+    replies = simulate(only: [], () => tasks.map_index(3, i => match i {
+      0 => crew.uplink(2)
+      1 => second.uplink(2)
+      else => crew.report(1, [(180, 189)])
+    }))
+
+    expect replies[0].body == replies[1].body and replies[2].status() == 201
+    found = (parts_of(replies[0]).0, crew.awaited(1), crew.awaited(2))
+    expect found == ([(180, 199), (270, 274)], 10, 5) or found == ([(190, 199), (270, 284)], 10, 15)
+  })
+}
+
+test "whatever fails, an uplink is saved whole or not at all, and asking again gives it" {
+  set_time_limit(5m)
+  with_three_passes_ahead(crew => {
+    reply = simulate(() => crew.uplink(2))
+    expect becomes_true(2m, () => crew.planner.get("/passes").end is :status(200))
+    wait(2m)
+
+    found = (crew.saved_uplink(2).status(), crew.awaited(1), crew.awaited(2))
+    expect found == (200, 20, 5) or (found == (404, 0, 0) and reply.end is not :status(200))
+
+    again = crew.uplink(2)
+    expect parts_of(again) == ([(180, 199), (270, 274)], [])
+    if reply.end is :status(200) { expect again.body == reply.body }
+  })
+}
+
+const old_pass: Sql = "insert into pass (starts_at, capacity) values ('2027-03-02', 4)"
+
+test "an older build's pass has no uplink, and can be given one" {
+  before_uplinks = database.Migrations.steps[..25]
+  test_db.run(main.main, before_uplinks, inserts: [old_pass], scene: () => {
+    crew = add_crew()
+    _ = crew.add_product(0, 9)
+    expect crew.passes_with("none") == [1] and parts_of(crew.uplink(1)) == ([(0, 3)], [])
   })
 }

@@ -1,9 +1,14 @@
 #!/usr/bin/env python3
-"""Races reports, recordings, withdrawals and clearances through two copies of the server on one database."""
+"""Races reports, recordings, withdrawals, clearances and uplinks through two copies of the server on one database."""
 import random
 from concurrent.futures import ThreadPoolExecutor
 
-from service import PORT, add_crew, add_pass, call, record, refusal, request_products, run, server
+from service import PASS_TIME, PORT, add_crew, add_pass, call, record, refusal, request_products, run, server
+
+
+def numbers_in(items):
+    return [n for item in items for r in item["packets"] for n in range(r["first"], r["last"] + 1)]
+
 
 with server(PORT), server(PORT + 1):
     scientist, operator, planner = add_crew()
@@ -35,8 +40,7 @@ with server(PORT), server(PORT + 1):
     assert sum(product["progress"]["received"] for product in products) == len(good)
 
     items = call(planner, "GET", "/resend-list")["items"]
-    asked = [n for item in items for r in item["packets"] for n in range(r["first"], r["last"] + 1)]
-    assert asked == sorted(set(range(4000)) - good)
+    assert numbers_in(items) == sorted(set(range(4000)) - good)
 
     # One copy withdraws a product's only report, while the other clears the product.
     for id in request_products(scientist, 40):
@@ -56,3 +60,28 @@ with server(PORT), server(PORT + 1):
             assert '"still_owed"' in clearance and not withdrawal and outcome == ("blocked", 0)
         else:
             assert '"cleared"' in withdrawal and outcome == ("cleared", 100)
+
+    # Both copies uplink a pass while its capacity is cut. There's more to fetch than all of these
+    # passes have room for, so no packet may be asked for twice.
+    call(operator, "PUT", "/passes/1/uplink")
+    call(operator, "PUT", "/passes/1/closure")
+    record(planner, request_products(scientist, 1)[0], 1_000_000, 1_000_999)
+    asked = []
+    for _ in range(30):
+        path = f"/passes/{add_pass(planner, 25)}"
+        calls = [
+            (operator, "PUT", f"{path}/uplink", None, PORT),
+            (planner, "PUT", path, {"starts_at": PASS_TIME, "capacity": 10}, PORT + 1),
+            (operator, "PUT", f"{path}/uplink", None, PORT + 1),
+        ]
+        rng.shuffle(calls)
+        with ThreadPoolExecutor(3) as pool:
+            refusals = [text for text in pool.map(lambda arguments: refusal(*arguments), calls) if text]
+
+        assert len(refusals) <= 1 and all('"below_uplink"' in text for text in refusals)
+        uplink = call(planner, "GET", f"{path}/uplink")
+        assert uplink["packet_count"] == uplink["pass"]["capacity"] == (25 if refusals else 10)
+        assert len(numbers_in(uplink["items"])) == uplink["packet_count"]
+        asked += numbers_in(uplink["items"])
+
+    assert len(set(asked)) == len(asked) == call(planner, "GET", "/owed")["items"][0]["packets_awaited"]

@@ -25,6 +25,19 @@ pub fn draft(products: [Product], uplinks: [OpenUplink], pass: Pass) -> Draft {
     pass,
   )
 
+  // No room goes to a packet that's on its way while one that isn't is left out, and none is unused
+  // while anything could be fetched.
+  claim every product in products {
+    every number: Int {
+      if can_fetch(product, pass) and product.lacks(number) {
+        is_item = asks_for(result.items, product.id, number)
+        is_full = total(result.items) + total(result.repeats) == pass.capacity
+        (is_item or result.repeats.size == 0 or belongs(number, :repeats, product, uplinks))
+          and (is_item or is_full or asks_for(result.repeats, product.id, number))
+      }
+    }
+  }
+
   items = fill(:items, pass.capacity, products, uplinks, pass)
   room = pass.capacity - items.sum(ask => ask.packets.count())
   Draft { items, repeats: fill(:repeats, room, products, uplinks, pass) }
@@ -156,7 +169,7 @@ spec fn asks_for(asks: [Ask], id: Int, number: Int) -> Bool {
   any ask in asks { ask.product_id == id and ask.packets.has(number) }
 }
 
-spec fn total(asks: [Ask]) -> Int { asks.sum(ask => total_size(ask.packets.runs)) }
+pub spec fn total(asks: [Ask]) -> Int { asks.sum(ask => total_size(ask.packets.runs)) }
 
 spec fn times_asked(asks: [Ask], id: Int) -> Int { asks.count(ask => ask.product_id == id) }
 

@@ -30,6 +30,8 @@ spec fn shows(items: [Item], asks: [Ask]) -> Bool {
   }
 }
 
+spec fn packets_in(items: [Item]) -> Int { items.sum(item => total_size(item.packets)) }
+
 fn show_resend_list(overseer: Overseer, edit tx: Tx) -> ResendList {
   pass = passes.find_next(edit tx)
     else fail error.new(404, "No pass is scheduled.", code: "no_next_pass")
@@ -49,24 +51,25 @@ pub fn draft_for(edit tx: Tx, rows: sql.Rows<Products>, pass: Pass) -> ResendLis
   }
 
   claim if succeeds {
-    result.packet_count == (result.items + result.repeats).sum(item => total_size(item.packets))
+    result.packet_count == packets_in(result.items) + packets_in(result.repeats)
       and result.packet_count <= result.pass.capacity
   }
 
   products = store.most_urgent(edit tx, rows, pass)
   ids = products.map(product => product.id)
   draft = resend.draft(products, open_uplinks.find(edit tx, rows.where("id = any({ids})")), pass)
-  (items, repeats) =
-    (draft.items.map(ask => item_for(ask)), draft.repeats.map(ask => item_for(ask)))
+  (items, repeats) = (items_for(draft.items), items_for(draft.repeats))
   packet_count = items.sum(item => item.packet_count) + repeats.sum(item => item.packet_count)
   ResendList { pass, packet_count, items, repeats }
 }
 
-fn item_for(ask: Ask) -> Item {
-  Item {
+fn items_for(asks: [Ask]) -> List<Item> {
+  claim shows(result, asks) and packets_in(result) == resend.total(asks)
+
+  asks.map(ask => Item {
     product_id: ask.product_id,
     overwrite_at: ask.overwrite_at,
     packet_count: ask.packets.count(),
     packets: ask.packets.runs,
-  }
+  })
 }

@@ -9,7 +9,7 @@ import server/row
 import server/verbs { Verbs }
 import ./access { Identity, Operator, Overseer, Turn, UplinkItems }
 import ./changes
-import ./packets { Number }
+import ./packets { Number, covers }
 import ./passes { Pass }
 import ./reports
 import ./resend_list { Item, ResendList }
@@ -121,5 +121,17 @@ fn StoredItem.load(self) -> Item {
     overwrite_at: @overwrite_at,
     packet_count: @packet_count,
     packets: store.from_ends(@packets).runs,
+  }
+}
+
+// Turning an item into its row and back changes nothing that it asks for.
+pub proof fn reads_back(item: Item, pass_id: Int, is_repeat: Bool) {
+  claim if stored(item, pass_id, is_repeat) returns saved and saved.load() returns loaded {
+    loaded.product_id == item.product_id
+      and loaded.overwrite_at == item.overwrite_at
+      and loaded.packet_count == item.packet_count
+      and every number: Int {
+        covers(loaded.packets, number) == covers(item.packets, number)
+      }
   }
 }

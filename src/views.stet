@@ -74,7 +74,7 @@ fn Summary.status(self) -> Status {
 }
 
 fn Summary.view(self, awaited: Int) -> ProductView {
-  // Nobody is told that they have more than has come home.
+  // Nobody is told that they have more than has come home, however much is awaited.
   claim (result.status is :complete) == (@missing_count == 0)
   claim if @first_packet is some(first)
       and @last_packet is some(last)

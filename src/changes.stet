@@ -24,7 +24,7 @@ pub fn add<W: Writer, A: record of Input, O: row_ids.Searchable + Outcome of db.
   from handler
 
   router.writes(route.planned, before_body: check_caller<W>, steps: call => {
-    transact<W, A, O>(call, (caller, tx) => handler(caller, edit tx, ..call.inputs<A>()))
+    transact<W, A, O>(call, :optional, (caller, tx) => handler(caller, edit tx, ..call.inputs<A>()))
   })
 }
 
@@ -33,12 +33,13 @@ pub fn add_in_turn<W: Writer, A: record of Input, O: row_ids.Searchable + Outcom
   edit router: http.Router<Identity>,
   route: Route<W, A>,
   handler: pure fn(W, edit Tx, Turn, ..A) -> O fails error.Error | json.Error allowing marks.InTx,
+  key: repeats.Use = :optional,
 ) {
   from handler
 
   router.writes(route.planned, before_body: check_caller<W>, steps: call => {
     slots.run_when_free("turn", () => max_at_the_turn, forever, () => {
-      transact<W, A, O>(call, (caller, tx) => {
+      transact<W, A, O>(call, key, (caller, tx) => {
         inputs = call.inputs<A>()
         turn = access.take_turn(edit tx)
         handler(caller, edit tx, turn, ..inputs)
@@ -49,12 +50,13 @@ pub fn add_in_turn<W: Writer, A: record of Input, O: row_ids.Searchable + Outcom
 
 fn transact<W: Writer, A: record of Input, O: row_ids.Searchable + Outcome of db.Recorded>(
   call: http.Call<W.By>,
+  key: repeats.Use,
   work: marks.ChangeBy<W, Tx, O, json.Error>,
 ) -> http.Response {
   from work
 
-  key = repeats.key_sent(call)
-  verbs.change_once<http.Router<Identity>, W, A, O>(call, key, :optional, (caller, tx) => {
+  sent = repeats.key_sent(call, key)
+  verbs.change_once<http.Router<Identity>, W, A, O>(call, sent, key, (caller, tx) => {
     outcome = work(caller, edit tx)
     access.hold_token(edit tx, caller.identity())
     outcome

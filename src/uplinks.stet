@@ -16,8 +16,10 @@ import ./resend_list { Item, ResendList }
 import ./store
 
 pub fn add_routes(edit router: http.Router<Identity>) {
+  // A retry gets the saved uplink anyway. Under a key it would get a stale pass, or a 409 if the
+  // list was too long for the first reply to be kept.
   router.with(http.Options { time_limit: reports.time_limit }, group => {
-    changes.add_in_turn(edit group, "PUT /passes/:id/uplink", uplink_pass)
+    changes.add_in_turn(edit group, "PUT /passes/:id/uplink", uplink_pass, key: :ignored)
   })
 
   router.query("GET /passes/:id/uplink", show_uplink)

@@ -69,6 +69,15 @@ test "an uplink is a record, whoever asks again and whatever has happened since"
   })
 }
 
+test "an uplink that's repeated under its key is the saved one, with its pass as it now stands" {
+  with_three_passes_ahead(crew => {
+    keyed = Crew { ..crew, operator: crew.operator.with_header("idempotency-key", "pass 2") }
+    _ = (keyed.uplink(2), crew.close(2))
+    again = keyed.uplink(2)
+    expect again.text_at("pass.uplink") == "closed" and again.body == crew.saved_uplink(2).body
+  })
+}
+
 test "an uplink may be empty, and with no next pass none is saved" {
   with_crew(crew => {
     (past, next) = (crew.add_pass("02-28", 5), crew.add_pass("03-02", 5))

@@ -33,6 +33,8 @@ spec fn shows(items: [Item], asks: [Ask]) -> Bool {
 spec fn packets_in(items: [Item]) -> Int { items.sum(item => total_size(item.packets)) }
 
 fn show_resend_list(overseer: Overseer, edit tx: Tx) -> ResendList {
+  claim if succeeds { draft_for returned result }
+
   pass = passes.find_next(edit tx)
     else fail error.new(404, "No pass is scheduled.", code: "no_next_pass")
 

@@ -269,7 +269,8 @@ pub fn standing_reports_of(pass_id: Int) -> sql.Rows<Reports> {
 // ## Taking turns
 // Changes to products take turns, across all copies of the server, by locking the one row of this
 // table. A lock on each product wouldn't do, since a report could then miss a product that's being
-// recorded, while that recording missed the report.
+// recorded, while that recording missed the report. Changes to an existing pass take turns too, so
+// that nothing an uplink is drafted from can change before it's saved.
 
 type Turns {}
 Turns is tables.Shared { name = "turn" }

@@ -36,7 +36,7 @@ fn show_resend_list(overseer: Overseer, edit tx: Tx) -> ResendList {
   claim if succeeds { draft_for returned result }
 
   pass = passes.find_next(edit tx)
-    else fail error.new(404, "No pass is scheduled.", code: "no_next_pass")
+    else fail error.new(404, "No pass is waiting for an uplink.", code: "no_next_pass")
 
   draft_for(edit tx, access.all_products(overseer), pass)
 }

@@ -49,6 +49,15 @@ test "a pass that has started isn't the next, and scientists don't see the list"
   })
 }
 
+test "with no passes, or an uplink for each, the list says that none is waiting for one" {
+  with_crew(crew => {
+    if each(false, true) { _ = crew.uplink(crew.add_pass("03-02", 5)) }
+    refusal = crew.resend_list()
+    expect refusal.status() == 404 and refusal.text_at("code") == "no_next_pass"
+    expect refusal.text_at("error") == "No pass is waiting for an uplink."
+  })
+}
+
 test "of two passes that start together, the one that was added first is the next" {
   with_crew(crew => {
     _ = crew.add_product(0, 9)

@@ -465,5 +465,51 @@ pub Migrations is db.Schema {
         initially deferred for each row execute function check_uplink_item()
         """,
     ),
+
+    // A waiver stays on a product that changes hands, so it has to say which team gave it. An older
+    // build wouldn't, so it must not start. The update's checks can't wait for the commit, since a
+    // table can't be altered while any are pending.
+    db.step(
+      "add_waiver_team",
+      """
+        alter table product add waiver_team_id bigint, drop erasure;
+        set constraints all immediate;
+        update product set waiver_team_id = team_id where waived_by is not null;
+        alter table product
+          drop constraint waived_by_owner,
+          add constraint waived_by_member
+            foreign key (waiver_team_id, waived_by) references account (team_id, id) match full,
+          add erasure text not null generated always as (case
+            when is_cleared then 'cleared'
+            when missing_count = 0 or (missing_count > 0 and waiver_team_id = team_id) then 'ready'
+            else 'blocked'
+          end) stored;
+        create index product_by_erasure on product (erasure, id)
+        """,
+    ).block_rollback(),
+    db_rules.on_insert(
+      "waiver_starts_with_owner",
+      "product",
+      "new.waived_by is null or new.waiver_team_id = new.team_id",
+    ),
+    db_rules.on_update(
+      "only_owner_changes_waiver",
+      "product",
+      """
+        new.waived_by is null or (
+          (new.waived_by is not distinct from old.waived_by or (new.waiver_team_id = new.team_id
+            and old.waiver_team_id is distinct from new.team_id))
+          and (old.waived_by is null or old.span is null or new.span = old.span))
+        """,
+    ),
+    db_rules.drop("waiver_stays_as_given"),
+    db_rules.on_update(
+      "only_owners_waiver_clears",
+      "product",
+      """
+        old.is_cleared or not new.is_cleared
+          or new.missing_count = 0 or new.waiver_team_id = new.team_id
+        """,
+    ),
   ]
 }

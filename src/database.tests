@@ -6,7 +6,8 @@ import tasks
 import server/scenarios
 import server/test_db
 import ./scene {
-  add_scientist, add_worker, request_product, test_keys, with_crew, with_three_passes_ahead,
+  add_scientist, add_team, add_worker, request_product, test_keys, with_crew,
+  with_three_passes_ahead,
 }
 
 with scenarios
@@ -42,11 +43,13 @@ test "the database keeps a clearance as it was given" {
       expect send("delete from product where id = {id}") == "product_is_kept"
     }
 
-    expect send("update product set waived_by = 5 where id = {complete}") == "clearance_is_final"
+    expect send("update product set waived_by = 5, waiver_team_id = 1 where id = {complete}")
+      == "clearance_is_final"
     expect send("update product set first_packet = 1 where id = {complete}") == "clearance_is_final"
 
     _ = crew.report(1, [(11, 19)])
-    expect send("update product set waived_by = null where id = {waived}") == "clearance_is_final"
+    expect send("update product set waived_by = null, waiver_team_id = null where id = {waived}")
+      == "clearance_is_final"
     expect send("update product set name = 'Plume'") == "saved"
   })
 }
@@ -57,12 +60,26 @@ test "the database keeps a waiver's name and its packets, until it's withdrawn" 
     id = crew.add_product(0, 9)
     _ = (crew.report(crew.add_pass("03-01", 100), [(0, 0)]), crew.waive(id))
 
-    expect send("update product set waived_by = 5") == "waiver_stays_as_given"
-    expect send("update product set first_packet = 1") == "waiver_stays_as_given"
+    expect send("update product set waived_by = 5, waiver_team_id = 1")
+      == "only_owner_changes_waiver"
+    expect send("update product set first_packet = 1") == "only_owner_changes_waiver"
     expect send("update product set overwrite_at = now()") == "saved"
-    expect send("update product set waived_by = null") == "saved"
+    expect send("update product set waived_by = null, waiver_team_id = null") == "saved"
     expect send("update product set first_packet = 1") == "saved"
-    expect send("update product set waived_by = 5") == "saved"
+    expect send("update product set waived_by = 5, waiver_team_id = 1") == "saved"
+  })
+}
+
+test "the database takes a new product's waiver only from its own team" {
+  with_crew(crew => {
+    _ = (request_product(crew.scientist), add_scientist("cy", add_team("Dust")))
+    for (id, team_id, outcome) in [(5, 2, "waiver_starts_with_owner"), (2, 1, "saved")] {
+      expect send("""
+        insert into product (request_id, team_id, name, usable_percent, waived_by, waiver_team_id)
+        values (1, 1, 'Plume', 100, {id}, {team_id})
+        """)
+        == outcome
+    }
   })
 }
 
@@ -227,7 +244,7 @@ test "the database lets no waived or cleared product lose a packet" {
     id = crew.add_product(0, 9)
     _ = (crew.report(crew.add_pass("03-01", 100), [(0, 4)]), crew.report(1, [(5, 6)]))
     _ = crew.waive(id)
-    unwaive: sql.Statement = "update product set waived_by = null"
+    unwaive: sql.Statement = "update product set waived_by = null, waiver_team_id = null"
 
     expect send_together([bare_withdrawal(2), new_missing([5, 9], 5)]) == waiver_kept
     expect send_together([bare_withdrawal(2), unwaive, new_missing([5, 9], 5)]) == "saved"

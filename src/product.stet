@@ -26,18 +26,21 @@ pub data Recording {
   unheard: Packets,  // Those that none lists at all. The rest of `missing` came damaged.
 }
 
+// A scientist, and the team that they're on.
+pub data Member { id: Int, team_id: Int }
+
 pub type Product {
   pub readonly id: Int,
   pub readonly team_id: Int,           // Its owner.
   pub readonly recording: Recording?,  // None until the observation has been made.
-  pub readonly waived_by: Int?,        // The scientist who gave up the rest of it.
+  pub readonly waived_by: Member?,     // Who gave up the rest of it, perhaps for an earlier owner.
   pub readonly is_cleared: Bool,       // Whether it's cleared for erasing.
 }
   claim if @is_cleared {
     @recording is some(recording) and (recording.missing.runs.is_empty() or @waived_by is not none)
   }
 
-  // A product never changes hands.
+  // A product only changes hands with its request.
   claim every method { @id == old @id and @team_id == old @team_id }
 
   // A clearance is final. After it, more packets may come home, and none is ever lost.
@@ -53,14 +56,21 @@ pub type Product {
     }
   }
 
-pub type Refusal = not_owner | not_recorded | still_owed | waived | cleared | would_lose_packets
+pub type Refusal =
+  | not_owner
+  | not_recorded
+  | still_owed
+  | inherited_waiver
+  | waived
+  | cleared
+  | would_lose_packets
 
 // Builds a product from its row, whose constraints say what this requires.
 pub fn Product.restored(
   id: Int,
   team_id: Int,
   take recording: Recording?,
-  waived_by: Int?,
+  waived_by: Member?,
   is_cleared: Bool,
 ) -> Product {
   require not is_cleared
@@ -97,6 +107,10 @@ pub fn Product.is_complete(self) -> Bool {
 
   recording = @recording else return false
   recording.missing.is_empty()
+}
+
+fn Product.is_waived_by_owner(self) -> Bool {
+  @waived_by is some(giver) and giver.team_id == @team_id
 }
 
 // Says which packets are this product's, or corrects that. `so_far` is all that has been reported
@@ -195,12 +209,20 @@ pub fn Product.waive(edit self, scientist_id: Int, team_id: Int) {
   claim succeeds == (team_id == @team_id and not @is_cleared)
   claim @recording == old @recording and @is_cleared == old @is_cleared
 
-  // A waiver keeps the name of the scientist who first gave it.
-  claim if succeeds { @waived_by == ((old @waived_by) else scientist_id) } else { self == old self }
+  // A waiver keeps the name of the first of the owner's scientists to give it.
+  claim if succeeds {
+    if old @waived_by is some(first) and first.team_id == @team_id {
+      @waived_by == first
+    } else {
+      @waived_by == Member { id: scientist_id, team_id }
+    }
+  } else {
+    self == old self
+  }
 
   if team_id != @team_id { fail Refusal.not_owner }
   if @is_cleared { fail Refusal.cleared }
-  if @waived_by is none { @waived_by = scientist_id }
+  if not @is_waived_by_owner() { @waived_by = Member { id: scientist_id, team_id } }
 }
 
 pub fn Product.withdraw_waiver(edit self, team_id: Int) {
@@ -214,7 +236,9 @@ pub fn Product.withdraw_waiver(edit self, team_id: Int) {
 }
 
 pub fn Product.clear(edit self) {
-  claim succeeds == (@recording is not none and (@is_complete() or @waived_by is not none))
+  claim succeeds
+    == (@recording is not none
+      and (old @is_cleared or @is_complete() or @waived_by?.team_id == @team_id))
   claim @is_cleared == succeeds
   claim @recording == old @recording and @waived_by == old @waived_by
 
@@ -223,8 +247,20 @@ pub fn Product.clear(edit self) {
     every number: Int { not @lacks(number) }
   }
 
+  // Nor does one team give up a packet on behalf of another.
+  claim every number: Int {
+    if @is_cleared and not old @is_cleared and @lacks(number) {
+      @waived_by is some(giver) and giver.team_id == @team_id
+    }
+  }
+
+  if @is_cleared { return }
   if @recording is none { fail Refusal.not_recorded }
-  if not @is_complete() and @waived_by is none { fail Refusal.still_owed }
+  if not @is_complete() {
+    if @waived_by is none { fail Refusal.still_owed }
+    if not @is_waived_by_owner() { fail Refusal.inherited_waiver }
+  }
+
   @is_cleared = true
 }
 

@@ -44,6 +44,33 @@ test "the last packet, or the owner's waiver, lets a product be cleared" {
   expect product.is_cleared
 }
 
+// Scientist 2 waived it for another team, and it has since been handed over.
+fn inherited(is_cleared: Bool = false) -> Product {
+  Product.restored(1, owner, recorded().recording, Member { id: 2, team_id: owner + 1 }, is_cleared)
+}
+
+test "an earlier owner's waiver doesn't let a product be cleared" {
+  var product = inherited()
+  expect product.clear() fails :inherited_waiver
+  expect product.waive(2, owner + 1) fails :not_owner
+  if each(true, false) {
+    product.receive(heard([(10, 19)]))
+  } else {
+    product.waive(5, owner)
+    product.waive(6, owner)
+    expect product.waived_by == Member { id: 5, team_id: owner }
+  }
+
+  product.clear()
+  expect product.is_cleared
+}
+
+test "a product that was cleared before it changed hands can be cleared again" {
+  var product = inherited(is_cleared: true)
+  product.clear()
+  expect product == inherited(is_cleared: true)
+}
+
 test "a withdrawal takes back what no other report says" {
   wrong = heard([(0, 14)], damaged: [(15, 16)])
   right = heard([(13, 15)], damaged: [(10, 10)])
@@ -60,12 +87,12 @@ test "only the loss of a good packet ends a waiver, or is refused after a cleara
   if is_cleared { product.clear() }
 
   product.forget(Loss.of(heard([(0, 9), (20, 29)], damaged: [(15, 15)]), heard([])))
-  expect product.waived_by == 2 and product.recording?.unheard == set([(15, 19)])
+  expect product.waived_by?.id == 2 and product.recording?.unheard == set([(15, 19)])
 
   loss = Loss.of(heard([(14, 14)]), heard([]))
   if is_cleared {
     expect product.forget(loss) fails :would_lose_packets
-    expect product.waived_by == 2 and product.missing_count() == 5
+    expect product.waived_by?.id == 2 and product.missing_count() == 5
   } else {
     product.forget(loss)
     expect product.waived_by is none and product.missing_count() == 6

@@ -5,7 +5,7 @@ import server/db { Tx }
 import ./access { Products, Turn }
 import ./packets { Number, Packets, Run }
 import ./passes { Pass }
-import ./product { Product, Recording, Refusal }
+import ./product { Member, Product, Recording, Refusal }
 
 // Its fields are all none until the product is recorded. A set of packets is stored as the first
 // and last number of each of its runs. The counts are there so that lists needn't read the sets.
@@ -24,6 +24,7 @@ data StoredProduct is Row {
   team_id: Int,
   recording: RecordingColumns,
   waived_by: Int?,
+  waiver_team_id: Int?,
   is_cleared: Bool,
 }
 
@@ -46,6 +47,10 @@ fn error_for(refusal: Refusal, id: Int) -> error.Error {
     :not_owner => error.not_found()  // A scientist isn't told that another team's product exists.
     :not_recorded => error.conflict("It hasn't been recorded.", code: "not_recorded")
     :still_owed => error.conflict("It's neither complete nor waived.", code: "still_owed")
+    :inherited_waiver => error.conflict(
+      "An earlier owner waived it, and the team that has it now hasn't.",
+      code: "still_owed",
+    )
     :waived => error.conflict("Its owner has to withdraw the waiver first.", code: "waived")
     :cleared => error.conflict("It's already cleared for erasing.", code: "cleared")
     :would_lose_packets => error.conflict(
@@ -76,7 +81,11 @@ pub fn most_urgent(edit tx: Tx, rows: sql.Rows<Products>, pass: Pass) -> List<Pr
 }
 
 fn StoredProduct.load(self) -> Product {
-  Product.restored(@id, @team_id, @recording.load(), @waived_by, @is_cleared)
+  Product.restored(@id, @team_id, @recording.load(), @waiver_giver(), @is_cleared)
+}
+
+fn StoredProduct.waiver_giver(self) -> Member? {
+  Member { id: try @waived_by, team_id: try @waiver_team_id }
 }
 
 fn RecordingColumns.load(self) -> Recording? {
@@ -93,7 +102,8 @@ fn stored(changed: Product) -> StoredProduct {
     id: changed.id,
     team_id: changed.team_id,
     recording: changed.recording.map(recording => columns_of(recording)) else RecordingColumns {},
-    waived_by: changed.waived_by,
+    waived_by: changed.waived_by?.id,
+    waiver_team_id: changed.waived_by?.team_id,
     is_cleared: changed.is_cleared,
   }
 }

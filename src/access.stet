@@ -141,6 +141,8 @@ pub Teams is row_ids.Table {
 
 pub fn teams_to_manage(_: Staff<Identity>) -> sql.Writable<Teams, sql.Everyone> { Teams.rows() }
 
+pub fn all_teams(_: Planner) -> sql.Rows<Teams> { Teams.rows().read_only() }
+
 pub fn visible_teams(viewer: Viewer) -> sql.Rows<Teams> {
   team_id = viewer.only_team_id else return Teams.rows().read_only()
   Teams.rows().where("id = {team_id}").read_only()
@@ -169,7 +171,7 @@ pub type Requests {}
 
 Requests is tables.Shared {
   name = "request"
-  fixed = ["team_id"]
+  fixed = ["requested_by", "requested_at"]
 }
 
 pub Requests is row_ids.Table {
@@ -179,6 +181,11 @@ pub Requests is row_ids.Table {
 
 pub fn own_requests(scientist: Scientist) -> sql.Writable<Requests, sql.Everyone> {
   Requests.rows().restrict_to("team_id = {scientist.team_id}")
+}
+
+// Changing a request's team changes its products', so that needs the turn.
+pub fn requests_to_hand_over(_: Planner, _: Turn) -> sql.Writable<Requests, sql.Everyone> {
+  Requests.rows()
 }
 
 pub fn visible_requests(viewer: Viewer) -> sql.Rows<Requests> {

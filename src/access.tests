@@ -42,6 +42,7 @@ fn set_up_team(name: Str) -> Customer {
     staff_only: [
       "/accounts/*",
       "POST /teams",
+      "PUT /requests/:id/team",
       "PUT /products/:id/recording",
       "PUT /products/:id/clearance",
       "POST PUT DELETE /passes/*",

@@ -6,7 +6,7 @@ import tasks
 import server/db
 import server/scenarios { Reply, StoredRow, set_peer }
 import server/test_db
-import ./scene { Crew, admin, request_product, test_keys, with_crew }
+import ./scene { Crew, add_team, admin, request_product, test_keys, with_crew }
 
 with scenarios
 with Keys, keys.KeyChecks = test_keys()
@@ -73,6 +73,7 @@ table Write       | account_id: Int | takes_turn: Bool {
   close           | 3               | true
   record          | 4               | true
   clear           | 4               | true
+  hand_over       | 4               | true
   add_pass        | 4               | false
   move_pass       | 4               | true
   cancel_pass     | 4               | true
@@ -81,12 +82,13 @@ table Write       | account_id: Int | takes_turn: Bool {
 const small_pass: Str = `{"starts_at":"2027-03-09T00:00:00Z","capacity":7}`
 
 // Product 1 is recorded and waived, and pass 1 is the next. Report 1 is of pass 2, and pass 3 has
-// an open uplink.
+// an open uplink. Team 2 has nothing.
 fn with_product(scene: fn(Crew)) {
   with_crew(crew => {
     _ = (crew.waive(crew.add_product(0, 9)), crew.add_pass("03-03", 100))
     _ = crew.report(crew.add_pass("02-28", 100), [(9, 9)])
     _ = (crew.uplink(crew.add_pass("03-02", 100)), crew.add_pass("03-20", 100))
+    _ = add_team("Fields")
     scene(crew)
   })
 }
@@ -102,6 +104,7 @@ fn Crew.call(self, route: Write) -> Reply {
     :close => @close(3)
     :record => @record(1, 0, 9, overwrite_on: "05-01")
     :clear => @clear(1)
+    :hand_over => @hand_over(1, 2)
     :add_pass => @planner.post("/passes", small_pass)
     :move_pass => @planner.put("/passes/1", small_pass)
     :cancel_pass => @planner.delete("/passes/1")

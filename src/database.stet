@@ -511,5 +511,25 @@ pub Migrations is db.Schema {
           or new.missing_count = 0 or new.waiver_team_id = new.team_id
         """,
     ),
+
+    // A request's products follow it to another team, in the same statement. Its scientist doesn't.
+    db_rules.on_insert(
+      "requested_by_owner",
+      "request",
+      "exists (select from account where id = new.requested_by and team_id = new.team_id)",
+    ),
+    db_rules.on_update("requester_is_kept", "request", "new.requested_by = old.requested_by"),
+    db.step(
+      "products_follow_their_request",
+      """
+        alter table request
+          drop constraint request_team_id_requested_by_fkey,
+          add foreign key (requested_by) references account;
+        alter table product
+          drop constraint product_team_id_request_id_fkey,
+          add constraint owned_with_request
+            foreign key (team_id, request_id) references request (team_id, id) on update cascade
+        """,
+    ),
   ]
 }

@@ -1,4 +1,5 @@
-// A scientist requests a set of observations, and each of those is to give one product.
+// A scientist requests a set of observations, and each of those is to give one product. The
+// planner may hand the request to another team.
 import error
 import json { Json }
 import sql { Row }
@@ -7,7 +8,7 @@ import server/http { Created }
 import server/row
 import server/row_ids { Id }
 import server/verbs { Verbs }
-import ./access { Identity, Requests, Scientist, Viewer }
+import ./access { Identity, Planner, Requests, Scientist, Turn, Viewer }
 import ./changes
 import ./inputs { Name, Paging }
 import ./progress { Percent }
@@ -17,6 +18,7 @@ pub fn add_routes(edit router: http.Router<Identity>) {
   changes.add(edit router, "POST /requests", create_request)
   router.query("GET /requests", list_requests)
   router.query("GET /requests/:id", show_request)
+  changes.add_in_turn(edit router, "PUT /requests/:id/team", hand_over)
 }
 
 data Observation is Json { name: Name, usable_percent: Percent = 100 }
@@ -56,4 +58,19 @@ fn list_requests(viewer: Viewer, edit tx: Tx, filter: Filter, paging: Paging) ->
   page = tx.page<RequestRow>(rows, "id", paging.page())
   products = access.visible_products(viewer)
   Page { items: views.of_requests(edit tx, products, page.items), next: page.next }
+}
+
+data NewOwner is Json { team_id: Int }
+
+// The database moves the products, by their foreign key, so their packets are never loaded or
+// saved.
+fn hand_over(planner: Planner, edit tx: Tx, turn: Turn, id: Int, new: NewOwner) -> RequestView {
+  requests = access.requests_to_hand_over(planner, turn)
+  before = error.found(tx.find<RequestRow>(requests, id))
+  team_id = tx.one<Int>("select id from {access.all_teams(planner)} where id = {new.team_id}")
+    else fail error.bad_request("There's no such team.")
+
+  after = RequestRow { ..before, team_id }
+  tx.save(requests, before, after)
+  views.of_requests(edit tx, access.products_to_plan(planner, turn).read_only(), [after])[0]
 }

@@ -161,6 +161,10 @@ pub fn Crew.withdraw_waiver(self, id: Int) -> Reply { @scientist.delete("/produc
 
 pub fn Crew.clear(self, id: Int) -> Reply { @planner.put("/products/{id}/clearance", "") }
 
+pub fn Crew.hand_over(self, request_id: Int, team_id: Int) -> Reply {
+  @planner.put("/requests/{request_id}/team", json.object().put("team_id", team_id).finish())
+}
+
 pub fn Crew.uplink(self, pass_id: Int) -> Reply { @operator.put("/passes/{pass_id}/uplink", "") }
 
 pub fn Crew.close(self, pass_id: Int) -> Reply { @operator.put("/passes/{pass_id}/closure", "") }

@@ -1,0 +1,138 @@
+// Handing a request to another team.
+import json
+import keys
+import server/scenarios { Reply, TestClient, kill, start }
+import server/test_db
+import ./scene {
+  Crew, add_scientist, add_team, admin, parts_of, request_product, test_keys, with_crew,
+}
+
+with scenarios
+with Keys, keys.KeyChecks = test_keys()
+
+const three_observations: Str =
+  `{"title":"Flyby","observations":[{"name":"Limb"},{"name":"Plume"},{"name":"Ring"}]}`
+
+// Both requests are team 1's. In request 1, product 1 is missing 180 to 199, product 2 is complete,
+// and product 3 isn't recorded. In request 2, product 4 is missing 300 to 309. Pass 1 is past, and
+// pass 2 has room for 25. The second crew is the first, but with team 2's scientist.
+fn with_two_teams(scene: fn(Crew, Crew)) {
+  with_crew(crew => {
+    heirs = Crew { ..crew, scientist: add_scientist("cy", add_team("Dust")) }
+    _ = (crew.scientist.post("/requests", three_observations), request_product(crew.scientist))
+    _ = crew.record_until(1, 100, 199, "2099-02-01T00:00:00Z")
+    _ = crew.record_until(2, 200, 299, "2099-03-01T00:00:00Z")
+    _ = crew.record_until(4, 300, 309, "2099-04-01T00:00:00Z")
+    _ = crew.report(crew.add_pass("01-01", 25), [(100, 179), (200, 299)])
+    _ = crew.planner.post("/passes", `{"starts_at":"2099-01-01T00:00:00Z","capacity":25}`)
+    scene(crew, heirs)
+  })
+}
+
+fn ids_at(client: TestClient, path: Str) -> List<Int> {
+  json.parse(client.get(path).body).at("items").items().map(item => item.at("id").int())
+}
+
+// The team of a request, and then of each of its products.
+fn teams_in(request: Reply) -> List<Int> {
+  products = json.parse(request.body).at("products").items().map(each => each.at("team_id").int())
+  [request.int_at("team_id")] + products
+}
+
+test "a request and its products go to the new team, and the old one no longer sees them" {
+  with_two_teams((crew, heirs) => {
+    before = crew.planner.get("/requests/1")
+    after = crew.hand_over(1, 2)
+    expect after.status() == 200 and teams_in(after) == [2, 2, 2, 2]
+    expect after.text_at("status") == "open" and after.int_at("products.0.progress.received") == 80
+    expect after.body == before.body.replace(`"team_id":1`, `"team_id":2`)
+
+    for is_restarted in [false, true] {
+      if is_restarted {
+        kill()
+        start([])
+      }
+
+      expect heirs.scientist.get("/requests/1").body == after.body
+      expect ids_at(heirs.scientist, "/requests") == [1]
+      expect ids_at(heirs.scientist, "/products") == [1, 2, 3]
+      expect ids_at(crew.scientist, "/requests") == [2]
+        and ids_at(crew.scientist, "/products") == [4]
+      for path in ["/requests/1", "/products/1"] { expect crew.scientist.get(path).status() == 404 }
+      expect ids_at(crew.planner, "/products?team_id=2") == [1, 2, 3]
+      expect ids_at(crew.planner, "/requests?team_id=2") == [1]
+    }
+  })
+}
+
+// Its requested and incomplete products, and its packets that are aboard and awaited.
+fn Crew.owed(self) -> List<Int> {
+  reply = @scientist.get("/owed")
+  ["requested_products", "incomplete_products", "packets_aboard", "packets_awaited"].map(
+    count => reply.int_at("items.0.{count}")
+  )
+}
+
+test "what's owed and awaited goes with the request, and an uplink stays as it was" {
+  with_two_teams((crew, heirs) => {
+    uplink = crew.uplink(2)
+    expect parts_of(uplink) == ([(180, 199), (300, 304)], [])
+    expect crew.hand_over(1, 2).int_at("products.0.progress.awaited") == 20
+    expect crew.owed() == [0, 1, 10, 5] and heirs.owed() == [1, 1, 20, 20]
+    expect crew.planner.get("/passes/2/uplink").body == uplink.body
+
+    refusal = crew.resend_list()
+    expect refusal.status() == 404 and refusal.text_at("code") == "no_next_pass"
+    expect refusal.text_at("error") == "No pass is waiting for an uplink."
+  })
+}
+
+test "the resend list stays as it was, and only the new team may waive" {
+  with_two_teams((crew, heirs) => {
+    list = crew.resend_list()
+    _ = crew.hand_over(1, 2)
+    expect crew.resend_list().body == list.body and crew.resend_runs() == [(180, 199), (300, 304)]
+    expect crew.waive(1).status() == 404 and heirs.waive(1).text_at("erasure") == "ready"
+    expect crew.withdraw_waiver(1).status() == 404 and crew.clear(1).text_at("erasure") == "cleared"
+  })
+}
+
+test "a cleared product is handed over too, again changes nothing, and back is as before" {
+  with_two_teams((crew, _) => {
+    _ = crew.clear(2)
+    (products, owed) = (crew.planner.get("/products").body, crew.planner.get("/owed").body)
+    first = crew.hand_over(1, 2)
+    expect first.int_at("products.1.team_id") == 2
+    expect first.text_at("products.1.erasure") == "cleared"
+
+    rows = test_db.read_rows()
+    again = crew.hand_over(1, 2)
+    expect again.status() == 200 and again.body == first.body and test_db.read_rows() == rows
+
+    expect teams_in(crew.hand_over(1, add_team("Fields"))) == [3, 3, 3, 3]
+    _ = crew.hand_over(1, 1)
+    expect crew.planner.get("/products").body == products
+    expect crew.planner.get("/owed?limit=2").json_at("items") == json.parse(owed).at("items").json()
+  })
+}
+
+test "only the planner hands over, a request that exists, to a team that exists" {
+  with_two_teams((crew, heirs) => {
+    rows = test_db.read_rows()
+    for other in [crew.scientist, heirs.scientist, crew.operator, admin()] {
+      expect other.put("/requests/1/team", `{"team_id":2}`).status() == 403
+    }
+
+    expect crew.hand_over(999, 2).status() == 404
+    for team_id in [999, 0, -1, Int.max_value()] {
+      refusal = crew.hand_over(1, team_id)
+      expect refusal.status() == 400 and refusal.text_at("error") == "There's no such team."
+    }
+
+    for body in [`{}`, `{"team_id":null}`] {
+      expect crew.planner.put("/requests/1/team", body).status() == 400
+    }
+
+    expect teams_in(crew.planner.get("/requests/1")) == [1, 1, 1, 1] and test_db.read_rows() == rows
+  })
+}

@@ -6,7 +6,7 @@ import tasks
 import server/scenarios
 import server/test_db
 import ./scene {
-  add_scientist, add_team, add_worker, request_product, test_keys, with_crew,
+  Crew, add_scientist, add_team, add_worker, request_product, test_keys, with_crew,
   with_three_passes_ahead,
 }
 
@@ -364,5 +364,51 @@ test "the database keeps a pass's capacity from falling below its uplink" {
     }
 
     expect crew.planner.get("/passes/2").int_at("capacity") == 25
+  })
+}
+
+// ## Handovers
+// Team 1's scientists have the accounts 2 and 5, and team 2's have 6 and 7.
+
+fn with_second_team(scene: fn(Crew)) {
+  with_crew(crew => {
+    _ = (add_scientist("bo", 1), add_scientist("cy", add_team("Dust")), add_scientist("di", 2))
+    _ = crew.add_product(0, 9)
+    scene(crew)
+  })
+}
+
+test "the database keeps a request and its products in one team" {
+  with_second_team(crew => {
+    with db.Pool = db.new_pool(), db.Db = test_db.of_scene() {
+      expect db.execute("update product set team_id = 2") fails _
+    }
+
+    expect crew.planner.get("/products/1").int_at("team_id") == 1
+    expect send("update request set team_id = 2") == "saved"
+    expect crew.planner.get("/products/1").int_at("team_id") == 2
+  })
+}
+
+test "the database has a request name a scientist of its first team, for good" {
+  with_second_team(_ => {
+    for (id, outcome) in [(4, "requested_by_owner"), (6, "requested_by_owner"), (5, "saved")] {
+      expect send("insert into request (team_id, requested_by, title) values (1, {id}, 'Flyby')")
+        == outcome
+    }
+
+    expect send("update request set requested_by = 6") == "requester_is_kept"
+  })
+}
+
+test "the database lets only the new owner replace a waiver, and clears nothing under the old one" {
+  with_second_team(crew => {
+    _ = (crew.waive(1), crew.hand_over(1, 2))
+    clear: sql.Statement = "update product set is_cleared = true"
+    expect send(clear) == "only_owners_waiver_clears"
+    expect send("update product set waived_by = 5") == "only_owner_changes_waiver"
+    expect send("update product set waived_by = 6, waiver_team_id = 2") == "saved"
+    expect send("update product set waived_by = 7") == "only_owner_changes_waiver"
+    expect send(clear) == "saved"
   })
 }

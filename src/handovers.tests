@@ -1,10 +1,13 @@
 // Handing a request to another team.
 import json
 import keys
+import sql
 import server/scenarios { Reply, TestClient, kill, start }
 import server/test_db
+import ./database
+import ./main
 import ./scene {
-  Crew, add_scientist, add_team, admin, parts_of, request_product, test_keys, with_crew,
+  Crew, add_crew, add_scientist, add_team, admin, parts_of, request_product, test_keys, with_crew,
 }
 
 with scenarios
@@ -134,5 +137,108 @@ test "only the planner hands over, a request that exists, to a team that exists"
     }
 
     expect teams_in(crew.planner.get("/requests/1")) == [1, 1, 1, 1] and test_db.read_rows() == rows
+  })
+}
+
+test "a write that's repeated under its key after a handover isn't done again" {
+  with_two_teams((crew, _) => {
+    keyed = Crew {
+      ..crew,
+      scientist: crew.scientist.with_header("idempotency-key", "k"),
+      planner: crew.planner.with_header("idempotency-key", "k"),
+    }
+
+    made = keyed.scientist.post("/requests", three_observations)
+    handed = keyed.hand_over(3, 2)
+    _ = (crew.record(5, 400, 409), crew.hand_over(3, add_team("Fields")))
+
+    expect keyed.scientist.post("/requests", three_observations).body == made.body
+    expect keyed.hand_over(3, 2).body == handed.body
+    expect ids_at(crew.scientist, "/requests") == [1, 2]
+    expect ids_at(crew.planner, "/requests?team_id=3") == [3]
+  })
+}
+
+// ## Waivers
+
+const ann_id = 2
+const cy_id = 5
+
+test "a waiver goes with its product, but doesn't let it be cleared until the new team waives too" {
+  with_two_teams((crew, heirs) => {
+    _ = (crew.waive(1), crew.waive(3))
+    list = crew.resend_list()
+    handed = crew.hand_over(1, 2)
+    expect handed.text_at("status") == "short" and handed.text_at("products.0.status") == "waived"
+    expect handed.int_at("products.0.waived_by") == ann_id
+    expect crew.resend_list().body == list.body and heirs.owed() == [0, 0, 0, 0]
+
+    _ = crew.record(3, 400, 409)
+    expect ids_at(crew.planner, "/products?erasure=ready") == [2]
+    expect ids_at(crew.planner, "/products?is_owed=false&erasure=blocked") == [1, 3]
+    for id in [1, 3] {
+      refusal = crew.clear(id)
+      expect refusal.status() == 409 and refusal.text_at("code") == "still_owed"
+      expect heirs.waive(id).int_at("waived_by") == cy_id
+      expect crew.clear(id).text_at("erasure") == "cleared"
+    }
+  })
+}
+
+test "the new team can withdraw the old team's waiver, and have the rest fetched" {
+  with_two_teams((crew, heirs) => {
+    _ = (crew.waive(1), crew.hand_over(1, 2))
+    expect crew.withdraw_waiver(1).status() == 404
+    expect heirs.withdraw_waiver(1).text_at("status") == "incomplete"
+    expect crew.resend_runs() == [(180, 199), (300, 304)] and heirs.owed() == [1, 1, 20, 0]
+  })
+}
+
+test "a waiver counts again once its request is handed back, unless it was replaced" {
+  with_two_teams((crew, heirs) => {
+    before = crew.waive(1)
+    _ = (crew.hand_over(1, 2), crew.hand_over(1, 1))
+    expect crew.scientist.get("/products/1").body == before.body
+
+    _ = (crew.hand_over(1, 2), heirs.waive(1), crew.hand_over(1, 1))
+    expect crew.clear(1).text_at("code") == "still_owed"
+  })
+}
+
+test "a product that was cleared under a waiver keeps both, whoever has it" {
+  with_two_teams((crew, heirs) => {
+    _ = crew.waive(1)
+    before = crew.clear(1)
+    _ = crew.hand_over(1, 2)
+    expect heirs.waive(1).text_at("code") == "cleared"
+    expect heirs.withdraw_waiver(1).text_at("code") == "cleared"
+    expect crew.clear(1).body == before.body.replace(`"team_id":1`, `"team_id":2`)
+  })
+}
+
+// Team 1's request has three products, which an older build saved as owed, waived and cleared.
+const old_rows: Sql = """
+  insert into team (name) values ('Dust');
+  insert into account (name, role, team_id) values ('cy', 'scientist', 1);
+  insert into request (team_id, requested_by, title) values (1, 2, 'Flyby');
+  insert into product (request_id, team_id, name, usable_percent, first_packet, last_packet,
+    overwrite_at, missing, unheard, missing_count, unheard_count, waived_by, is_cleared)
+  select 1, 1, 'Limb', 100, n, n, '2099-02-01', array[n, n], array[n, n], 1, 1,
+    case when n > 1 then 2 end, n > 2
+  from generate_series(1, 3) as n
+  """
+
+test "an older build's request can be handed over, and its waivers are its first team's" {
+  before_handovers = database.Migrations.steps[..33]
+  test_db.run(main.main, before_handovers, inserts: [old_rows], scene: () => {
+    crew = add_crew()
+    expect ids_at(crew.planner, "/products?erasure=ready") == [2]
+    expect teams_in(crew.hand_over(1, 2)) == [2, 2, 2, 2]
+    expect ids_at(crew.scientist, "/products?erasure=blocked") == [1, 2]
+    expect ids_at(crew.scientist, "/products?erasure=cleared") == [3]
+    expect crew.clear(2).status() == 409
+
+    _ = crew.hand_over(1, 1)
+    expect crew.clear(2).status() == 200
   })
 }

@@ -57,6 +57,7 @@ fn World.apply(self, action: Action) -> Outcome {
     :waive(who, id) => @scientists[who].put("/products/{id}/waiver", "")
     :withdraw(who, id) => @scientists[who].delete("/products/{id}/waiver")
     :clear(id) => crew.clear(id)
+    :hand_over(id, team_id) => crew.hand_over(id, team_id)
     :add_pass(on, capacity) => planner.post("/passes", pass_body(on, capacity))
     :move_pass(id, on, capacity) => planner.put("/passes/{id}", pass_body(on, capacity))
     :cancel_pass(id) => planner.delete("/passes/{id}")
@@ -69,6 +70,7 @@ fn World.apply(self, action: Action) -> Outcome {
   }
 
   if reply.status() == 404 { return :not_found }
+  if reply.status() == 400 { return :bad_request }
   if reply.status() == 409 and action is :withdraw_report(_) {
     expect reply.text_at("code") == "cleared"
     [id] = reply.text_at("error").words().filter_map(word => word.to_int()) else panic("no one id")
@@ -101,9 +103,7 @@ fn expect_view(client: TestClient, teams: [Int], expected: Model) {
   expect items<ShownProduct>(client.get("/products"))
     == expected.shown_products().filter(product => teams.has(product.team_id))
   expect items<ShownRequest>(client.get("/requests"))
-    == model.requests
-      .filter(request => teams.has(request.team_id))
-      .map(request => expected.shown_request(request))
+    == expected.shown_requests().filter(request => teams.has(request.team_id))
   expect items<Owed>(client.get("/owed")) == teams.map(team_id => expected.owed(team_id))
 }
 
@@ -236,6 +236,30 @@ fn mission_with_uplinks(seed: Int) -> List<Action> {
   })
 }
 
+// It dwells on request 1, so that its waivers often outlast their team's hold on it.
+fn draw_owners_action(edit rng: random.Rng) -> Action {
+  (who, id) = (1 + rng.below(2), 1 + rng.below(2))
+  match rng.below(12) {
+    0..=3 => :hand_over(1, 1 + rng.below(2))
+    4 => :hand_over(1 + rng.below(4), 1 + rng.below(3))
+    5..=8 => :waive(who, id)
+    9 | 10 => :withdraw(who, id)
+    else => :clear(id)
+  }
+}
+
+// Once the passes and recordings are in, every other action is about an owner.
+fn mission_with_handovers(seed: Int) -> List<Action> {
+  var rng = random.new(u64(seed))
+  var actions = List<Action>()
+  for at, action in mission_with_uplinks(seed).first_items(35) {
+    actions.push(action)
+    if at >= 10 { actions.push(draw_owners_action(edit rng)) }
+  }
+
+  actions
+}
+
 test "the service agrees with the model all through a long mission" {
   set_time_limit(5m)
   play(mission(each(0..mission_count)))
@@ -244,6 +268,11 @@ test "the service agrees with the model all through a long mission" {
 test "the service agrees with the model all through a mission with uplinks" {
   set_time_limit(5m)
   play(mission_with_uplinks(each(0..mission_count)))
+}
+
+test "the service agrees with the model all through a mission with handovers" {
+  set_time_limit(5m)
+  play(mission_with_handovers(each(0..mission_count)))
 }
 
 // Otherwise a change to `draw_action` could leave the tests above with little to compare.
@@ -264,7 +293,7 @@ test "the long missions reach each status, each refusal and each end of a withdr
       }
 
       for product in state.shown_products() { seen.extend([product.status, product.erasure]) }
-      for request in model.requests { seen.add(state.shown_request(request).status) }
+      for request in state.shown_requests() { seen.add(request.status) }
     }
   }
 
@@ -301,4 +330,31 @@ test "the missions with uplinks reach their refusals, repeats and each change to
 
 fn awaited_counts(state: Model) -> List<Int?> {
   state.shown_products().map(product => product.progress?.awaited)
+}
+
+test "the missions with handovers move each kind of product, and act on an earlier owner's waiver" {
+  var seen = Set<Text>()
+  for seed in 0..mission_count {
+    var state = Model.new()
+    for action in mission_with_handovers(seed) {
+      before = state.shown_products()
+      outcome = state.apply(action)
+      for at, product in state.shown_products() {
+        was = before[at]
+        if product.team_id != was.team_id {
+          seen.add("{was.erasure} to {product.erasure}")
+          if product.progress is some(counts) and counts.awaited > 0 { seen.add("awaited") }
+        }
+
+        if was.status != "waived" or was.erasure != "blocked" or was.packets is none { continue }
+        if action == :clear(product.id) and outcome is :refused(_) { seen.add("not cleared") }
+        if product.waived_by != was.waived_by {
+          seen.add(if product.waived_by is none { "ended" } else { "replaced" })
+        }
+      }
+    }
+  }
+
+  moves: List<Text> = ["ready to blocked", "blocked to ready", "cleared to cleared", "awaited"]
+  expect (moves + ["not cleared", "ended", "replaced"]).filter(each => not seen.has(each)) == []
 }

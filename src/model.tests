@@ -7,6 +7,8 @@ import json { Json }
 // It's small, so that actions often meet. Two teams have made three requests, for five products.
 
 pub type ProductId = Int where 1 <= it <= 5
+pub type RequestId = Int where 1 <= it <= 4  // The last doesn't exist,
+pub type TeamId = Int where 1 <= it <= 3     // and nor does the last of these.
 pub type PassId = Int where 1 <= it <= 5
 pub type ReportId = Int where 1 <= it <= 16
 pub type Who = Int where 0 <= it < 3  // A position in `scientists`.
@@ -30,6 +32,7 @@ pub type Action =
   | waive(Who, ProductId)
   | withdraw(Who, ProductId)
   | clear(ProductId)
+  | hand_over(RequestId, TeamId)
   | add_pass(MarchDay, Capacity)
   | move_pass(PassId, MarchDay, Capacity)
   | cancel_pass(PassId)
@@ -47,6 +50,7 @@ const scientists = [
 
 pub data Request { id: Int, team_id: Int, usable_percents: List<Int> }
 
+// As they were made.
 pub const requests: List<Request> = [
   Request { id: 1, team_id: 1, usable_percents: [60, 100] },
   Request { id: 2, team_id: 2, usable_percents: [50, 1] },
@@ -64,6 +68,10 @@ data Product {
   is_cleared: Bool = false,
 }
 
+fn Product.has_owners_waiver(self) -> Bool {
+  scientists.any(scientist => scientist.id == @waived_by and scientist.team_id == @team_id)
+}
+
 data Pass { id: Int, day: Int, capacity: Int, uplink: ResendList? = none, is_closed: Bool = false }
 
 const operator_id = 3
@@ -72,6 +80,7 @@ data Report { shown: ShownReport, good: List<Int>, damaged: List<Int> }
 
 // Passes start, and products are overwritten, at midnight. It's always later in the day than that.
 pub type Model {
+  requests: List<Request>,
   products: List<Product> = [],
   passes: List<Pass> = [],
   passes_added: Int = 0,
@@ -88,7 +97,7 @@ pub fn Model.new() -> Model {
     }
   }
 
-  Model { products }
+  Model { requests, products }
 }
 
 pub fn march(day: Int) -> Text { "2027-03-{day.zero_pad(2)}T00:00:00.000Z" }
@@ -136,6 +145,7 @@ pub type Outcome =
   | counted(Counts)
   | uplinked(ResendList)
   | not_found
+  | bad_request
   | refused(Text)
   | would_lose(Int)
 
@@ -158,14 +168,22 @@ pub fn Model.apply(edit self, action: Action) -> Outcome {
       if product.is_cleared { return :refused("cleared") }
       if action is :withdraw(_, _) {
         product.waived_by = none
-      } else if product.waived_by is none {
+      } else if not product.has_owners_waiver() {
         product.waived_by = scientists[who].id
       }
     }
     :clear(id) => {
       if @products[id - 1].packets.is_empty() { return :refused("not_recorded") }
-      if @is_owed(@products[id - 1]) { return :refused("still_owed") }
+      if @erasure(@products[id - 1]) == "blocked" { return :refused("still_owed") }
       @products[id - 1].is_cleared = true
+    }
+    :hand_over(id, team_id) => {
+      edit request = @requests.first_where(each => each.id == id) else return :not_found
+      if team_id > 2 { return :bad_request }
+      request.team_id = team_id
+      for edit product in @products {
+        if product.request_id == id { product.team_id = team_id }
+      }
     }
     :add_pass(day, capacity) => {
       @passes_added += 1
@@ -280,7 +298,8 @@ fn Model.is_owed(self, product: Product) -> Bool {
 
 fn Model.erasure(self, product: Product) -> Text {
   if product.is_cleared { return "cleared" }
-  if product.packets.is_empty() or @is_owed(product) { "blocked" } else { "ready" }
+  if product.packets.is_empty() { return "blocked" }
+  if @missing(product).is_empty() or product.has_owners_waiver() { "ready" } else { "blocked" }
 }
 
 fn Model.show(self, product: Product) -> ShownProduct {
@@ -312,7 +331,7 @@ pub fn Model.owed_products(self) -> List<ShownProduct> {
 
 pub data ShownRequest is Json { id: Int, team_id: Int, status: Text, products: List<ShownProduct> }
 
-pub fn Model.shown_request(self, request: Request) -> ShownRequest {
+fn Model.shown_request(self, request: Request) -> ShownRequest {
   products = @shown_products().filter(product => product.request_id == request.id)
   status = if @owed_products().any(product => product.request_id == request.id) {
     "open"
@@ -323,6 +342,10 @@ pub fn Model.shown_request(self, request: Request) -> ShownRequest {
   }
 
   ShownRequest { id: request.id, team_id: request.team_id, status, products }
+}
+
+pub fn Model.shown_requests(self) -> List<ShownRequest> {
+  @requests.map(each => @shown_request(each))
 }
 
 pub data ShownReport is Json {

@@ -2,7 +2,8 @@
 import json
 import keys
 import sql
-import server/scenarios { Reply, TestClient, kill, start }
+import tasks
+import server/scenarios { Reply, TestClient, becomes_true, kill, start, wait }
 import server/test_db
 import ./database
 import ./main
@@ -240,5 +241,73 @@ test "an older build's request can be handed over, and its waivers are its first
 
     _ = crew.hand_over(1, 1)
     expect crew.clear(2).status() == 200
+  })
+}
+
+// ## Races and failures
+
+test "a handover and a report that are sent at once both count" {
+  with_two_teams((crew, heirs) => {
+    statuses = simulate(only: [], () => tasks.map_index(2, i => {
+      if i == 0 { crew.hand_over(1, 2).status() } else { crew.report(1, [(180, 199)]).status() }
+    }))
+
+    product = heirs.scientist.get("/products/1")
+    expect statuses == [200, 201]
+    expect product.text_at("status") == "complete" and product.int_at("team_id") == 2
+  })
+}
+
+test "two handovers at once leave a request whole, and no reader sees it split" {
+  with_two_teams((crew, _) => {
+    _ = add_team("Fields")
+    seen = simulate(only: [], () => tasks.map_index(3, i => {
+      teams_in(if i < 2 { crew.hand_over(1, 2 + i) } else { crew.planner.get("/requests/1") })
+    }))
+
+    expect seen[0] == [2, 2, 2, 2] and seen[1] == [3, 3, 3, 3]
+    expect seen[2] == List.filled(4, seen[2][0])
+    expect seen[..2].has(teams_in(crew.planner.get("/requests/1")))
+  })
+}
+
+test "when the old team's waiver races a handover, it comes first or is refused" {
+  with_two_teams((crew, _) => {
+    replies = simulate(only: [], () => tasks.map_index(2, i => {
+      if i == 0 { crew.hand_over(1, 2) } else { crew.waive(1) }
+    }))
+
+    found = (replies[1].status(), replies[0].text_at("products.0.status"))
+    expect found == (200, "waived") or found == (404, "incomplete")
+    expect crew.planner.get("/requests/1").body == replies[0].body
+    expect crew.clear(1).text_at("code") == "still_owed"
+  })
+}
+
+test "when a waived product's clearance races a handover, it comes first or is refused" {
+  with_two_teams((crew, _) => {
+    _ = crew.waive(1)
+    replies = simulate(only: [], () => tasks.map_index(2, i => {
+      if i == 0 { crew.hand_over(1, 2) } else { crew.clear(1) }
+    }))
+
+    found = (replies[1].status(), replies[0].text_at("products.0.erasure"))
+    expect found == (200, "cleared") or found == (409, "blocked")
+    expect crew.planner.get("/requests/1").body == replies[0].body
+  })
+}
+
+test "whatever fails, a request is handed over whole or not at all" {
+  set_time_limit(5m)
+  with_two_teams((crew, _) => {
+    before = crew.planner.get("/requests/1").body
+    reply = simulate(() => crew.hand_over(1, 2))
+    expect becomes_true(2m, () => crew.planner.get("/passes").end is :status(200))
+    wait(2m)
+
+    (found, handed) =
+      (crew.planner.get("/requests/1").body, before.replace(`"team_id":1`, `"team_id":2`))
+    expect found == handed or (found == before and reply.end is not :status(200))
+    expect crew.hand_over(1, 2).body == handed
   })
 }

@@ -1,9 +1,9 @@
 #!/usr/bin/env python3
-"""Races reports, recordings, withdrawals, clearances and uplinks through two copies of the server on one database."""
+"""Races reports, recordings, withdrawals, clearances, uplinks and handovers through two copies of the server on one database."""
 import random
 from concurrent.futures import ThreadPoolExecutor
 
-from service import PASS_TIME, PORT, add_crew, add_pass, call, record, refusal, request_products, run, server
+from service import ADMIN, PASS_TIME, PORT, add_crew, add_pass, call, record, refusal, request_products, run, server
 
 
 def numbers_in(items):
@@ -85,3 +85,26 @@ with server(PORT), server(PORT + 1):
         asked += numbers_in(uplink["items"])
 
     assert len(set(asked)) == len(asked) == call(planner, "GET", "/owed")["items"][0]["packets_awaited"]
+
+    # Both copies hand a request over, while its first team's waiver is cleared and a report comes in.
+    heirs = [call(ADMIN, "POST", "/teams", {"name": name})["id"] for name in ["Dust", "Fields"]]
+    for first in range(2_000_000, 2_003_000, 100):
+        id = request_products(scientist, 5)[0]
+        path = f"/requests/{record(planner, id, first, first + 99)['request_id']}"
+        call(scientist, "PUT", f"/products/{id}/waiver")
+        calls = [
+            (planner, "PUT", f"{path}/team", {"team_id": heirs[0]}, PORT),
+            (planner, "PUT", f"{path}/team", {"team_id": heirs[1]}, PORT + 1),
+            (planner, "PUT", f"/products/{id}/clearance", None, PORT + 1),
+            (operator, "POST", reports, {"good": [run(first, first + 49)]}, PORT),
+        ]
+        rng.shuffle(calls)
+        with ThreadPoolExecutor(4) as pool:
+            refusals = [text for text in pool.map(lambda arguments: refusal(*arguments), calls) if text]
+
+        assert len(refusals) <= 1 and all('"still_owed"' in text for text in refusals)
+        request = call(planner, "GET", path)
+        assert request["team_id"] in heirs
+        assert [product["team_id"] for product in request["products"]] == [request["team_id"]] * 5
+        product = request["products"][0]
+        assert (product["erasure"], product["progress"]["received"]) == ("blocked" if refusals else "cleared", 50)

@@ -8,7 +8,7 @@ import contextlib
 import sys
 import time
 
-from service import PASS_TIME, add_crew, add_pass, call, record, refusal, request_products, run, server
+from service import ADMIN, PASS_TIME, add_crew, add_pass, call, record, refusal, request_products, run, server
 
 MILLION = 1_000_000
 BASE = 2**48 - 4 * MILLION  # These numbers have the most digits.
@@ -60,6 +60,12 @@ with server():
     with timed("what they await"):
         assert call(scientist, "GET", f"/products/{ids[0]}")["progress"]["awaited"] == 499_999
         assert call(scientist, "GET", "/owed")["items"][0]["packets_awaited"] == uplink["packet_count"]
+    with timed("handing their request to another team, and back"):
+        before = call(planner, "GET", "/requests/1")
+        heir = call(ADMIN, "POST", "/teams", {"name": "Dust"})["id"]
+        handed = call(planner, "PUT", "/requests/1/team", {"team_id": heir})
+        assert handed["products"] == [{**each, "team_id": heir} for each in before["products"]]
+        assert call(planner, "PUT", "/requests/1/team", {"team_id": before["team_id"]}) == before
     with timed("a resend list that repeats them"):
         add_pass(planner, MILLION)
         later = call(operator, "GET", "/resend-list")

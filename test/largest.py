@@ -4,27 +4,14 @@
 Its argument is how many of the largest products there are. It takes three to fill a resend list,
 and that's over a minute's work, so it's left to slow/largest.sh.
 """
-import contextlib
 import sys
-import time
 
-from service import ADMIN, PASS_TIME, add_crew, add_pass, call, record, refusal, request_products, run, server
+from service import (
+    ADMIN, MILLION, PASS_TIME, add_crew, add_pass, call, record, refusal, request_products, run, server, singles, timed
+)
 
-MILLION = 1_000_000
 BASE = 2**48 - 4 * MILLION  # These numbers have the most digits.
 LARGE = int(sys.argv[1]) if len(sys.argv) > 1 else 1
-
-
-@contextlib.contextmanager
-def timed(what):
-    start = time.monotonic()
-    yield
-    print(f"{time.monotonic() - start:6.2f} s  {what}", flush=True)
-
-
-def singles(numbers):
-    return [run(number, number) for number in numbers]
-
 
 with server():
     scientist, operator, planner = add_crew()

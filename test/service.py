@@ -8,6 +8,7 @@ import urllib.error
 import urllib.request
 
 ADMIN = "the-admin-token-for-scripts"
+MILLION = 1_000_000
 PORT = int(os.environ["PORT"])
 PASS_TIME = "2100-01-01T00:00:00Z"
 OVERWRITE_TIME = "2100-02-01T00:00:00Z"
@@ -67,6 +68,21 @@ def wait_until_up(process, port):
     raise AssertionError("the server never answered")
 
 
+@contextlib.contextmanager
+def timed(what, limit=None):
+    """Prints how long its block takes, and fails if that's over `limit` seconds."""
+    start = time.monotonic()
+    yield
+    seconds = time.monotonic() - start
+    print(f"{seconds:6.2f} s  {what}", flush=True)
+    assert limit is None or seconds <= limit, f"{what} took over {limit} s"
+
+
+def psql(statements):
+    command = ["psql", "-qX", "-v", "ON_ERROR_STOP=1", "-c", statements, os.environ["DATABASE_URL"]]
+    subprocess.run(command, check=True)
+
+
 def add_crew():
     """Returns the tokens of a new scientist, operator and planner."""
     team_id = call(ADMIN, "POST", "/teams", {"name": "Imaging"})["id"]
@@ -82,6 +98,10 @@ def request_products(scientist, count, name="Limb"):
 
 def run(first, last):
     return {"first": first, "last": last}
+
+
+def singles(numbers):
+    return [run(number, number) for number in numbers]
 
 
 def record(planner, id, first, last, port=PORT):

@@ -1,8 +1,12 @@
 #!/usr/bin/env python3
-"""Times a report with the most runs, and its withdrawal, while most products aren't recorded."""
+"""Times the calls that match packets to products, as more and more of 40,000 products are recorded.
+
+Postgres plans each statement by its statistics, which may be missing, fresh or out of date. No
+call may be slow under any of them.
+"""
 from service import OVERWRITE_TIME, add_crew, add_pass, call, psql, request_products, server, singles, timed
 
-LIMIT = 15  # Each takes about a second on an idle machine.
+LIMIT = 15  # Each takes a second or two on an idle machine.
 
 
 def record_up_to(count):
@@ -15,18 +19,30 @@ def record_up_to(count):
         where id <= {count} and span is null""")
 
 
+def play_a_pass(what):
+    pass_id = add_pass(planner, 40_000)
+    with timed(f"{what}: an uplink", LIMIT):
+        assert call(operator, "PUT", f"/passes/{pass_id}/uplink")["packet_count"] == 40_000
+    with timed(f"{what}: a report", LIMIT):
+        body = {"good": singles(range(0, 40_000, 4)), "damaged": singles(range(2, 40_000, 4))}
+        receipt = call(operator, "POST", f"/passes/{pass_id}/reports", body)
+        assert receipt["new_packets"] == receipt["damaged_packets"] == 10_000
+    with timed(f"{what}: what's owed", LIMIT):
+        assert call(planner, "GET", "/owed")["items"][0]["packets_awaited"] == 20_000
+    with timed(f"{what}: a withdrawal", LIMIT):
+        call(operator, "PUT", f"/reports/{receipt['id']}/withdrawal")
+        assert call(planner, "GET", "/products/40")["progress"]["missing"] == 1000
+    call(operator, "PUT", f"/passes/{pass_id}/closure")
+
+
 with server():
     scientist, operator, planner = add_crew()
-    reports = f"/passes/{add_pass(planner, 500)}/reports"
+    psql("alter table product set (autovacuum_enabled = false)")
     for _ in range(200):
         request_products(scientist, 200)
 
-    record_up_to(8000)
-    psql("analyze product")  # Postgres would do this itself, within about a minute.
-    with timed("a report", LIMIT):
-        body = {"good": singles(range(0, 40_000, 4)), "damaged": singles(range(2, 40_000, 4))}
-        receipt = call(operator, "POST", reports, body)
-        assert receipt["new_packets"] == receipt["damaged_packets"] == 10_000
-    with timed("its withdrawal", LIMIT):
-        call(operator, "PUT", f"/reports/{receipt['id']}/withdrawal")
-        assert call(planner, "GET", "/products/40")["progress"]["missing"] == 1000
+    for count in [40, 8000, 40_000]:
+        record_up_to(count)
+        play_a_pass(f"{count} recorded")
+        psql("analyze product")
+        play_a_pass(f"{count} recorded and analyzed")

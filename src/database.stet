@@ -531,5 +531,47 @@ pub Migrations is db.Schema {
             foreign key (team_id, request_id) references request (team_id, id) on update cascade
         """,
     ),
+
+    // These match products against a report's whole set, for the reason at `products_touched`.
+    db.step(
+      "check_report_without_a_join",
+      """
+        create or replace function check_report() returns trigger
+        language plpgsql set jit = off as $$
+        declare
+          -- Adding nothing unpacks the stored value once, and not once for each run below.
+          good int8multirange := new.good + int8multirange();
+        begin
+          perform from turn for update;
+          if exists (
+            select from product, unnest(packet_set(missing)) as run
+            where missing_count > 0 and span && good and good && run
+          ) then
+            raise 'report % leaves a good packet missing', new.id using errcode = 'P0103';
+          end if;
+          return null;
+        end $$
+        """,
+    ),
+    db.step(
+      "check_withdrawal_without_a_join",
+      """
+        create or replace function check_withdrawal() returns trigger
+        language plpgsql set jit = off as $$
+        declare
+          good int8multirange := new.good + int8multirange();
+          counted int8multirange;
+        begin
+          perform from turn for update;
+          select range_agg(run) * good into counted
+          from product, unnest(multirange(span) - packet_set(missing)) as run where span && good;
+
+          if not counted <@ standing_good(good) then
+            raise 'report % is withdrawn but still counts', new.id using errcode = 'P0105';
+          end if;
+          return null;
+        end $$
+        """,
+    ),
   ]
 }

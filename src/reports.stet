@@ -126,13 +126,13 @@ fn list_reports(overseer: Overseer, edit tx: Tx, pass_id: Int, paging: Paging) -
 
 data Place is Row { id: Int, span: Run, is_complete: Bool }
 
+// It matches the whole set at once. Postgres can't estimate a join on `&&`, and would often compare
+// every product with every run.
 fn products_touched(edit tx: Tx, rows: sql.Rows<Products>, listed: Packets) -> List<Place> {
-  (firsts, lasts) = (listed.runs.map(run => run.first), listed.runs.map(run => run.last))
   tx.all<Place>("""
-    select distinct id, first_packet as first, last_packet as last, missing_count = 0 as is_complete
-    from unnest({firsts}::bigint[], {lasts}::bigint[]) as run (low, high)
-    join {rows} on span && int8range(low, high, '[]')
-    where first_packet is not null and last_packet is not null and missing_count is not null
+    select id, first_packet as first, last_packet as last, missing_count = 0 as is_complete
+    from {rows} where span && (select {multirange(listed)}::text::int8multirange)
+      and first_packet is not null and last_packet is not null and missing_count is not null
     """)
 }
 

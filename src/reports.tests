@@ -43,6 +43,22 @@ test "duplicates add nothing, in one report, in a repeat of it or in another pas
   })
 }
 
+test "a report's runs go to the few products that are recorded, among many that aren't" {
+  set_time_limit(2m)
+  with_crew(crew => {
+    observations = List.filled(200, Text(`{"name":"Limb"}`)).join(",")
+    _ = crew.scientist.post("/requests", "\{\"title\":\"Flyby\",\"observations\":[{observations}]}")
+    for id in 1..=40 { _ = crew.record_for_long(id, id * 10 - 10, id * 10 - 1) }
+    good = List.filled_by(10, at => (at * 4, at * 4))
+    damaged = List.filled_by(10, at => (at * 4 + 2, at * 4 + 2))
+    expect counts(crew.report(crew.add_pass("01-01", 500), good, damaged)) == [10, 0, 0, 10]
+
+    shown =
+      [1, 2, 3, 4, 5].map(id => (crew.received(id), crew.product(id).int_at("progress.damaged")))
+    expect shown == [(3, 2), (2, 3), (3, 2), (2, 3), (0, 0)]
+  })
+}
+
 test "a product is usable from the percentage that its scientist asked for" {
   with_crew(crew => {
     (id, pass_id) = (request_product(crew.scientist, 80), crew.add_pass("03-01", 100))

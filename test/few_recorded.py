@@ -6,7 +6,7 @@ call may be slow under any of them.
 """
 from service import OVERWRITE_TIME, add_crew, add_pass, call, psql, request_products, server, singles, timed
 
-LIMIT = 15  # Each takes a second or two on an idle machine.
+LIMIT = 15  # Each takes under a second on an idle machine.
 
 
 def record_up_to(count):

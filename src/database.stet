@@ -573,5 +573,16 @@ pub Migrations is db.Schema {
         end $$
         """,
     ),
+
+    // The service reads the clock at some moment between these two, so this never refuses a waiver
+    // that it rightly kept.
+    db_rules.on_update(
+      "reprieve_ends_waiver",
+      "product",
+      """
+        new.waived_by is null or old.overwrite_at is null
+          or not (old.overwrite_at <= now() and statement_timestamp() < new.overwrite_at)
+        """,
+    ),
   ]
 }

@@ -70,6 +70,18 @@ test "the database keeps a waiver's name and its packets, until it's withdrawn" 
   })
 }
 
+test "the database lets no waiver outlast a move of the overwrite time from past to future" {
+  with_crew(crew => {
+    _ = crew.waive(crew.add_product(0, 9, overwrite_on: "02-01"))
+    expect send("update product set overwrite_at = '2099-01-01'") == "reprieve_ends_waiver"
+    expect send("update product set overwrite_at = '2027-02-02'") == "saved"
+    expect send("""
+      update product set overwrite_at = '2099-01-01', waived_by = null, waiver_team_id = null
+      """)
+      == "saved"
+  })
+}
+
 test "the database takes a new product's waiver only from its own team" {
   with_crew(crew => {
     _ = (request_product(crew.scientist), add_scientist("cy", add_team("Dust")))

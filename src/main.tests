@@ -260,6 +260,28 @@ fn mission_with_handovers(seed: Int) -> List<Action> {
   actions
 }
 
+// The overwrite times of request 1's products go back and forth across today.
+fn mission_with_corrections(seed: Int) -> List<Action> {
+  var rng = random.new(u64(seed))
+  start: List<Action> = [
+    :next_day,
+    :add_pass(4, 8),
+    :report(1, [Stretch { first: 0, length: 4 }], [], none),
+  ]
+  start + List.filled_by(40, at => {
+    id = 1 + rng.below(2)
+    packets = Stretch { first: id * 5 - 5, length: if rng.below(6) == 0 { 3 } else { 4 } }
+    match rng.below(12) {
+      0..=5 => :record(id, packets, 1 + rng.below(5))
+      6..=8 => :waive(rng.below(3), id)
+      9 => :hand_over(1, 1 + rng.below(2))
+      10 if at > 20 => :clear(id)
+      11 if at > 30 => :next_day
+      else => :waive(0, id)
+    }
+  })
+}
+
 test "the service agrees with the model all through a long mission" {
   set_time_limit(5m)
   play(mission(each(0..mission_count)))
@@ -273,6 +295,11 @@ test "the service agrees with the model all through a mission with uplinks" {
 test "the service agrees with the model all through a mission with handovers" {
   set_time_limit(5m)
   play(mission_with_handovers(each(0..mission_count)))
+}
+
+test "the service agrees with the model all through a mission with corrections" {
+  set_time_limit(5m)
+  play(mission_with_corrections(each(0..mission_count)))
 }
 
 // Otherwise a change to `draw_action` could leave the tests above with little to compare.
@@ -357,4 +384,31 @@ test "the missions with handovers move each kind of product, and act on an earli
 
   moves: List<Text> = ["ready to blocked", "blocked to ready", "cleared to cleared", "awaited"]
   expect (moves + ["not cleared", "ended", "replaced"]).filter(each => not seen.has(each)) == []
+}
+
+test "the missions with corrections end each kind of waiver, and keep or refuse others" {
+  var seen = Set<Text>()
+  for seed in 0..mission_count {
+    var state = Model.new()
+    for action in mission_with_corrections(seed) {
+      before = state.shown_products()
+      outcome = state.apply(action)
+      :record(id, _, _) = action else continue
+      (was, product) = (before[id - 1], state.shown_products()[id - 1])
+      if was.waived_by is none { continue }
+      if outcome is :refused(code) {
+        seen.add("refused as {code}")
+      } else if product.waived_by is none {
+        seen.add("ended while {was.status} and {was.erasure}")
+      } else {
+        seen.add(if was.packets is none { "kept when recorded" } else { "kept when corrected" })
+      }
+    }
+  }
+
+  expect seen.keys().sorted().join(", ")
+    == [
+      "ended while complete and ready, ended while waived and blocked, ended while waived and ready",
+      "kept when corrected, kept when recorded, refused as cleared, refused as waived",
+    ].join(", ")
 }

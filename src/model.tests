@@ -230,6 +230,8 @@ fn Model.record(edit self, id: Int, packets: List<Int>, overwrite_day: Int) -> O
   if product.is_cleared { return :refused("cleared") }
   is_moved = not product.packets.is_empty() and product.packets != packets
   if is_moved and product.waived_by is not none { return :refused("waived") }
+  was_past = not product.packets.is_empty() and product.overwrite_day <= @today
+  if was_past and overwrite_day > @today { product.waived_by = none }
   product = Product { ..product, packets, overwrite_day }
   :done
 }

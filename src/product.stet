@@ -98,6 +98,10 @@ pub spec fn Product.is_placed_like(self, other: Product) -> Bool {
     and @recording?.overwrite_at == other.recording?.overwrite_at
 }
 
+spec fn Product.is_overwritten(self, now: Moment) -> Bool {
+  @recording is some(recording) and recording.overwrite_at <= now
+}
+
 pub fn Product.missing_count(self) -> Int {
   if @recording is some(recording) { recording.missing.count() } else { 0 }
 }
@@ -115,7 +119,7 @@ fn Product.is_waived_by_owner(self) -> Bool {
 
 // Says which packets are this product's, or corrects that. `so_far` is all that has been reported
 // of them, since a report can come in before the planner has heard of the recording.
-pub fn Product.record(edit self, span: Run, overwrite_at: Moment, so_far: Heard) {
+pub fn Product.record(edit self, span: Run, overwrite_at: Moment, so_far: Heard, now: Moment) {
   claim if succeeds {
     every number: Int {
       @includes(number) == (span.first <= number <= span.last)
@@ -125,7 +129,14 @@ pub fn Product.record(edit self, span: Run, overwrite_at: Moment, so_far: Heard)
   }
 
   claim if succeeds { @recording?.overwrite_at == overwrite_at } else { self == old self }
-  claim @waived_by == old @waived_by and @is_cleared == old @is_cleared
+  claim @is_cleared == old @is_cleared
+  claim if succeeds {
+    @waived_by
+      == if (old self).is_overwritten(now) and now < overwrite_at { none } else { old @waived_by }
+  }
+
+  // No team is left having given up data that it thought was gone, and that's still aboard.
+  claim if (old self).is_overwritten(now) and @waived_by is not none { @is_overwritten(now) }
 
   // It's refused once it's cleared, or if it would move a waiver to other packets, and only then.
   spec is_moved = old @recording is some(was) and was.span != span

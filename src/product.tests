@@ -13,7 +13,7 @@ fn requested() -> Product { Product.restored(1, owner, none, none, false) }
 // It has packets 10 to 19.
 fn recorded(so_far: Heard = heard([])) -> Product {
   var product = requested()
-  product.record(Run { first: 10, last: 19 }, Moment.epoch(), so_far)
+  product.record(Run { first: 10, last: 19 }, Moment.epoch(), so_far, now: Moment.epoch())
   product
 }
 

@@ -3,6 +3,7 @@ import error
 import json { Json }
 import server/db { Page, Tx }
 import server/http
+import server/row
 import server/verbs { Verbs }
 import ./access { Identity, Planner, Turn, Viewer }
 import ./changes
@@ -58,6 +59,15 @@ fn record_product(
   }
 
   so_far = reports.heard_so_far(edit tx, turn, span)
-  store.update(edit tx, turn, rows, id, changed => changed.record(span, new.overwrite_at, so_far))
+
+  // `now()` would be from before it waited for its turn, and a waiver may have come in since.
+  now = row.required(tx.one<Moment>("select statement_timestamp()"))
+  store.update(
+    edit tx,
+    turn,
+    rows,
+    id,
+    changed => changed.record(span, new.overwrite_at, so_far, now),
+  )
   views.find_product(edit tx, rows.read_only(), id)
 }

@@ -8,7 +8,12 @@ fn aboard(id: Int, overwrite_day: Int) -> Product {
   var product = Product.restored(id, 1, none, none, false)
   good = Packets.of([Run { first: id * 10 + 2, last: id * 10 + 3 }])
   span = Run { first: id * 10, last: id * 10 + 9 }
-  product.record(span, on_day(overwrite_day), Heard { good, damaged: Packets.of([]) })
+  product.record(
+    span,
+    on_day(overwrite_day),
+    Heard { good, damaged: Packets.of([]) },
+    now: on_day(0),
+  )
   product
 }
 

@@ -1,7 +1,7 @@
 # Notes
 
 ## Open questions
-- **Should a waiver bind the team that takes a request over?** A handover moves products as they stand, but rule 1 lets only the owner give data up, and rule 14 doesn't let a handover end a waiver. So here the waiver stays, and the product isn't owed or asked for, but it can't be cleared on the old team's word. The new team has to waive it too, or can withdraw the waiver and so have the rest fetched. Until then it's listed by `GET /products?is_owed=false&erasure=blocked`, and could be overwritten.
+None.
 
 ## What must always hold
 1. A product is cleared for erasing only when it's complete or its owner has waived the rest. That's the team that owns it when it's cleared.
@@ -17,13 +17,14 @@
 11. A change that's waiting for its turn never holds up a read, a new request or a revocation.
 12. No new report has over 1,000,000 good packets that match no product. Older reports stand, whatever their size.
 13. A cleared product never loses a packet, even if its clearance and a withdrawal come at the same moment.
-14. No product is cleared under a waiver that was given before it lost packets to a withdrawal. Nothing else ends a waiver, apart from the team that owns the product.
+14. No product is cleared under a waiver that was given before it lost packets to a withdrawal. Nothing else ends a waiver, apart from the team that owns the product and a correction as in rule 21.
 15. A report is never deleted, and the only change to one is its withdrawal by an operator, which is final.
 16. No list spends room on an awaited packet while it leaves out one that could be fetched and isn't awaited.
 17. An uplink never changes, never exceeds its pass's capacity, and has no packet that was home when it was saved, whatever else is sent at the same moment. Its closure is final.
 18. An awaited packet is still missing. It never adds to progress, or lets a product be cleared.
 19. A request and all of its products always belong to the same team, whatever else is sent at the same moment.
 20. A handover never changes which packets a product has, is missing or awaits.
+21. No product is cleared under a waiver that was given before its overwrite time was corrected from the past into the future.
 
 ## Other rules
 - A product's owner is the team that has its request, so any of that team's scientists may waive it. That's the team that made the request, until the planner hands it to another.
@@ -52,7 +53,8 @@
 - Two products can't share a packet, even after one is cleared.
 - Once a recorded product is waived, its packet numbers can't be corrected until the waiver is withdrawn. Its overwrite time can.
 - A waiver names the scientist who gave it. Waiving again changes nothing, even if a teammate does it. A new owner's waiver takes the place of an earlier owner's.
-- A waiver allows a clearance only while the team that gave it has the product, as it does again if the request is handed back.
+- A waiver allows a clearance only while the team that gave it has the product, as it does again if the request is handed back. An earlier owner's waiver ends as any does, or when the new team gives its own.
+- A correction goes by the time at which it gets its turn, and an overwrite time of just that moment is past. No record is kept of corrections, so one that an older build made has ended no waiver.
 - A waiver counts from when it gets its turn. So one that's sent during a withdrawal, or from a page that was loaded before, gives up what's missing after it.
 - Waiving an observation that hasn't been recorded gives up all of it. If it's recorded anyway, it's ready to erase at once, unless it has changed hands.
 - A report may name any pass, whatever its time or capacity. A pass that has reports can't be canceled, even if they're all withdrawn.

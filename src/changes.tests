@@ -62,6 +62,16 @@ test "the resend list doesn't wait behind waivers that are waiting for the turn"
   })
 }
 
+test "a correction goes by the time at which it gets its turn" {
+  with_crew(crew => {
+    id = request_product(crew.scientist)
+    _ = (crew.record_until(id, 0, 9, "{Clock.now() + 5s}"), crew.waive(id))
+    expect crew.status_of(id) == "waived"
+    expect held_up("lock table turn", 1, () => crew.record_for_long(id, 0, 9), () => {}) == [200]
+    expect crew.status_of(id) == "incomplete"
+  })
+}
+
 // Every write but the admin's, and the account in the crew that makes it.
 table Write       | account_id: Int | takes_turn: Bool {
   request         | 2               | false

@@ -149,6 +149,9 @@ pub fn Product.record(edit self, span: Run, overwrite_at: Moment, so_far: Heard,
     fail Refusal.waived
   }
 
+  // The owner may have given it up only because it seemed to be gone.
+  if @recording is some(before) and before.overwrite_at <= now < overwrite_at { @waived_by = none }
+
   missing = Packets.of([span]).without(so_far.good)
   @recording = Recording { span, overwrite_at, unheard: missing.without(so_far.damaged), missing }
 }

@@ -44,6 +44,16 @@ test "the last packet, or the owner's waiver, lets a product be cleared" {
   expect product.is_cleared
 }
 
+test "an overwrite time that's exactly now is past, both before a correction and after it" {
+  now = Moment.epoch() + 1h
+  (before, after) = (each(now - 1us, now, now + 1us), each(now - 1us, now, now + 1us))
+  var product = requested()
+  product.record(Run { first: 10, last: 19 }, before, heard([]), now)
+  product.waive(2, owner)
+  product.record(Run { first: 10, last: 19 }, after, heard([]), now)
+  expect (product.waived_by is none) == (before != now + 1us and after == now + 1us)
+}
+
 // Scientist 2 waived it for another team, and it has since been handed over.
 fn inherited(is_cleared: Bool = false) -> Product {
   Product.restored(1, owner, recorded().recording, Member { id: 2, team_id: owner + 1 }, is_cleared)

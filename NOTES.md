@@ -25,6 +25,7 @@ None.
 19. A request and all of its products always belong to the same team, whatever else is sent at the same moment.
 20. A handover never changes which packets a product has, is missing or awaits.
 21. No product is cleared under a waiver that was given before its overwrite time was corrected from the past into the future.
+22. A withdrawal is done whole or not at all, whatever its size.
 
 ## Other rules
 - A product's owner is the team that has its request, so any of that team's scientists may waive it. That's the team that made the request, until the planner hands it to another.
@@ -59,4 +60,4 @@ None.
 - Waiving an observation that hasn't been recorded gives up all of it. If it's recorded anyway, it's ready to erase at once, unless it has changed hands.
 - A report may name any pass, whatever its time or capacity. A pass that has reports can't be canceled, even if they're all withdrawn.
 - An account's role and team never change. To move someone, revoke their token and add a new account.
-- Handovers, and changes to products and to existing passes, take turns across the whole service, so a report that touches thousands of products delays the others by seconds. A change that isn't done in 30 s, or a report, its withdrawal or an uplink in 2 minutes, gets a 503. So a report has to be split if it touches over about 200,000 products, or 35 that have lost every other packet of a million. A withdrawal can't be split, and always gets a 503 if it takes packets from over about 10 of those.
+- Handovers, and changes to products and to existing passes, take turns across the whole service, so a report that touches thousands of products delays the others by seconds. A change that isn't done in 30 s, or a report, its withdrawal or an uplink in 2 minutes, gets a 503. So a report has to be split if it touches over about 200,000 products, or 35 that have lost every other packet of a million. A withdrawal can't be split, so one that needs longer always gets a 503, and changes nothing. README.md has the sizes.

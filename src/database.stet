@@ -532,7 +532,7 @@ pub Migrations is db.Schema {
         """,
     ),
 
-    // These match products against a report's whole set, for the reason at `products_touched`.
+    // This matches products against a report's whole set, for the reason at `products_touched`.
     db.step(
       "check_report_without_a_join",
       """
@@ -553,26 +553,6 @@ pub Migrations is db.Schema {
         end $$
         """,
     ),
-    db.step(
-      "check_withdrawal_without_a_join",
-      """
-        create or replace function check_withdrawal() returns trigger
-        language plpgsql set jit = off as $$
-        declare
-          good int8multirange := new.good + int8multirange();
-          counted int8multirange;
-        begin
-          perform from turn for update;
-          select range_agg(run) * good into counted
-          from product, unnest(multirange(span) - packet_set(missing)) as run where span && good;
-
-          if not counted <@ standing_good(good) then
-            raise 'report % is withdrawn but still counts', new.id using errcode = 'P0105';
-          end if;
-          return null;
-        end $$
-        """,
-    ),
 
     // The service reads the clock at some moment between these two, so this never refuses a waiver
     // that it rightly kept.
@@ -582,6 +562,127 @@ pub Migrations is db.Schema {
       """
         new.waived_by is null or old.overwrite_at is null
           or not (old.overwrite_at <= now() and statement_timestamp() < new.overwrite_at)
+        """,
+    ),
+
+    // Merging takes half as long if no report is cut that needn't be, and its runs are sorted
+    // first.
+    db.step(
+      "merge_runs_faster",
+      """
+        create function part_in(listed int8multirange, wanted int8multirange) returns int8multirange
+        language sql immutable as 'select case when listed <@ wanted then listed else listed * wanted end';
+
+        create or replace function standing_good(wanted int8multirange) returns int8multirange
+        language plpgsql stable set jit = off as $$ begin
+          return (
+            select coalesce(range_agg(run), int8multirange()) from (
+              select run from (
+                select unnest(part_in(good, wanted)) as run
+                from report where withdrawn_by is null and good && wanted
+              ) as runs order by lower(run)
+            ) as rising);
+        end $$
+        """,
+    ),
+
+    // A withdrawal may lie over a whole mission's reports, so it's done and checked a stretch of
+    // products at a time. Stretches go by runs and not by packets, since a report that ranges
+    // widely is read again for each one.
+    db.step(
+      "add_stretches",
+      """
+        create function runs_at_once() returns bigint language sql stable as 'select 500000';
+
+        -- Divides the products that `listed` touches. Apart from its last product, a stretch has under
+        -- `runs_at_once` runs in the standing reports that `listed` touches. A product counts as one.
+        create function stretches(listed int8multirange) returns setof int8range
+        language plpgsql stable set jit = off as $$
+        declare
+          firsts bigint[];
+          lasts bigint[];
+        begin
+          select array_agg(first_packet order by first_packet), array_agg(last_packet order by first_packet)
+          into firsts, lasts from product where span && listed;
+          if firsts is null then return; end if;
+
+          return query
+            with starts (number) as (
+              select unnest(firsts)
+              union all
+              select lower(unnest(good)) from report where withdrawn_by is null and good && listed
+              union all
+              select lower(unnest(damaged)) from report where withdrawn_by is null and damaged && listed
+            ), weights as (
+              select width_bucket(number, firsts) as at, count(*) as runs from starts group by 1
+            ), places as (
+              select at, div(sum(runs) over (order by at) - runs, runs_at_once()) as stretch
+              from weights where at > 0
+            )
+            select int8range(firsts[min(at)], lasts[max(at)], '[]')
+            from places group by stretch order by stretch;
+        end $$
+        """,
+    ),
+    db.step(
+      "check_withdrawals_in_stretches",
+      """
+        create or replace function check_withdrawal() returns trigger
+        language plpgsql set jit = off as $$
+        declare
+          stretch int8range;
+          good int8multirange;
+          standing int8multirange;
+          counted int8multirange;
+        begin
+          perform from turn for update;
+          for stretch in select stretches(new.good + int8multirange()) loop
+            good := new.good * multirange(stretch);
+            standing := standing_good(good);
+
+            -- A product's received packets are the gaps between its missing runs. `offset` keeps a
+            -- range from being made of two ends that have no gap between them.
+            select range_agg(run) * good into counted from (
+              select int8range(after + 1, before) as run from product, lateral (
+                select unnest((first_packet - 1) || missing) as after,
+                  unnest(missing || (last_packet + 1)) as before,
+                  generate_series(0, cardinality(missing)) as at) as neighbors
+              where span && good and at % 2 = 0 and after + 1 < before offset 0
+            ) as received where run && good and not run <@ standing;
+
+            if not counted <@ standing then
+              raise 'report % is withdrawn but still counts', new.id using errcode = 'P0105';
+            end if;
+          end loop;
+          return null;
+        end $$;
+
+        -- Compressing a large loss would take longer than checking it.
+        alter table unchecked_loss alter packets set storage external;
+
+        create or replace function check_losses() returns trigger
+        language plpgsql set jit = off set enable_seqscan = off as $$
+        declare
+          ids bigint[];
+          lost int8multirange;
+        begin
+          if not exists (select from unchecked_loss where id = new.id) then return null; end if;
+
+          perform from turn for update;
+          for ids in
+            select array_agg(id) from (
+              select id, div(sum(runs) over (order by id) - runs, runs_at_once()) as batch
+              from unchecked_loss, lateral (select count(*) as runs from unnest(packets)) as weight
+            ) as losses group by batch
+          loop
+            with taken as (delete from unchecked_loss where id = any(ids) returning packets)
+            select range_agg(run) into lost from (select unnest(packets) as run from taken) as runs;
+            if exists (select from report where withdrawn_by is null and good && lost) then
+              raise 'a product lost a packet that a standing report lists' using errcode = 'P0102';
+            end if;
+          end loop;
+          return null;
+        end $$
         """,
     ),
   ]

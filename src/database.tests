@@ -6,7 +6,7 @@ import tasks
 import server/scenarios
 import server/test_db
 import ./scene {
-  Crew, add_scientist, add_team, add_worker, request_product, test_keys, with_crew,
+  Crew, add_scientist, add_team, add_worker, divide_work, request_product, test_keys, with_crew,
   with_three_passes_ahead,
 }
 
@@ -248,6 +248,40 @@ test "the database checks what each product lost, whether at once or at the comm
 
     expect send_together([bare_withdrawal(1), bare_withdrawal(2), forget_all, timing]) == "saved"
     expect test_db.rows("select id from unchecked_loss").is_empty()
+  })
+}
+
+test "the database checks every stretch of a withdrawal, and each gap in a product" {
+  with_crew(crew => {
+    divide_work()
+    _ = (crew.add_product(0, 9), crew.add_product(10, 19), crew.add_product(20, 29))
+    _ = crew.report(crew.add_pass("03-01", 100), [(0, 29)])
+    _ = crew.report(1, [2, 4, 7, 12, 14, 17, 22, 24, 27].map(number => (number, number)))
+    right: sql.Statement = """
+      update product set missing_count = 7, missing = array(
+        select first_packet + each from unnest(array[0, 1, 3, 3, 5, 6, 8, 9]) as each)
+      """
+
+    // One product still counts its first, a middle or its last packet, or has lost a good one.
+    slips: List<(List<Int>, Int, Str)> = [
+      ([1, 1, 3, 3, 5, 6, 8, 9], 6, still_counted),
+      ([0, 1, 3, 3, 6, 6, 8, 9], 6, still_counted),
+      ([0, 1, 3, 3, 5, 6, 8, 8], 6, still_counted),
+      ([0, 3, 5, 6, 8, 9], 8, wrong_packets),
+    ]
+
+    for first in [0, 10, 20] {
+      for (offsets, count, code) in slips {
+        ends = offsets.map(offset => first + offset)
+        wrong: sql.Statement = """
+          update product set missing = {ends}::bigint[], missing_count = {count} where first_packet = {first}
+          """
+
+        expect send_together([bare_withdrawal(1), right, wrong]) == code
+      }
+    }
+
+    expect send_together([bare_withdrawal(1), right]) == "saved"
   })
 }
 

@@ -4,7 +4,7 @@ import keys
 import random
 import server/scenarios { Reply, TestClient, day, move_clock }
 import ./model { Action, Model, Outcome, Owed, ShownProduct, ShownRequest, Stretch, march }
-import ./scene { Crew, add_scientist, add_team, test_keys, with_crew }
+import ./scene { Crew, add_scientist, add_team, divide_work, test_keys, with_crew }
 
 with scenarios
 with Keys, keys.KeyChecks = test_keys()
@@ -149,8 +149,9 @@ fn World.expect_agreement(self, expected: Model) {
   }
 }
 
-fn play(actions: [Action]) {
+fn play(actions: [Action], is_divided: Bool = false) {
   with_world(world => {
+    if is_divided { divide_work() }
     var expected = Model.new()
     for action in actions {
       expect world.apply(action) == expected.apply(action)
@@ -300,6 +301,12 @@ test "the service agrees with the model all through a mission with handovers" {
 test "the service agrees with the model all through a mission with corrections" {
   set_time_limit(5m)
   play(mission_with_corrections(each(0..mission_count)))
+}
+
+test "the service agrees with the model when it works on a product or two at a time" {
+  set_time_limit(5m)
+  seed = each(0..mission_count / 2)
+  play(if each(true, false) { mission(seed) } else { mission_with_uplinks(seed) }, is_divided: true)
 }
 
 // Otherwise a change to `draw_action` could leave the tests above with little to compare.

@@ -10,7 +10,8 @@ pub fn Heard.listed(self) -> Packets { @good.union(@damaged) }
 // came at all.
 pub data Loss { good: Packets, heard: Packets }
 
-// `standing` is what the other reports say, at least of the packets that `withdrawn` lists.
+// `standing` is what the other reports say, at least of the packets that `withdrawn` lists. It may
+// leave out damaged copies of its good packets.
 pub fn Loss.of(withdrawn: Heard, standing: Heard) -> Loss {
   Loss {
     good: withdrawn.good.without(standing.good),
@@ -286,29 +287,45 @@ spec fn Product.agrees_with(self, heard: Heard) -> Bool {
   }
 }
 
+// It says the same of that packet, apart from any damaged copy of a good one.
+spec fn Heard.matches(self, other: Heard, number: Int) -> Bool {
+  @good.has(number) == other.good.has(number)
+    and (@good.has(number) or @damaged.has(number) == other.damaged.has(number))
+}
+
 // Once a report is withdrawn, a product's packets are as if it had never come. `rest` is what all
-// the other reports say, and `standing` need only be the part of that which `withdrawn` lists.
+// the other reports say. `withdrawn` need only be the part of the report that's in this product,
+// and `standing` the part of the rest which that lists.
 pub proof fn withdrawal_undoes_report(
   without_it: Product,
-  withdrawn: Heard,
+  report: Heard,
   rest: Heard,
+  withdrawn: Heard,
   standing: Heard,
 ) {
   require without_it.agrees_with(rest)
   require every number: Int {
+    if without_it.includes(number) { withdrawn.matches(report, number) }
+  }
+
+  require every number: Int {
     if withdrawn.good.has(number) or withdrawn.damaged.has(number) {
-      standing.good.has(number) == rest.good.has(number)
-        and standing.damaged.has(number) == rest.damaged.has(number)
+      standing.matches(rest, number)
     }
   }
 
-  claim if reported_and_withdrawn(without_it, withdrawn, standing) returns after {
+  claim if reported_and_withdrawn(without_it, report, withdrawn, standing) returns after {
     after.agrees_with(rest)
   }
 }
 
-fn reported_and_withdrawn(take product: Product, report: Heard, standing: Heard) -> Product {
+fn reported_and_withdrawn(
+  take product: Product,
+  report: Heard,
+  withdrawn: Heard,
+  standing: Heard,
+) -> Product {
   product.receive(report)
-  product.forget(Loss.of(report, standing))
+  product.forget(Loss.of(withdrawn, standing))
   product
 }

@@ -12,7 +12,7 @@ import ./changes
 import ./inputs { Paging }
 import ./packets { Packets, Run }
 import ./passes { Pass }
-import ./product { Heard, Loss }
+import ./product { Heard, Loss, Refusal }
 import ./store
 
 pub const time_limit = 2m
@@ -99,18 +99,38 @@ fn withdraw_report(operator: Operator, edit tx: Tx, turn: Turn, id: Int) -> Rece
     """)
     else return error.found(tx.find<Receipt>(reports, id))
 
-  every_packet = Packets.of([Run { first: 0, last: packets.max_number }])
-  withdrawn = heard_in(edit tx, reports.where("id = {id}").read_only(), every_packet)
-  listed = withdrawn.listed()
-  loss = Loss.of(withdrawn, heard_in(edit tx, access.standing_reports(turn), listed))
-
-  // In this order, a refusal names the lowest of the cleared products that would lose packets.
+  withdrawn = reports.where("id = {id}").read_only()
   rows = access.products_to_match(operator, turn)
-  for place in products_touched(edit tx, rows.read_only(), listed).sorted_by(each => each.id) {
-    store.update(edit tx, turn, rows, place.id, changed => changed.forget(loss))
+
+  // A refusal names the lowest of the cleared products that would lose packets.
+  var refusal: (Int, Refusal)? = none
+  for stretch in stretches_of(edit tx, withdrawn) {
+    part = heard_in(edit tx, withdrawn, Packets.of([stretch]))
+    listed = part.listed()
+    loss = Loss.of(part, heard_in(edit tx, access.standing_reports(turn), listed))
+    for place in products_touched(edit tx, rows.read_only(), listed).sorted_by(each => each.id) {
+      if refusal is some((lowest, _)) and lowest < place.id { break }
+      store.update(edit tx, turn, rows, place.id, changed => {
+        changed.forget(loss) catch why { refusal = (place.id, why) }
+      })
+    }
   }
 
+  if refusal is some((lowest, why)) { fail store.error_for(why, lowest) }
+
+  // If time ran out while the commit made these checks, nobody would know whether it was saved. The
+  // first gathers the products' losses, so that they're checked together.
+  tx.execute("set constraints check_missing_on_update immediate")
+  tx.execute("set constraints all immediate")
   receipt
+}
+
+// Each product that the report touches is wholly in one of these, and each is small enough to load.
+fn stretches_of(edit tx: Tx, report: sql.Rows<Reports>) -> List<Run> {
+  tx.all<Run>("""
+    select lower(stretch) as first, upper(stretch) - 1 as last
+    from {report}, lateral (select stretches(report.good + report.damaged) as stretch) as divided
+    """)
 }
 
 // A set as Postgres writes one, such as {[1,5],[9,9]}.
@@ -141,11 +161,11 @@ pub fn heard_so_far(edit tx: Tx, turn: Turn, span: Run) -> Heard {
   heard_in(edit tx, access.standing_reports(turn), Packets.of([span]))
 }
 
+// It may leave out damaged copies of good packets, which count for nothing.
 fn heard_in(edit tx: Tx, reports: sql.Rows<Reports>, wanted: Packets) -> Heard {
-  Heard {
-    good: reported(edit tx, reports, wanted, "good"),
-    damaged: damaged_in(edit tx, reports, wanted),
-  }
+  good = reported(edit tx, reports, wanted, "good")
+  if good == wanted { return Heard { good, damaged: Packets.of([]) } }
+  Heard { good, damaged: damaged_in(edit tx, reports, wanted) }
 }
 
 pub fn damaged_in(edit tx: Tx, reports: sql.Rows<Reports>, wanted: Packets) -> Packets {
@@ -155,7 +175,7 @@ pub fn damaged_in(edit tx: Tx, reports: sql.Rows<Reports>, wanted: Packets) -> P
 type SetColumn {}
 
 // The database merges the runs, since repeated reports could make them too many to load. It parses
-// `wanted` in a subquery, or it would do that again for each report.
+// `wanted` in a subquery, or it would do that again for each report. Sorting is only for speed.
 fn reported(
   edit tx: Tx,
   reports: sql.Rows<Reports>,
@@ -166,9 +186,12 @@ fn reported(
   Packets.of(tx.all<Run>("""
     select lower(merged) as first, upper(merged) - 1 as last
     from unnest((
-      select range_agg(run)
-      from {reports}, unnest({column} * (select {text}::text::int8multirange)) as run
-      where {column} && (select {text}::text::int8multirange)
+      select range_agg(run) from (
+        select run from (
+          select unnest(part_in({column}, (select {text}::text::int8multirange))) as run
+          from {reports} where {column} && (select {text}::text::int8multirange)
+        ) as runs order by lower(run)
+      ) as rising
     )) as merged
     """))
 }

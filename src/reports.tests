@@ -5,7 +5,8 @@ import server/test_db
 import ./database
 import ./main
 import ./scene {
-  Crew, add_crew, add_worker, admin, request_product, test_keys, with_crew, with_three_products,
+  Crew, add_crew, add_worker, admin, divide_work, request_product, test_keys, with_crew,
+  with_three_products,
 }
 
 with scenarios
@@ -190,6 +191,28 @@ test "a withdrawn report's packets count only if another lists them, and both ke
   })
 }
 
+test "a slip over many finished products takes packets only from the one that it was wrong about" {
+  is_divided = each(false, true)
+  with_crew(crew => {
+    if is_divided { divide_work() }
+    _ = (crew.add_pass("01-01", 500), crew.add_pass("03-02", 500))
+    lost = List.filled_by(80, at => (at * 100 + 99, at * 100 + 99))
+    for at in 0..8 { _ = crew.add_product(at * 1000, at * 1000 + 999) }
+    _ = crew.report(1, lost.map(((number, _)) => (number - 99, number - 1)), damaged: lost)
+    _ = crew.report(1, lost[..70])
+    for id in 1..=7 { _ = crew.clear(id) }
+
+    expect counts(crew.report(1, [(790, 7998)])) == [9, 7200, 0, 0]
+    expect crew.withdraw_report(3).status() == 200
+    expect crew.progress_of(8)
+      == `{"total":1000,"received":990,"missing":10,"damaged":10,"awaited":0}`
+    expect crew.resend_runs() == lost[70..] and crew.clear(8).text_at("code") == "still_owed"
+    for id in 1..=7 {
+      expect crew.status_of(id) == "complete" and crew.product(id).text_at("erasure") == "cleared"
+    }
+  })
+}
+
 test "a withdrawal ends the waivers of just the products that lose a good packet" {
   with_three_products(crew => {
     _ = crew.record_for_long(2, 200, 299)
@@ -220,7 +243,9 @@ test "a withdrawal is refused until a cleared product's packets are reported aga
 }
 
 test "that refusal names the lowest id, waived or not, and undoes what came before it" {
+  is_divided = each(false, true)
   with_three_products(crew => {
+    if is_divided { divide_work() }
     _ = (crew.record(3, 0, 9), crew.record(2, 200, 299))
     _ = (crew.report(1, [(0, 149), (200, 200)]), crew.waive(1), crew.waive(2))
     _ = (crew.clear(3), crew.clear(2))
@@ -299,6 +324,7 @@ test "two withdrawals, a report and a recording that race leave just the standin
 test "whatever fails, a withdrawal is done for all of its products or for none" {
   set_time_limit(5m)
   with_three_products(crew => {
+    divide_work()
     _ = (crew.record(2, 200, 299), crew.report(1, [(195, 204)]), crew.waive(2))
     reply = simulate(() => crew.withdraw_report(1))
     expect becomes_true(2m, () => crew.planner.get("/products").end is :status(200))

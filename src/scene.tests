@@ -18,6 +18,15 @@ pub fn test_keys() -> FakeKeys {
 
 pub fn with_server(scene: fn()) { test_db.run(main.main, database.Migrations.steps, scene) }
 
+// Has the server divide its work as it would a large mission's, into a product or two at a time.
+pub fn divide_work() {
+  with db.Pool = db.new_pool(), db.Db = test_db.of_scene() {
+    _ = db.execute(
+      "create or replace function runs_at_once() returns bigint language sql as 'select 2'"
+    )
+  }
+}
+
 pub fn with_token(name: Str, token: Str) -> TestClient {
   as_user(name).with_header("authorization", "Bearer {token}")
 }

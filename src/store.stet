@@ -42,7 +42,7 @@ pub fn update(
   tx.save(rows, before, stored(changed))
 }
 
-fn error_for(refusal: Refusal, id: Int) -> error.Error {
+pub fn error_for(refusal: Refusal, id: Int) -> error.Error {
   match refusal {
     :not_owner => error.not_found()  // A scientist isn't told that another team's product exists.
     :not_recorded => error.conflict("It hasn't been recorded.", code: "not_recorded")

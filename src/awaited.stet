@@ -1,9 +1,13 @@
 // The rule for which missing packets have been asked for, and may still come.
-import ./packets { Packets }
+import ./packets { Packets, Run, covers }
 
 // What a pass's open uplink lists, and what that pass's standing reports list as damaged. Either
 // may leave out packets that aren't in the products that it's used for.
 pub data OpenUplink { starts_at: Moment, listed: Packets, damaged: Packets }
+
+spec fn OpenUplink.brings(self, number: Int) -> Bool {
+  @listed.has(number) and not @damaged.has(number)
+}
 
 // Whether a missing packet is awaited, if its product has that overwrite time.
 pub spec fn is_coming(number: Int, overwrite_at: Moment, uplinks: [OpenUplink]) -> Bool {
@@ -18,12 +22,61 @@ pub fn among(missing: Packets, overwrite_at: Moment, uplinks: [OpenUplink]) -> P
     result.has(number) == (missing.has(number) and is_coming(number, overwrite_at, uplinks))
   }
 
-  var found = Packets.of([])
-  for uplink in uplinks {
-    if uplink.starts_at < overwrite_at {
-      found = found.union(missing.intersection(uplink.listed).without(uplink.damaged))
+  var found = List<Run>()
+  for at, uplink in uplinks {
+    invariant every number: Int {
+      covers(found, number)
+        == (missing.has(number) and is_coming(number, overwrite_at, uplinks[..at]))
+    }
+
+    if uplink.starts_at < overwrite_at { found += uplink.may_bring(missing).runs }
+  }
+
+  Packets.of(found)
+}
+
+fn OpenUplink.may_bring(self, wanted: Packets) -> Packets {
+  claim every number: Int {
+    result.has(number) == (wanted.has(number) and @brings(number))
+  }
+
+  wanted.intersection(@listed).without(@damaged)
+}
+
+// Open uplinks, cut down so that each wanted packet is only in the first that may bring it. So they
+// take no more room than those packets do, however often they repeat each other.
+pub type Search {
+  pub readonly found: List<OpenUplink>,
+  pub readonly left: Packets,  // The wanted packets that none of them may bring.
+}
+
+pub fn Search.new(take wanted: Packets) -> Search {
+  claim result.found.size == 0 and every number: Int { result.wants(number) == wanted.has(number) }
+
+  Search { found: [], left: wanted }
+}
+
+spec fn Search.wants(self, number: Int) -> Bool {
+  @left.has(number) or any uplink in @found { uplink.brings(number) }
+}
+
+pub fn Search.add(edit self, next: OpenUplink) {
+  require @found.all(earlier => earlier.starts_at <= next.starts_at)
+  claim every number: Int { @wants(number) == (old self).wants(number) }
+
+  // A wanted packet is awaited just as if all of `next` had been kept.
+  claim every number: Int {
+    every overwrite_at: Moment {
+      if (old self).wants(number) {
+        is_coming(number, overwrite_at, @found)
+          == (is_coming(number, overwrite_at, old @found)
+            or (next.brings(number) and next.starts_at < overwrite_at))
+      }
     }
   }
 
-  found
+  listed = next.may_bring(@left)
+  if listed.is_empty() { return }
+  @left = @left.without(listed)
+  @found.push(OpenUplink { starts_at: next.starts_at, listed, damaged: Packets.of([]) })
 }

@@ -3,60 +3,85 @@
 import sql { Row }
 import server/db { Tx }
 import ./access { Products }
-import ./awaited { OpenUplink }
+import ./awaited { OpenUplink, Search }
 import ./packets { Number, Packets, Run }
 import ./reports
 import ./store
 
-data Listed is Row { pass_id: Int, starts_at: Moment, packets: List<Number>, span: Run }
+data OpenPass is Row { id: Int, starts_at: Moment, span: Run }
+data Listed is Row { packets: List<Number>, span: Run }
 
-// The open uplinks, as far as they bear on these products.
-pub fn find(edit tx: Tx, rows: sql.Rows<Products>) -> List<OpenUplink> {
-  gather(edit tx, items_touching(edit tx, rows))
-}
-
-// Products and items are always matched against one merged set. Postgres can't estimate a join on
-// `&&`, and would often compare every product with every item.
-fn items_touching(edit tx: Tx, rows: sql.Rows<Products>) -> List<Listed> {
-  tx.all<Listed>("""
-    select pass_id, starts_at, packets, lower(span) as first, upper(span) - 1 as last
-    from {access.open_uplink_items()} join {access.passes()} on pass.id = pass_id
-    where span && (select range_agg(span) from {rows} where missing_count > 0)
+// The open uplinks, as far as they bear on these products' missing packets. There may be any
+// number, so they're read one at a time.
+pub fn find(edit tx: Tx, missing: [Packets]) -> List<OpenUplink> {
+  // Products and items are always matched against one merged set. Postgres can't estimate a join on
+  // `&&`, and would often compare every product with every item.
+  spans = reports.multirange(Packets.of(missing.filter_map(set => set.span())))
+  touching = access.open_uplink_items().where("span && (select {spans}::text::int8multirange)")
+  passes = tx.all<OpenPass>("""
+    select pass.id, starts_at, min(lower(span)) as first, max(upper(span)) - 1 as last
+    from {touching} join {access.passes()} on pass.id = pass_id
+    group by pass.id, starts_at order by starts_at, pass.id
     """)
-}
 
-fn spans_of(items: [Listed]) -> Packets { Packets.of(items.map(item => item.span)) }
+  if passes.is_empty() { return [] }
+  var search = Search(Packets.of(missing.flat_map(set => set.runs)))
+  for pass in passes {
+    if search.left.intersection(Packets.of([pass.span])).is_empty() { continue }
+    items = tx.all<Listed>("""
+      select packets, lower(span) as first, upper(span) - 1 as last
+      from {touching} where pass_id = {pass.id}
+      """)
 
-fn gather(edit tx: Tx, items: [Listed]) -> List<OpenUplink> {
-  items.group_by(item => (item.pass_id, item.starts_at)).map(((pass_id, starts_at), listed) => {
-    OpenUplink {
-      starts_at,
-      listed: store.from_ends(listed.flat_map(item => item.packets)),
-      damaged: reports.damaged_in(edit tx, access.standing_reports_of(pass_id), spans_of(listed)),
-    }
-  })
+    covered = Packets.of(items.map(item => item.span))
+
+    // allow(slow-guard): comparing the passes' times costs far less than reading their items
+    search.add(OpenUplink {
+      starts_at: pass.starts_at,
+      listed: store.from_ends(items.flat_map(item => item.packets)),
+      damaged: reports.damaged_in(edit tx, access.standing_reports_of(pass.id), covered),
+    })
+  }
+
+  search.found
 }
 
 data Lacking is Row { id: Int, team_id: Int, overwrite_at: Moment, missing: List<Number> }
 
 pub data Count { product_id: Int, team_id: Int, awaited: Int }
 
-// How many packets each of these products awaits. One that's left out awaits none.
+// How many packets each of these products awaits. One that's left out awaits none. They could be
+// too large to load at once, so they go in batches, by how many packets they lack.
 pub fn count_awaited(edit tx: Tx, rows: sql.Rows<Products>) -> List<Count> {
-  items = items_touching(edit tx, rows)
-  if items.is_empty() { return [] }
-
-  spans = reports.multirange(spans_of(items))
-  uplinks = gather(edit tx, items)
-  products = tx.all<Lacking>("""
-    select id, team_id, overwrite_at, missing from {rows}
-    where span && (select {spans}::text::int8multirange) and missing_count > 0
-      and overwrite_at is not null and missing is not null
+  batches = tx.all<List<Int>>("""
+    select array_agg(id) from (
+      select id, div(sum(missing_count) over (order by span) - missing_count, runs_at_once()) as batch
+      from {rows}
+      where missing_count > 0 and span && (
+        select range_agg(span) from {access.open_uplink_items()}
+        where span && (select range_agg(span) from {rows} where missing_count > 0))
+    ) as touched group by batch
     """)
 
-  products.map(each => Count {
-    product_id: each.id,
-    team_id: each.team_id,
-    awaited: awaited.among(store.from_ends(each.missing), each.overwrite_at, uplinks).count(),
+  var counts = List<Count>()
+  for ids in batches {
+    counts += count_batch(edit tx, rows.where("id = any({ids})"))
+  }
+
+  counts
+}
+
+fn count_batch(edit tx: Tx, rows: sql.Rows<Products>) -> List<Count> {
+  products = tx.all<Lacking>("""
+    select id, team_id, overwrite_at, missing from {rows}
+    where overwrite_at is not null and missing is not null
+    """)
+
+  missing = products.map(each => store.from_ends(each.missing))
+  uplinks = find(edit tx, missing)
+  List.filled_by(products.size, at => Count {
+    product_id: products[at].id,
+    team_id: products[at].team_id,
+    awaited: awaited.among(missing[at], products[at].overwrite_at, uplinks).count(),
   })
 }

@@ -43,6 +43,36 @@ test "a packet that came damaged in its own pass isn't awaited, unless that repo
   })
 }
 
+test "fifteen passes in a row are uplinked with none closed, and the later ones only repeat" {
+  with_crew(crew => {
+    _ = crew.record_for_long(request_product(crew.scientist), 0, 99)
+    _ = crew.report(crew.add_pass("01-01", 500), List.filled_by(50, at => (2 * at, 2 * at)))
+    ids = List.filled_by(15, at => crew.add_pass("04-{(at + 1).zero_pad(2)}", 10))
+    odd = List.filled_by(50, at => (2 * at + 1, 2 * at + 1))
+    for at, id in ids {
+      uplink = crew.uplink(id)
+      (items, repeats) = parts_of(uplink)
+      expect uplink.status() == 200
+      if at < 5 {
+        expect items == odd[at * 10..at * 10 + 10] and repeats.is_empty()
+      } else {
+        expect items.is_empty() and repeats == odd[..10]
+      }
+    }
+
+    expect crew.progress_of(1)
+      == `{"total":100,"received":50,"missing":50,"damaged":0,"awaited":50}`
+  })
+}
+
+test "a packet is awaited from a later uplink whose pass is the only one that's still in time" {
+  with_three_passes_ahead(crew => {
+    _ = (crew.uplink(2), crew.move_pass_to_2099(3, "01-02", 100), crew.uplink(3))
+    _ = crew.move_pass_to_2099(2, "02-01", 25)
+    expect crew.awaited(1) == 20 and crew.awaited(2) == 30
+  })
+}
+
 test "nothing is awaited from a pass that's moved to the overwrite time" {
   with_three_passes_ahead(crew => {
     _ = (crew.uplink(2), crew.move_pass_to_2099(2, "02-01", 25))

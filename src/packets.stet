@@ -60,6 +60,11 @@ pub fn Packets.is_empty(self) -> Bool {
   @runs.is_empty()
 }
 
+// From its lowest packet to its highest.
+pub fn Packets.span(self) -> Run? {
+  Run { first: (try @runs.first()).first, last: (try @runs.last()).last }
+}
+
 pub spec fn total_size(runs: [Run]) -> Int { runs.sum(run => run.last - run.first + 1) }
 
 pub fn Packets.count(self) -> Int {
@@ -160,6 +165,8 @@ pub fn Packets.union(take self, other: Packets) -> Packets {
 pub fn Packets.intersection(self, other: Packets) -> Packets {
   claim every number: Int { result.has(number) == (@has(number) and other.has(number)) }
 
+  // This takes about as long as the smaller set.
+  if other.runs.size < @runs.size { return other.without(other.without(self)) }
   @without(@without(other))
 }
 

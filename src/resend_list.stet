@@ -7,9 +7,11 @@ import server/db { Tx }
 import server/http
 import server/verbs { Verbs }
 import ./access { Identity, Overseer, Products }
+import ./awaited { OpenUplink }
 import ./open_uplinks
-import ./packets { Run, total_size }
+import ./packets { Packets, Run, total_size }
 import ./passes { Pass }
+import ./product { Heard, Product }
 import ./resend { Ask }
 import ./store
 
@@ -57,12 +59,42 @@ pub fn draft_for(edit tx: Tx, rows: sql.Rows<Products>, pass: Pass) -> ResendLis
       and result.packet_count <= result.pass.capacity
   }
 
-  products = store.most_urgent(edit tx, rows, pass)
-  ids = products.map(product => product.id)
-  draft = resend.draft(products, open_uplinks.find(edit tx, rows.where("id = any({ids})")), pass)
+  products = load_candidates(edit tx, rows, pass)
+  draft = resend.draft(products, uplinks_for(edit tx, products), pass)
   (items, repeats) = (items_for(draft.items), items_for(draft.repeats))
   packet_count = items.sum(item => item.packet_count) + repeats.sum(item => item.packet_count)
   ResendList { pass, packet_count, items, repeats }
+}
+
+// Loads all that the pass could have room for. Each open uplink awaits up to a pass's worth, which
+// would soon be too much to keep. So once there's enough to repeat, awaited packets are set aside
+// as if they had come.
+fn load_candidates(edit tx: Tx, rows: sql.Rows<Products>, pass: Pass) -> List<Product> {
+  var candidates = List<Product>(), items_ahead = 0, repeats_ahead = 0
+  for ids in store.most_urgent(edit tx, rows, pass) {
+    if items_ahead >= pass.capacity { break }
+    var products = store.load_by_urgency(edit tx, rows.where("id = any({ids})"))
+    uplinks = uplinks_for(edit tx, products)
+    for edit product in products {
+      recording = product.recording else panic("a product that lacks packets is recorded")
+      coming = awaited.among(recording.missing, recording.overwrite_at, uplinks)
+      items_ahead += product.missing_count() - coming.count()
+      if items_ahead + repeats_ahead >= pass.capacity {
+        product.receive(Heard { good: coming, damaged: Packets.of([]) })
+      } else {
+        repeats_ahead += coming.count()
+      }
+    }
+
+    products.retain(product => not product.is_complete())
+    candidates.append(products)
+  }
+
+  candidates
+}
+
+fn uplinks_for(edit tx: Tx, products: [Product]) -> List<OpenUplink> {
+  open_uplinks.find(edit tx, products.filter_map(product => product.recording?.missing))
 }
 
 fn items_for(asks: [Ask]) -> List<Item> {

@@ -60,24 +60,28 @@ pub fn error_for(refusal: Refusal, id: Int) -> error.Error {
   }
 }
 
-// Loads only the products that `resend.draft` might choose from all of them, since those it has no
-// room for could be too many to load. One that an open uplink touches may be wholly awaited, so it
-// isn't counted as taking any room ahead of the rest.
-pub fn most_urgent(edit tx: Tx, rows: sql.Rows<Products>, pass: Pass) -> List<Product> {
-  found = tx.all<StoredProduct>("""
-    select * from (
-      select *, sum(sure_count) over (order by overwrite_at, id) - sure_count as packets_ahead
+// Returns the ids of only the products that `resend.draft` might choose from all of them, in its
+// order, and in batches that are small enough to load. One that an open uplink touches may be
+// wholly awaited, so it isn't counted as taking any room ahead of the rest.
+pub fn most_urgent(edit tx: Tx, rows: sql.Rows<Products>, pass: Pass) -> List<List<Int>> {
+  tx.all<List<Int>>("""
+    select array_agg(id) from (
+      select id, sum(sure_count) over queue - sure_count as packets_ahead,
+        div(sum(missing_count) over queue - missing_count, runs_at_once()) as batch
       from (
         select *, case when span && (select range_agg(span) from {access.open_uplink_items()})
           then 0 else missing_count end as sure_count
         from {rows}
         where waived_by is null and missing_count > 0 and overwrite_at > {pass.starts_at}
       ) as wanted
-    ) as queue
-    where packets_ahead < {pass.capacity} order by overwrite_at, id
+      window queue as (order by overwrite_at, id)
+    ) as queued
+    where packets_ahead < {pass.capacity} group by batch order by batch
     """)
+}
 
-  found.map(each => each.load())
+pub fn load_by_urgency(edit tx: Tx, rows: sql.Rows<Products>) -> List<Product> {
+  tx.all<StoredProduct>("select * from {rows} order by overwrite_at, id").map(each => each.load())
 }
 
 fn StoredProduct.load(self) -> Product {

@@ -1,12 +1,11 @@
 // What happens around a change, above all one that has to wait.
-import json
 import keys
 import sql
 import tasks
 import server/db
 import server/scenarios { Reply, StoredRow, set_peer }
 import server/test_db
-import ./scene { Crew, add_team, admin, request_product, test_keys, with_crew }
+import ./scene { Crew, add_team, admin, midnight_on, request_product, test_keys, with_crew }
 
 with scenarios
 with Keys, keys.KeyChecks = test_keys()
@@ -89,8 +88,6 @@ table Write       | account_id: Int | takes_turn: Bool {
   cancel_pass     | 4               | true
 }
 
-const small_pass: Str = `{"starts_at":"2027-03-09T00:00:00Z","capacity":7}`
-
 // Product 1 is recorded and waived, and pass 1 is the next. Report 1 is of pass 2, and pass 3 has
 // an open uplink. Team 2 has nothing.
 fn with_product(scene: fn(Crew)) {
@@ -115,8 +112,8 @@ fn Crew.call(self, route: Write) -> Reply {
     :record => @record(1, 0, 9, overwrite_on: "05-01")
     :clear => @clear(1)
     :hand_over => @hand_over(1, 2)
-    :add_pass => @planner.post("/passes", small_pass)
-    :move_pass => @planner.put("/passes/1", small_pass)
+    :add_pass => @post_pass(midnight_on("03-09"), 7)
+    :move_pass => @move_pass(1, "03-09", 7)
     :cancel_pass => @planner.delete("/passes/1")
   }
 }
@@ -147,8 +144,7 @@ test "whatever is waiting for the turn, calls that don't need it are answered at
 
 test "a pass that starts while its uplink is waiting for the turn is no longer the next" {
   with_crew(crew => {
-    body = json.object().put("starts_at", Clock.now() + 5s).put("capacity", 5).finish()
-    id = crew.planner.post("/passes", body).int_at("id")
+    id = crew.post_pass("{Clock.now() + 5s}", 5).int_at("id")
     statuses = held_up(
       "lock table turn",
       1,

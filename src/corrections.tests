@@ -16,7 +16,7 @@ fn with_mistaken_waiver(scene: fn(Crew)) {
     for _ in 0..3 { _ = request_product(crew.scientist) }
     _ = crew.record_until(1, 100, 199, last_year)
     _ = crew.report(crew.add_pass("01-01", 500), [(100, 139)])
-    _ = crew.planner.post("/passes", `{"starts_at":"2099-01-01T00:00:00Z","capacity":500}`)
+    _ = crew.add_pass("01-01", 500, year: 2099)
     expect crew.status_of(1) == "overwritten" and crew.waive(1).status() == 200
     scene(crew)
   })

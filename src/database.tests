@@ -374,7 +374,7 @@ type PassChange {}
 
 test "the database lets an uplink be closed once, and nobody change or delete one" {
   with_three_passes_ahead(crew => {
-    _ = (crew.uplink(2), crew.move_pass_to_2099(3, "01-02", 0), crew.uplink(3))
+    _ = (crew.uplink(2), crew.move_pass(3, "01-02", 0, year: 2099), crew.uplink(3))
     changes: List<sql.Fragment<PassChange>> = [
       "id = 9",
       "uplinked_by = 4",

@@ -28,7 +28,7 @@ fn with_two_teams(scene: fn(Crew, Crew)) {
     _ = crew.record_until(2, 200, 299, "2099-03-01T00:00:00Z")
     _ = crew.record_until(4, 300, 309, "2099-04-01T00:00:00Z")
     _ = crew.report(crew.add_pass("01-01", 25), [(100, 179), (200, 299)])
-    _ = crew.planner.post("/passes", `{"starts_at":"2099-01-01T00:00:00Z","capacity":25}`)
+    _ = crew.add_pass("01-01", 25, year: 2099)
     scene(crew, heirs)
   })
 }

@@ -42,12 +42,8 @@ fn stray_runs(count: Int?) -> List<(Int, Int)> {
   [(1000, 700_000), (300_000, last)]
 }
 
-fn pass_body(starts_on: Int, capacity: Int) -> Text {
-  json.object().put("starts_at", march(starts_on)).put("capacity", capacity).finish()
-}
-
 fn World.apply(self, action: Action) -> Outcome {
-  (crew, planner) = (@crew, @crew.planner)
+  crew = @crew
   reply = match action {
     :record(id, packets, on) =>
       crew.record(id, packets.first, packets.last(), "03-{on.zero_pad(2)}")
@@ -58,9 +54,9 @@ fn World.apply(self, action: Action) -> Outcome {
     :withdraw(who, id) => @scientists[who].delete("/products/{id}/waiver")
     :clear(id) => crew.clear(id)
     :hand_over(id, team_id) => crew.hand_over(id, team_id)
-    :add_pass(on, capacity) => planner.post("/passes", pass_body(on, capacity))
-    :move_pass(id, on, capacity) => planner.put("/passes/{id}", pass_body(on, capacity))
-    :cancel_pass(id) => planner.delete("/passes/{id}")
+    :add_pass(on, capacity) => crew.post_pass(march(on), capacity)
+    :move_pass(id, on, capacity) => crew.move_pass(id, "03-{on.zero_pad(2)}", capacity)
+    :cancel_pass(id) => crew.planner.delete("/passes/{id}")
     :uplink(id) => crew.uplink(id)
     :close(id) => crew.close(id)
     :next_day => {

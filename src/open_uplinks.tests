@@ -67,15 +67,15 @@ test "fifteen passes in a row are uplinked with none closed, and the later ones 
 
 test "a packet is awaited from a later uplink whose pass is the only one that's still in time" {
   with_three_passes_ahead(crew => {
-    _ = (crew.uplink(2), crew.move_pass_to_2099(3, "01-02", 100), crew.uplink(3))
-    _ = crew.move_pass_to_2099(2, "02-01", 25)
+    _ = (crew.uplink(2), crew.move_pass(3, "01-02", 100, year: 2099), crew.uplink(3))
+    _ = crew.move_pass(2, "02-01", 25, year: 2099)
     expect crew.awaited(1) == 20 and crew.awaited(2) == 30
   })
 }
 
 test "nothing is awaited from a pass that's moved to the overwrite time" {
   with_three_passes_ahead(crew => {
-    _ = (crew.uplink(2), crew.move_pass_to_2099(2, "02-01", 25))
+    _ = (crew.uplink(2), crew.move_pass(2, "02-01", 25, year: 2099))
     expect crew.awaited(1) == 0 and crew.awaited(2) == 5
     expect crew.resend_list().int_at("pass.id") == 3
     expect parts_of(crew.resend_list()) == ([(180, 199), (275, 279)], [])
@@ -84,7 +84,7 @@ test "nothing is awaited from a pass that's moved to the overwrite time" {
 
 test "a waived or cleared product still counts what it awaits, but its team isn't owed that" {
   with_three_passes_ahead(crew => {
-    _ = (crew.uplink(2), crew.move_pass_to_2099(3, "01-02", 100))
+    _ = (crew.uplink(2), crew.move_pass(3, "01-02", 100, year: 2099))
     expect crew.waive(1).int_at("progress.awaited") == 20 and crew.owed() == (30, 5)
     expect crew.clear(1).text_at("erasure") == "cleared" and crew.awaited(1) == 20
     expect parts_of(crew.resend_list()) == ([(275, 299)], [(270, 274)])

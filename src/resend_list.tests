@@ -64,8 +64,7 @@ test "of two passes that start together, the one that was added first is the nex
     (first, second) = (crew.add_pass("03-02", 3), crew.add_pass("03-02", 7))
 
     // An update moves its row to the end of the table, which mustn't matter.
-    body = `{"starts_at":"2027-03-02T00:00:00Z","capacity":4}`
-    expect crew.planner.put("/passes/{first}", body).status() == 200
+    expect crew.move_pass(first, "03-02", 4).status() == 200
     expect crew.planner.get("/resend-list").int_at("pass.id") == first
     expect crew.resend_runs() == [(0, 3)]
 

@@ -70,8 +70,8 @@ pub fn request_product(scientist: TestClient, usable_percent: Int = 100) -> Int 
   scientist.post("/requests", body.replace("PERCENT", "{usable_percent}")).int_at("products.0.id")
 }
 
-// Dates in tests are a month and a day of 2027.
-fn midnight_on(date: Str) -> Text { "2027-{date}T00:00:00Z" }
+// Dates in tests are a month and a day, of 2027 unless they're given a year.
+pub fn midnight_on(date: Str, year: Int = 2027) -> Text { "{year}-{date}T00:00:00Z" }
 
 pub fn Crew.record(self, id: Int, first: Int, last: Int, overwrite_on: Str = "04-01") -> Reply {
   @record_until(id, first, last, midnight_on(overwrite_on))
@@ -97,7 +97,7 @@ pub fn with_three_products(scene: fn(Crew)) {
   with_crew(crew => {
     for _ in 0..3 { _ = request_product(crew.scientist) }
     _ = (crew.record_for_long(1, 100, 199), crew.add_pass("01-01", 1000))
-    _ = crew.planner.post("/passes", `{"starts_at":"2099-01-01T00:00:00Z","capacity":1000}`)
+    _ = crew.add_pass("01-01", 1000, year: 2099)
     scene(crew)
   })
 }
@@ -110,20 +110,10 @@ pub fn with_three_passes_ahead(scene: fn(Crew)) {
     _ = crew.record_until(1, 100, 199, "2099-02-01T00:00:00Z")
     _ = crew.record_until(2, 200, 299, "2099-03-01T00:00:00Z")
     _ = crew.report(crew.add_pass("01-01", 25), [(100, 179), (200, 269)])
-    for day in 1..=3 {
-      _ = crew.planner.post("/passes", pass_in_2099("01-0{day}", 25))
-    }
+    for day in 1..=3 { _ = crew.add_pass("01-0{day}", 25, year: 2099) }
 
     scene(crew)
   })
-}
-
-fn pass_in_2099(on_date: Str, capacity: Int) -> Text {
-  json.object().put("starts_at", "2099-{on_date}T00:00:00Z").put("capacity", capacity).finish()
-}
-
-pub fn Crew.move_pass_to_2099(self, id: Int, on_date: Str, capacity: Int) -> Reply {
-  @planner.put("/passes/{id}", pass_in_2099(on_date, capacity))
 }
 
 // Requests a product and records it.
@@ -145,9 +135,20 @@ pub fn Crew.awaited(self, id: Int) -> Int {
   @scientist.get("/products/{id}").int_at("progress.awaited")
 }
 
-pub fn Crew.add_pass(self, on_date: Str, capacity: Int) -> Int {
-  body = json.object().put("starts_at", midnight_on(on_date)).put("capacity", capacity)
-  @planner.post("/passes", body.finish()).int_at("id")
+pub fn pass_body(starts_at: Str, capacity: Int) -> Text {
+  json.object().put("starts_at", starts_at).put("capacity", capacity).finish()
+}
+
+pub fn Crew.post_pass(self, starts_at: Str, capacity: Int) -> Reply {
+  @planner.post("/passes", pass_body(starts_at, capacity))
+}
+
+pub fn Crew.add_pass(self, on_date: Str, capacity: Int, year: Int = 2027) -> Int {
+  @post_pass(midnight_on(on_date, year), capacity).int_at("id")
+}
+
+pub fn Crew.move_pass(self, id: Int, on_date: Str, capacity: Int, year: Int = 2027) -> Reply {
+  @planner.put("/passes/{id}", pass_body(midnight_on(on_date, year), capacity))
 }
 
 fn runs_json(runs: [(Int, Int)]) -> Text {

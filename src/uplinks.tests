@@ -36,7 +36,7 @@ test "only the next pass is uplinked, with its resend list, and then the one aft
 
 test "spare room goes to repeats, which are awaited in their turn" {
   with_three_passes_ahead(crew => {
-    _ = (crew.uplink(2), crew.move_pass_to_2099(3, "01-02", 47))
+    _ = (crew.uplink(2), crew.move_pass(3, "01-02", 47, year: 2099))
     uplink = crew.uplink(3)
     expect parts_of(uplink) == ([(275, 299)], [(180, 199), (270, 271)])
     expect uplink.int_at("packet_count") == 47 and crew.saved_uplink(3).body == uplink.body
@@ -110,13 +110,13 @@ test "only operators uplink or close, scientists can't read an uplink, and what 
 test "a pass with an uplink can be moved, but not canceled or made too small for it" {
   with_three_passes_ahead(crew => {
     uplink = crew.uplink(2)
-    too_small = crew.move_pass_to_2099(2, "02-01", 24)
+    too_small = crew.move_pass(2, "02-01", 24, year: 2099)
     expect too_small.status() == 409 and too_small.text_at("code") == "below_uplink"
     canceling = crew.planner.delete("/passes/2")
     expect canceling.status() == 409 and canceling.text_at("code") == "has_uplink"
     expect crew.saved_uplink(2).body == uplink.body
 
-    moved = crew.move_pass_to_2099(2, "02-01", 25)
+    moved = crew.move_pass(2, "02-01", 25, year: 2099)
     expect moved.text_at("starts_at") == "2099-02-01T00:00:00.000Z"
     expect crew.saved_uplink(2).body == uplink.body.replace(uplink.json_at("pass"), moved.body)
 
@@ -148,7 +148,7 @@ test "any operator closes an uplink, for good, and a late report still counts" {
     expect crew.uplink(2).body == uplink.body.replace(uplink.json_at("pass"), closed.body)
     refusal = crew.close(3)
     expect refusal.status() == 409 and refusal.text_at("code") == "no_uplink"
-    expect crew.move_pass_to_2099(2, "01-01", 24).text_at("code") == "below_uplink"
+    expect crew.move_pass(2, "01-01", 24, year: 2099).text_at("code") == "below_uplink"
     expect crew.planner.delete("/passes/2").text_at("code") == "has_uplink"
     expect test_db.read_rows() == rows
 
@@ -164,7 +164,7 @@ test "any operator closes an uplink, for good, and a late report still counts" {
 test "when an uplink races a cut in capacity, it still fits its pass" {
   with_three_passes_ahead(crew => {
     replies = simulate(only: [], () => tasks.map_index(2, i => {
-      if i == 0 { crew.uplink(2) } else { crew.move_pass_to_2099(2, "01-01", 10) }
+      if i == 0 { crew.uplink(2) } else { crew.move_pass(2, "01-01", 10, year: 2099) }
     }))
 
     (uplink, change) = (replies[0], replies[1])

@@ -2,7 +2,7 @@
 import keys
 import tasks
 import server/scenarios { Reply }
-import ./scene { Crew, add_scientist, add_team, request_product, test_keys, with_crew }
+import ./scene { Crew, add_scientist, add_team, test_keys, with_mission }
 
 with scenarios
 with Keys, keys.KeyChecks = test_keys()
@@ -12,11 +12,8 @@ const last_year: Str = "2026-02-01T00:00:00Z"
 // Product 1 was recorded as 100 to 199 with last year's date, has 100 to 139, and is waived.
 // Products 2 and 3 are requested. Pass 1 is past, and pass 2 is the next.
 fn with_mistaken_waiver(scene: fn(Crew)) {
-  with_crew(crew => {
-    for _ in 0..3 { _ = request_product(crew.scientist) }
-    _ = crew.record_until(1, 100, 199, last_year)
-    _ = crew.report(crew.add_pass("01-01", 500), [(100, 139)])
-    _ = crew.add_pass("01-01", 500, year: 2099)
+  with_mission([1, 1, 1], capacity: 500, scene: crew => {
+    _ = (crew.record_until(1, 100, 199, last_year), crew.report(1, [(100, 139)]))
     expect crew.status_of(1) == "overwritten" and crew.waive(1).status() == 200
     scene(crew)
   })

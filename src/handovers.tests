@@ -8,27 +8,22 @@ import server/test_db
 import ./database
 import ./main
 import ./scene {
-  Crew, add_crew, add_scientist, add_team, admin, parts_of, request_product, test_keys, with_crew,
+  Crew, add_crew, add_scientist, add_team, admin, parts_of, request_body, test_keys, with_mission,
 }
 
 with scenarios
 with Keys, keys.KeyChecks = test_keys()
 
-const three_observations: Str =
-  `{"title":"Flyby","observations":[{"name":"Limb"},{"name":"Plume"},{"name":"Ring"}]}`
-
 // Both requests are team 1's. In request 1, product 1 is missing 180 to 199, product 2 is complete,
 // and product 3 isn't recorded. In request 2, product 4 is missing 300 to 309. Pass 1 is past, and
 // pass 2 has room for 25. The second crew is the first, but with team 2's scientist.
 fn with_two_teams(scene: fn(Crew, Crew)) {
-  with_crew(crew => {
+  with_mission([3, 1], capacity: 25, scene: crew => {
     heirs = Crew { ..crew, scientist: add_scientist("cy", add_team("Dust")) }
-    _ = (crew.scientist.post("/requests", three_observations), request_product(crew.scientist))
     _ = crew.record_until(1, 100, 199, "2099-02-01T00:00:00Z")
     _ = crew.record_until(2, 200, 299, "2099-03-01T00:00:00Z")
     _ = crew.record_until(4, 300, 309, "2099-04-01T00:00:00Z")
-    _ = crew.report(crew.add_pass("01-01", 25), [(100, 179), (200, 299)])
-    _ = crew.add_pass("01-01", 25, year: 2099)
+    _ = crew.report(1, [(100, 179), (200, 299)])
     scene(crew, heirs)
   })
 }
@@ -149,11 +144,11 @@ test "a write that's repeated under its key after a handover isn't done again" {
       planner: crew.planner.with_header("idempotency-key", "k"),
     }
 
-    made = keyed.scientist.post("/requests", three_observations)
+    made = keyed.scientist.post("/requests", request_body(3))
     handed = keyed.hand_over(3, 2)
     _ = (crew.record(5, 400, 409), crew.hand_over(3, add_team("Fields")))
 
-    expect keyed.scientist.post("/requests", three_observations).body == made.body
+    expect keyed.scientist.post("/requests", request_body(3)).body == made.body
     expect keyed.hand_over(3, 2).body == handed.body
     expect ids_at(crew.scientist, "/requests") == [1, 2]
     expect ids_at(crew.planner, "/requests?team_id=3") == [3]

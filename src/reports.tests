@@ -5,8 +5,8 @@ import server/test_db
 import ./database
 import ./main
 import ./scene {
-  Crew, add_crew, add_worker, admin, divide_work, request_product, test_keys, with_crew,
-  with_three_products,
+  Crew, add_crew, add_worker, admin, divide_work, request_body, request_product, test_keys,
+  with_crew, with_three_products,
 }
 
 with scenarios
@@ -47,8 +47,7 @@ test "duplicates add nothing, in one report, in a repeat of it or in another pas
 test "a report's runs go to the few products that are recorded, among many that aren't" {
   set_time_limit(2m)
   with_crew(crew => {
-    observations = List.filled(200, Text(`{"name":"Limb"}`)).join(",")
-    _ = crew.scientist.post("/requests", "\{\"title\":\"Flyby\",\"observations\":[{observations}]}")
+    _ = crew.scientist.post("/requests", request_body(200))
     for id in 1..=40 { _ = crew.record_for_long(id, id * 10 - 10, id * 10 - 1) }
     good = List.filled_by(10, at => (at * 4, at * 4))
     damaged = List.filled_by(10, at => (at * 4 + 2, at * 4 + 2))

@@ -70,6 +70,11 @@ pub fn request_product(scientist: TestClient, usable_percent: Int = 100) -> Int 
   scientist.post("/requests", body.replace("PERCENT", "{usable_percent}")).int_at("products.0.id")
 }
 
+pub fn request_body(observation_count: Int, title: Str = "Flyby") -> Text {
+  observations = List.filled(observation_count, Text(`{"name":"Limb"}`)).join(",")
+  "\{\"title\":{json.quote(title)},\"observations\":[{observations}]}"
+}
+
 // Dates in tests are a month and a day, of 2027 unless they're given a year.
 pub fn midnight_on(date: Str, year: Int = 2027) -> Text { "{year}-{date}T00:00:00Z" }
 
@@ -91,13 +96,24 @@ pub fn Crew.record_until(self, id: Int, first: Int, last: Int, overwrite_at: Str
   @planner.put("/products/{id}/recording", body.finish())
 }
 
+// The crew's team has made a request of each of those sizes, and nothing is recorded. Pass 1 is
+// past, and pass 2 starts on 2099-01-01.
+pub fn with_mission(request_sizes: [Int], capacity: Int, scene: fn(Crew)) {
+  with_crew(crew => {
+    for size in request_sizes {
+      expect crew.scientist.post("/requests", request_body(size)).status() == 201
+    }
+
+    _ = (crew.add_pass("01-01", capacity), crew.add_pass("01-01", capacity, year: 2099))
+    scene(crew)
+  })
+}
+
 // Products 1 to 3 are requested, and the first is recorded as 100 to 199. Pass 1 is past, and pass
 // 2 is the next.
 pub fn with_three_products(scene: fn(Crew)) {
-  with_crew(crew => {
-    for _ in 0..3 { _ = request_product(crew.scientist) }
-    _ = (crew.record_for_long(1, 100, 199), crew.add_pass("01-01", 1000))
-    _ = crew.add_pass("01-01", 1000, year: 2099)
+  with_mission([1, 1, 1], capacity: 1000, scene: crew => {
+    _ = crew.record_for_long(1, 100, 199)
     scene(crew)
   })
 }
@@ -105,12 +121,11 @@ pub fn with_three_products(scene: fn(Crew)) {
 // Product 1 is missing 180 to 199, and product 2, which is overwritten a month later, 270 to 299.
 // Pass 1 is past. Passes 2 to 4 start on the first three days of 2099, with room for 25 each.
 pub fn with_three_passes_ahead(scene: fn(Crew)) {
-  with_crew(crew => {
-    for _ in 0..2 { _ = request_product(crew.scientist) }
+  with_mission([1, 1], capacity: 25, scene: crew => {
     _ = crew.record_until(1, 100, 199, "2099-02-01T00:00:00Z")
     _ = crew.record_until(2, 200, 299, "2099-03-01T00:00:00Z")
-    _ = crew.report(crew.add_pass("01-01", 25), [(100, 179), (200, 269)])
-    for day in 1..=3 { _ = crew.add_pass("01-0{day}", 25, year: 2099) }
+    _ = crew.report(1, [(100, 179), (200, 269)])
+    for date in ["01-02", "01-03"] { _ = crew.add_pass(date, 25, year: 2099) }
 
     scene(crew)
   })

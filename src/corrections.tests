@@ -2,7 +2,7 @@
 import keys
 import tasks
 import server/scenarios { Reply }
-import ./scene { Crew, add_scientist, add_team, test_keys, with_mission }
+import ./scene { Crew, add_scientist, add_team, parts_of, test_keys, with_mission }
 
 with scenarios
 with Keys, keys.KeyChecks = test_keys()
@@ -32,6 +32,24 @@ test "a correction from the past into the future ends a waiver, and the team may
 
     _ = crew.waive(1)
     expect crew.correct().text_at("status") == "waived" and crew.clear(1).status() == 200
+  })
+}
+
+test "a waiver stays ended if the new time is too soon for a pass, or is corrected back" {
+  with_mission([1, 1], capacity: 500, scene: crew => {
+    _ = crew.record_until(1, 100, 199, last_year)
+    expect crew.waive(1).text_at("status") == "waived"
+    corrected = crew.record_until(1, 100, 199, "2098-12-01T00:00:00Z")
+    expect corrected.text_at("status") == "incomplete" and not corrected.contains("waived_by")
+    expect parts_of(crew.resend_list()) == ([], [])
+
+    back = crew.record_until(1, 100, 199, last_year)
+    expect back.text_at("status") == "overwritten" and not back.contains("waived_by")
+    owed = crew.scientist.get("/owed")
+    expect owed.int_at("items.0.packets_overwritten") == 100
+    expect owed.int_at("items.0.packets_aboard") == 0
+    refusal = crew.clear(1)
+    expect refusal.status() == 409 and refusal.text_at("code") == "still_owed"
   })
 }
 

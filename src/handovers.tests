@@ -8,7 +8,8 @@ import server/test_db
 import ./database
 import ./main
 import ./scene {
-  Crew, add_crew, add_scientist, add_team, admin, parts_of, request_body, test_keys, with_mission,
+  Crew, add_crew, add_scientist, add_team, admin, ids_in, parts_of, request_body, test_keys,
+  with_mission,
 }
 
 with scenarios
@@ -28,9 +29,7 @@ fn with_two_teams(scene: fn(Crew, Crew)) {
   })
 }
 
-fn ids_at(client: TestClient, path: Str) -> List<Int> {
-  json.parse(client.get(path).body).at("items").items().map(item => item.at("id").int())
-}
+fn ids_at(client: TestClient, path: Str) -> List<Int> { ids_in(client.get(path)) }
 
 // The team of a request, and then of each of its products.
 fn teams_in(request: Reply) -> List<Int> {

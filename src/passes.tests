@@ -1,6 +1,6 @@
 import keys
 import server/scenarios
-import ./scene { midnight_on, pass_body, test_keys, with_crew }
+import ./scene { ids_in, midnight_on, pass_body, test_keys, with_crew, with_mission }
 
 with scenarios
 with Keys, keys.KeyChecks = test_keys()
@@ -17,6 +17,24 @@ test "the planner schedules, moves and cancels passes, which are listed in order
     expect crew.planner.delete("/passes/{later}").status() == 204
     expect crew.move_pass(later, "03-09", 7).status() == 404
     expect crew.post_pass(midnight_on("03-09"), -1).status() == 400
+  })
+}
+
+test "a pass has room for up to 1,000,000 packets" {
+  with_crew(crew => {
+    expect crew.post_pass(midnight_on("03-09"), 1_000_000).status() == 201
+    expect crew.post_pass(midnight_on("03-09"), 1_000_001).status() == 400
+  })
+}
+
+test "pages of passes go by time and then by id, and the last has no `next`" {
+  with_mission([1, 1], capacity: 500, scene: crew => {
+    for year in [2099, 2098, 2099] { _ = crew.add_pass("01-01", 500, year) }
+    first = crew.planner.get("/passes?limit=2")
+    second = crew.planner.get("/passes?limit=2&after={first.text_at("next")}")
+    third = crew.planner.get("/passes?limit=2&after={second.text_at("next")}")
+    expect ids_in(first) == [1, 4] and ids_in(second) == [2, 3] and ids_in(third) == [5]
+    expect not third.contains(`"next"`)
   })
 }
 

@@ -1,7 +1,9 @@
 import keys
 import tasks
 import server/scenarios { move_clock, day }
-import ./scene { add_scientist, add_team, request_product, test_keys, with_crew }
+import ./scene {
+  add_scientist, add_team, parts_of, request_product, test_keys, with_crew, with_mission,
+}
 
 with scenarios
 with Keys, keys.KeyChecks = test_keys()
@@ -41,6 +43,21 @@ test "a packet belongs to one product, even if two are recorded at once" {
     replies = tasks.map_index(2, i => crew.record(ids[i], i * 10, i * 10 + 10))
     expect replies.count(reply => reply.status() == 200) == 1
     expect replies.count(reply => reply.contains("packets_taken")) == 1
+  })
+}
+
+test "a cleared product keeps mistyped packets, and their real product can have the rest" {
+  with_mission([1, 1], capacity: 500, scene: crew => {
+    _ = (crew.report(1, [(1000, 1099)]), crew.record_for_long(1, 1000, 1099), crew.clear(1))
+    correction = crew.record_for_long(1, 2000, 2099)
+    expect correction.status() == 409 and correction.text_at("code") == "cleared"
+    whole = crew.record_for_long(2, 1000, 1499)
+    expect whole.status() == 409 and whole.text_at("code") == "packets_taken"
+
+    rest = crew.record_for_long(2, 1100, 1499)
+    expect rest.status() == 200 and rest.int_at("progress.total") == 400
+    expect rest.int_at("progress.missing") == 400
+    expect parts_of(crew.resend_list()) == ([(1100, 1499)], [])
   })
 }
 

@@ -6,7 +6,7 @@ import ./database
 import ./main
 import ./scene {
   Crew, add_crew, add_worker, admin, divide_work, request_body, request_product, test_keys,
-  with_crew, with_three_products,
+  with_crew, with_mission, with_three_products,
 }
 
 with scenarios
@@ -78,6 +78,18 @@ test "packets that came before a product was recorded, or corrected, still count
     expect crew.record(id, 30, 39).text_at("status") == "complete"
     expect crew.record(id, 20, 29).json_at("progress")
       == `{"total":10,"received":0,"missing":10,"damaged":1,"awaited":0}`
+  })
+}
+
+test "a report has up to 10,000 runs of each kind, even if they're all the same" {
+  with_mission([1, 1], capacity: 500, scene: crew => {
+    too_many = List.filled(10_001, (5, 5))
+    expect crew.report(1, too_many).status() == 400
+    expect crew.report(1, [], damaged: too_many).status() == 400
+    expect crew.reports().int_at("items.size") == 0
+
+    receipt = crew.report(1, too_many[1..])
+    expect receipt.status() == 201 and counts(receipt) == [0, 0, 1, 0]
   })
 }
 

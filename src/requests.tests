@@ -1,6 +1,6 @@
 import keys
 import server/scenarios
-import ./scene { add_scientist, add_team, test_keys, with_crew }
+import ./scene { add_scientist, add_team, request_body, test_keys, with_crew }
 
 with scenarios
 with Keys, keys.KeyChecks = test_keys()
@@ -28,6 +28,15 @@ test "only a scientist makes a request, and it needs an observation that could b
       flyby.replace("80", "101"),
     ] {
       expect crew.scientist.post("/requests", body).status() == 400
+    }
+  })
+}
+
+test "a request has up to 200 observations, and its title up to 200 characters" {
+  with_crew(crew => {
+    for (count, length, status) in [(200, 200, 201), (200, 201, 400), (201, 200, 400)] {
+      body = request_body(count, title: "é".repeat(length))
+      expect crew.scientist.post("/requests", body).status() == status
     }
   })
 }

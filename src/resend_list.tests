@@ -1,6 +1,6 @@
 import keys
 import server/scenarios { day, move_clock }
-import ./scene { request_product, test_keys, with_crew }
+import ./scene { parts_of, request_product, test_keys, with_crew, with_mission }
 
 with scenarios
 with Keys, keys.KeyChecks = test_keys()
@@ -34,6 +34,17 @@ test "what's waived or would be overwritten first gives its room to the rest" {
 
     _ = crew.record(1, 0, 9, overwrite_on: "03-04")
     expect crew.resend_runs() == [(0, 9)]
+  })
+}
+
+test "an overwrite time in any zone has to be after the pass's start, if only by a second" {
+  with_mission([1, 1], capacity: 500, scene: crew => {
+    recorded = crew.record_until(1, 100, 199, "2099-01-01T01:00:00+01:00")
+    expect recorded.text_at("overwrite_at") == "2099-01-01T00:00:00.000Z"
+    expect parts_of(crew.resend_list()) == ([], [])
+
+    _ = crew.record_until(1, 100, 199, "2099-01-01T01:00:01+01:00")
+    expect parts_of(crew.resend_list()) == ([(100, 199)], [])
   })
 }
 

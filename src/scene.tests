@@ -194,6 +194,10 @@ pub fn Crew.uplink(self, pass_id: Int) -> Reply { @operator.put("/passes/{pass_i
 
 pub fn Crew.close(self, pass_id: Int) -> Reply { @operator.put("/passes/{pass_id}/closure", "") }
 
+pub fn ids_in(page: Reply) -> List<Int> {
+  json.parse(page.body).at("items").items().map(item => item.at("id").int())
+}
+
 // The runs in one part of a resend list or an uplink, in its order.
 fn runs_in(list: Reply, part: Str) -> List<(Int, Int)> {
   body = json.parse(list.body)

@@ -1,4 +1,3 @@
-import json
 import keys
 import tasks
 import server/scenarios { becomes_true, kill, start, wait }
@@ -6,7 +5,8 @@ import server/test_db
 import ./database
 import ./main
 import ./scene {
-  Crew, add_crew, add_worker, admin, parts_of, test_keys, with_crew, with_three_passes_ahead,
+  Crew, add_crew, add_worker, admin, ids_in, parts_of, test_keys, with_crew, with_mission,
+  with_three_passes_ahead,
 }
 
 with scenarios
@@ -88,6 +88,23 @@ test "an uplink may be empty, and with no next pass none is saved" {
   })
 }
 
+test "an uplink that's saved too early uses up its pass, and a second at that time has room" {
+  with_mission([1, 1], capacity: 500, scene: crew => {
+    _ = crew.add_pass("01-03", 500, year: 2099)
+    early = crew.uplink(2)
+    expect parts_of(early) == ([], [])
+
+    _ = crew.record_until(1, 100, 199, "2099-01-02T00:00:00Z")
+    expect crew.resend_list().int_at("pass.id") == 3 and parts_of(crew.resend_list()) == ([], [])
+    expect crew.uplink(2).body == early.body
+
+    _ = crew.add_pass("01-01", 500, year: 2099)
+    expect crew.resend_list().int_at("pass.id") == 4
+    expect parts_of(crew.resend_list()) == ([(100, 199)], [])
+    expect crew.uplink(4).status() == 200 and crew.awaited(1) == 100
+  })
+}
+
 test "only operators uplink or close, scientists can't read an uplink, and what isn't there is a 404" {
   with_three_passes_ahead(crew => {
     refused = crew.scientist.post("/passes/1/reports", "\{}")
@@ -126,8 +143,7 @@ test "a pass with an uplink can be moved, but not canceled or made too small for
 }
 
 fn Crew.passes_with(self, state: Str) -> List<Int> {
-  page = json.parse(@scientist.get("/passes?uplink={state}").body)
-  page.at("items").items().map(pass => pass.at("id").int())
+  ids_in(@scientist.get("/passes?uplink={state}"))
 }
 
 test "any operator closes an uplink, for good, and a late report still counts" {

@@ -15,6 +15,9 @@ import ./access { Identity, Turn, Writer }
 // next. The rest queue without one, so they can't keep other calls from the database.
 const max_at_the_turn = 2
 
+// For a change that may have to go through many thousands of products. The others get 30 s.
+pub const long_time_limit = 2m
+
 // Like `router.change`, but nothing is saved if the caller's token has ended by the commit.
 pub fn add<W: Writer, A: record of Input, O: row_ids.Searchable + Outcome of db.Recorded>(
   edit router: http.Router<Identity>,

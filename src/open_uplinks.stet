@@ -5,8 +5,8 @@ import server/db { Tx }
 import ./access { Products }
 import ./awaited { OpenUplink, Search }
 import ./packets { Number, Packets, Run }
-import ./reports
-import ./store
+import ./reported
+import ./stored_sets { from_ends, multirange }
 
 data OpenPass is Row { id: Int, starts_at: Moment, span: Run }
 data Listed is Row { packets: List<Number>, span: Run }
@@ -16,8 +16,8 @@ data Listed is Row { packets: List<Number>, span: Run }
 pub fn find(edit tx: Tx, missing: [Packets]) -> List<OpenUplink> {
   // Products and items are always matched against one merged set. Postgres can't estimate a join on
   // `&&`, and would often compare every product with every item.
-  spans = reports.multirange(Packets.of(missing.filter_map(set => set.span())))
-  touching = access.open_uplink_items().where("span && (select {spans}::text::int8multirange)")
+  spans = multirange(Packets.of(missing.filter_map(set => set.span())))
+  touching = access.open_uplink_items().where("span && {spans}")
   passes = tx.all<OpenPass>("""
     select pass.id, starts_at, min(lower(span)) as first, max(upper(span)) - 1 as last
     from {touching} join {access.passes()} on pass.id = pass_id
@@ -38,8 +38,8 @@ pub fn find(edit tx: Tx, missing: [Packets]) -> List<OpenUplink> {
     // allow(slow-guard): comparing the passes' times costs far less than reading their items
     search.add(OpenUplink {
       starts_at: pass.starts_at,
-      listed: store.from_ends(items.flat_map(item => item.packets)),
-      damaged: reports.damaged_in(edit tx, access.standing_reports_of(pass.id), covered),
+      listed: from_ends(items.flat_map(item => item.packets)),
+      damaged: reported.damaged_in(edit tx, access.standing_reports_of(pass.id), covered),
     })
   }
 
@@ -77,7 +77,7 @@ fn count_batch(edit tx: Tx, rows: sql.Rows<Products>) -> List<Count> {
     where overwrite_at is not null and missing is not null
     """)
 
-  missing = products.map(each => store.from_ends(each.missing))
+  missing = products.map(each => from_ends(each.missing))
   uplinks = find(edit tx, missing)
   List.filled_by(products.size, at => Count {
     product_id: products[at].id,

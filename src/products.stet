@@ -8,8 +8,8 @@ import server/verbs { Verbs }
 import ./access { Identity, Planner, Turn, Viewer }
 import ./changes
 import ./inputs { Paging }
-import ./packets { Run }
-import ./reports
+import ./packets { Packets, Run }
+import ./reported
 import ./store
 import ./views { Erasure, ProductView }
 
@@ -58,7 +58,7 @@ fn record_product(
     fail error.conflict("Product {other_id} has some of those packets.", code: "packets_taken")
   }
 
-  so_far = reports.heard_so_far(edit tx, turn, span)
+  so_far = reported.standing_in(edit tx, turn, Packets.of([span]))
 
   // `now()` would be from before it waited for its turn, and a waiver may have come in since.
   now = row.required(tx.one<Moment>("select statement_timestamp()"))

@@ -13,13 +13,13 @@ import ./inputs { Paging }
 import ./packets { Packets, Run }
 import ./passes { Pass }
 import ./product { Heard, Loss, Refusal }
+import ./reported
 import ./store
-
-pub const time_limit = 2m
+import ./stored_sets { multirange }
 
 pub fn add_routes(edit router: http.Router<Identity>) {
   // A report may list 20,000 runs, and touch many thousands of products.
-  router.with(http.Options { max_body: 4 << 20, time_limit }, group => {
+  router.with(http.Options { max_body: 4 << 20, time_limit: changes.long_time_limit }, group => {
     changes.add_in_turn(edit group, "POST /passes/:pass_id/reports", submit_report)
     changes.add_in_turn(edit group, "PUT /reports/:id/withdrawal", withdraw_report)
   })
@@ -86,7 +86,7 @@ fn submit_report(
     insert into {access.reports_to_add(operator, turn)} (pass_id, operator_id, new_packets,
       duplicate_packets, unmatched_packets, damaged_packets, good, damaged)
     values ({pass.id}, {operator.id}, {gained}, {duplicates}, {unmatched}, {heard.damaged.count()},
-      {multirange(heard.good)}::text::int8multirange, {multirange(heard.damaged)}::text::int8multirange)
+      {multirange(heard.good)}, {multirange(heard.damaged)})
     returning *
     """)))
 }
@@ -105,9 +105,9 @@ fn withdraw_report(operator: Operator, edit tx: Tx, turn: Turn, id: Int) -> Rece
   // A refusal names the lowest of the cleared products that would lose packets.
   var refusal: (Int, Refusal)? = none
   for stretch in stretches_of(edit tx, withdrawn) {
-    part = heard_in(edit tx, withdrawn, Packets.of([stretch]))
+    part = reported.heard_in(edit tx, withdrawn, Packets.of([stretch]))
     listed = part.listed()
-    loss = Loss.of(part, heard_in(edit tx, access.standing_reports(turn), listed))
+    loss = Loss.of(part, reported.standing_in(edit tx, turn, listed))
     for place in products_touched(edit tx, rows.read_only(), listed).sorted_by(each => each.id) {
       if refusal is some((lowest, _)) and lowest < place.id { break }
       store.update(edit tx, turn, rows, place.id, changed => {
@@ -133,12 +133,6 @@ fn stretches_of(edit tx: Tx, report: sql.Rows<Reports>) -> List<Run> {
     """)
 }
 
-// A set as Postgres writes one, such as {[1,5],[9,9]}.
-pub fn multirange(set: Packets) -> Text {
-  ranges = set.runs.map(run => "[{run.first},{run.last}]")
-  "\{{ranges.join(",")}}"
-}
-
 fn list_reports(overseer: Overseer, edit tx: Tx, pass_id: Int, paging: Paging) -> Page<Receipt> {
   pass = error.found(tx.find<Pass>(access.passes(), pass_id))
   tx.page<Receipt>(access.reports(overseer).where("pass_id = {pass.id}"), "id", paging.page())
@@ -151,47 +145,7 @@ data Place is Row { id: Int, span: Run, is_complete: Bool }
 fn products_touched(edit tx: Tx, rows: sql.Rows<Products>, listed: Packets) -> List<Place> {
   tx.all<Place>("""
     select id, first_packet as first, last_packet as last, missing_count = 0 as is_complete
-    from {rows} where span && (select {multirange(listed)}::text::int8multirange)
+    from {rows} where span && {multirange(listed)}
       and first_packet is not null and last_packet is not null and missing_count is not null
     """)
-}
-
-// All that the standing reports say of the packets in `span`.
-pub fn heard_so_far(edit tx: Tx, turn: Turn, span: Run) -> Heard {
-  heard_in(edit tx, access.standing_reports(turn), Packets.of([span]))
-}
-
-// It may leave out damaged copies of good packets, which count for nothing.
-fn heard_in(edit tx: Tx, reports: sql.Rows<Reports>, wanted: Packets) -> Heard {
-  good = reported(edit tx, reports, wanted, "good")
-  if good == wanted { return Heard { good, damaged: Packets.of([]) } }
-  Heard { good, damaged: damaged_in(edit tx, reports, wanted) }
-}
-
-pub fn damaged_in(edit tx: Tx, reports: sql.Rows<Reports>, wanted: Packets) -> Packets {
-  reported(edit tx, reports, wanted, "damaged")
-}
-
-type SetColumn {}
-
-// The database merges the runs, since repeated reports could make them too many to load. It parses
-// `wanted` in a subquery, or it would do that again for each report. Sorting is only for speed.
-fn reported(
-  edit tx: Tx,
-  reports: sql.Rows<Reports>,
-  wanted: Packets,
-  column: sql.Fragment<SetColumn>,
-) -> Packets {
-  text = multirange(wanted)
-  Packets.of(tx.all<Run>("""
-    select lower(merged) as first, upper(merged) - 1 as last
-    from unnest((
-      select range_agg(run) from (
-        select run from (
-          select unnest(part_in({column}, (select {text}::text::int8multirange))) as run
-          from {reports} where {column} && (select {text}::text::int8multirange)
-        ) as runs order by lower(run)
-      ) as rising
-    )) as merged
-    """))
 }

@@ -6,9 +6,10 @@ import ./access { Products, Turn }
 import ./packets { Number, Packets, Run }
 import ./passes { Pass }
 import ./product { Member, Product, Recording, Refusal }
+import ./stored_sets { from_ends, to_ends }
 
-// Its fields are all none until the product is recorded. A set of packets is stored as the first
-// and last number of each of its runs. The counts are there so that lists needn't read the sets.
+// Its fields are all none until the product is recorded. Its sets are stored as their ends, and the
+// counts are there so that lists needn't read those.
 data RecordingColumns is Row {
   first_packet: Number? = none,
   last_packet: Number? = none,
@@ -122,31 +123,6 @@ fn columns_of(recording: Recording) -> RecordingColumns {
     missing_count: recording.missing.count(),
     unheard_count: recording.unheard.count(),
   }
-}
-
-pub fn to_ends(runs: [Run]) -> List<Number> {
-  claim are_ends_of(result, runs)
-
-  var ends = List<Number>()
-  for run in runs { ends.extend([run.first, run.last]) }
-
-  ends
-}
-
-pub fn from_ends(ends: [Number]) -> Packets {
-  claim every number: Int {
-    result.has(number) == any at in 0..ends.size / 2 { ends[2 * at] <= number <= ends[2 * at + 1] }
-  }
-
-  Packets.of(List.filled_by(ends.size / 2, at => Run {
-    first: ends[2 * at],
-    last: ends[2 * at + 1],
-  }))
-}
-
-spec fn are_ends_of(ends: [Number], runs: [Run]) -> Bool {
-  ends.size == 2 * runs.size
-    and every at, run in runs { ends[2 * at] == run.first and ends[2 * at + 1] == run.last }
 }
 
 // Turning a product into its row and back changes nothing that a decision reads.

@@ -11,14 +11,13 @@ import ./access { Identity, Operator, Overseer, Turn, UplinkItems }
 import ./changes
 import ./packets { Number, covers }
 import ./passes { Pass }
-import ./reports
 import ./resend_list { Item, ResendList }
-import ./store
+import ./stored_sets { from_ends, to_ends }
 
 pub fn add_routes(edit router: http.Router<Identity>) {
   // A retry gets the saved uplink anyway. Under a key it would get a stale pass, or a 409 if the
   // list was too long for the first reply to be kept.
-  router.with(http.Options { time_limit: reports.time_limit }, group => {
+  router.with(http.Options { time_limit: changes.long_time_limit }, group => {
     changes.add_in_turn(edit group, "PUT /passes/:id/uplink", uplink_pass, key: :ignored)
   })
 
@@ -113,7 +112,7 @@ fn stored(item: Item, pass_id: Int, is_repeat: Bool) -> StoredItem {
     product_id: item.product_id,
     overwrite_at: item.overwrite_at,
     packet_count: item.packet_count,
-    packets: store.to_ends(item.packets),
+    packets: to_ends(item.packets),
   }
 }
 
@@ -122,7 +121,7 @@ fn StoredItem.load(self) -> Item {
     product_id: @product_id,
     overwrite_at: @overwrite_at,
     packet_count: @packet_count,
-    packets: store.from_ends(@packets).runs,
+    packets: from_ends(@packets).runs,
   }
 }
 

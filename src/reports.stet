@@ -1,5 +1,4 @@
-// Operators' reports of what came down in each pass, matching those to products, and taking a wrong
-// one back.
+// The routes for operators' reports of what came down in each pass, and for withdrawing one.
 import error
 import json { Json }
 import sql { Row }
@@ -7,14 +6,14 @@ import server/db { Page, Tx }
 import server/http { Created }
 import server/row
 import server/verbs { Verbs }
-import ./access { Identity, Operator, Overseer, Products, Reports, Turn }
+import ./access { Identity, Operator, Overseer, Turn }
 import ./changes
+import ./database
 import ./inputs { Paging }
+import ./matching
 import ./packets { Packets, Run }
 import ./passes { Pass }
-import ./product { Heard, Loss, Refusal }
-import ./reported
-import ./store
+import ./product { Heard }
 import ./stored_sets { multirange }
 
 pub fn add_routes(edit router: http.Router<Identity>) {
@@ -62,7 +61,8 @@ fn submit_report(
   heard = Heard { damaged: Packets.of(new.damaged).without(good), good }
 
   rows = access.products_to_match(operator, turn)
-  touched = products_touched(edit tx, rows.read_only(), Packets.of(new.good + new.damaged))
+  listed = Packets.of(new.good + new.damaged)
+  touched = matching.products_touched(edit tx, rows.read_only(), listed)
   unmatched = heard.good.without(Packets.of(touched.map(place => place.span))).count()
   if unmatched > max_unmatched {
     fail error.conflict(
@@ -71,16 +71,7 @@ fn submit_report(
     )
   }
 
-  var gained = 0
-  for place in touched {
-    if place.is_complete { continue }
-    store.update(edit tx, turn, rows, place.id, changed => {
-      missing_before = changed.missing_count()
-      changed.receive(heard)
-      gained += missing_before - changed.missing_count()
-    })
-  }
-
+  gained = matching.give(edit tx, turn, rows, touched, heard)
   duplicates = heard.good.count() - gained - unmatched
   Created(row.required(tx.execute_one<Receipt>("""
     insert into {access.reports_to_add(operator, turn)} (pass_id, operator_id, new_packets,
@@ -99,53 +90,15 @@ fn withdraw_report(operator: Operator, edit tx: Tx, turn: Turn, id: Int) -> Rece
     """)
     else return error.found(tx.find<Receipt>(reports, id))
 
-  withdrawn = reports.where("id = {id}").read_only()
   rows = access.products_to_match(operator, turn)
+  matching.take_back(edit tx, turn, rows, reports.where("id = {id}").read_only())
 
-  // A refusal names the lowest of the cleared products that would lose packets.
-  var refusal: (Int, Refusal)? = none
-  for stretch in stretches_of(edit tx, withdrawn) {
-    part = reported.heard_in(edit tx, withdrawn, Packets.of([stretch]))
-    listed = part.listed()
-    loss = Loss.of(part, reported.standing_in(edit tx, turn, listed))
-    for place in products_touched(edit tx, rows.read_only(), listed).sorted_by(each => each.id) {
-      if refusal is some((lowest, _)) and lowest < place.id { break }
-      store.update(edit tx, turn, rows, place.id, changed => {
-        changed.forget(loss) catch why { refusal = (place.id, why) }
-      })
-    }
-  }
-
-  if refusal is some((lowest, why)) { fail store.error_for(why, lowest) }
-
-  // If time ran out while the commit made these checks, nobody would know whether it was saved. The
-  // first gathers the products' losses, so that they're checked together.
-  tx.execute("set constraints check_missing_on_update immediate")
-  tx.execute("set constraints all immediate")
+  // If time ran out while the commit made these checks, nobody would know whether it was saved.
+  database.run_checks_now(edit tx)
   receipt
-}
-
-// Each product that the report touches is wholly in one of these, and each is small enough to load.
-fn stretches_of(edit tx: Tx, report: sql.Rows<Reports>) -> List<Run> {
-  tx.all<Run>("""
-    select lower(stretch) as first, upper(stretch) - 1 as last
-    from {report}, lateral (select stretches(report.good + report.damaged) as stretch) as divided
-    """)
 }
 
 fn list_reports(overseer: Overseer, edit tx: Tx, pass_id: Int, paging: Paging) -> Page<Receipt> {
   pass = error.found(tx.find<Pass>(access.passes(), pass_id))
   tx.page<Receipt>(access.reports(overseer).where("pass_id = {pass.id}"), "id", paging.page())
-}
-
-data Place is Row { id: Int, span: Run, is_complete: Bool }
-
-// It matches the whole set at once. Postgres can't estimate a join on `&&`, and would often compare
-// every product with every run.
-fn products_touched(edit tx: Tx, rows: sql.Rows<Products>, listed: Packets) -> List<Place> {
-  tx.all<Place>("""
-    select id, first_packet as first, last_packet as last, missing_count = 0 as is_complete
-    from {rows} where span && {multirange(listed)}
-      and first_packet is not null and last_packet is not null and missing_count is not null
-    """)
 }

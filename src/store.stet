@@ -29,22 +29,37 @@ data StoredProduct is Row {
   is_cleared: Bool,
 }
 
-// The only way to change a product. Fails with 404 if `rows` has none with that id.
-pub fn update(
+// The only way to change a product. Fails with 404 if `rows` has none with that id. If the product
+// refuses, this saves nothing and returns why.
+pub fn try_update(
   edit tx: Tx,
   _: Turn,
   rows: sql.Writable<Products, sql.Everyone>,
   id: Int,
   change: fn(edit Product) fails Refusal,
-) {
+) -> Refused? {
   before = error.found(tx.find<StoredProduct>(rows, id))
   var changed = before.load()
-  change(edit changed) catch refusal { fail error_for(refusal, id) }
+  change(edit changed) catch reason { return Refused { product_id: id, reason } }
   tx.save(rows, before, stored(changed))
+  none
 }
 
-pub fn error_for(refusal: Refusal, id: Int) -> error.Error {
-  match refusal {
+// Like `try_update`, but a refusal fails the call.
+pub fn update(
+  edit tx: Tx,
+  turn: Turn,
+  rows: sql.Writable<Products, sql.Everyone>,
+  id: Int,
+  change: fn(edit Product) fails Refusal,
+) {
+  if try_update(edit tx, turn, rows, id, change) is some(refused) { fail refused.as_error() }
+}
+
+pub data Refused { product_id: Int, reason: Refusal }
+
+pub fn Refused.as_error(self) -> error.Error {
+  match @reason {
     :not_owner => error.not_found()  // A scientist isn't told that another team's product exists.
     :not_recorded => error.conflict("It hasn't been recorded.", code: "not_recorded")
     :still_owed => error.conflict("It's neither complete nor waived.", code: "still_owed")
@@ -55,7 +70,7 @@ pub fn error_for(refusal: Refusal, id: Int) -> error.Error {
     :waived => error.conflict("Its owner has to withdraw the waiver first.", code: "waived")
     :cleared => error.conflict("It's already cleared for erasing.", code: "cleared")
     :would_lose_packets => error.conflict(
-      "Product {id} is cleared for erasing, and would lose packets.",
+      "Product {@product_id} is cleared for erasing, and would lose packets.",
       code: "cleared",
     )
   }

@@ -16,7 +16,8 @@ limits src/main.stet
   only src/changes may use src/access.take_turn
 
   // These have every team's packets, and ask for no role.
-  only src/open_uplinks, src/store may use src/access.open_uplink_items, src/access.standing_reports_of
+  only src/candidates, src/open_uplinks may use src/access.open_uplink_items
+  only src/open_uplinks may use src/access.standing_reports_of
 
   // Any other module could make up a product, and so get around its methods' claims.
   only src/store may use src/product.Product.restored

@@ -12,71 +12,99 @@ pub data Draft { items: List<Ask>, repeats: List<Ask> }
 
 type Part = items | repeats
 
+// What one product could add to each part of a list.
+pub type Candidate {
+  pub readonly id: Int,  // The product's.
+  pub readonly overwrite_at: Moment,
+  pub readonly items: Packets,    // Its missing packets that aren't awaited,
+  pub readonly repeats: Packets,  // and those that are, unless they've been dropped.
+}
+
+// Returns none if the product isn't recorded, or its owner doesn't want the rest of it.
+pub fn Candidate.of(product: Product, uplinks: [OpenUplink]) -> Candidate? {
+  claim (result is not none) == is_wanted(product)
+  claim if result is some(candidate) {
+    candidate.id == product.id
+      and candidate.overwrite_at == product.recording?.overwrite_at
+      and every number: Int {
+        candidate.offers(number, :items) == belongs(number, :items, product, uplinks)
+          and candidate.offers(number, :repeats) == belongs(number, :repeats, product, uplinks)
+      }
+  }
+
+  recording = try product.recording
+  if product.waived_by is not none or product.is_complete() { return none }
+  coming = awaited.among(recording.missing, recording.overwrite_at, uplinks)
+  Candidate {
+    id: product.id,
+    overwrite_at: recording.overwrite_at,
+    items: recording.missing.without(coming),
+    repeats: coming,
+  }
+}
+
+// For when the list is sure to have no room for them.
+pub fn Candidate.drop_repeats(edit self) {
+  claim @id == old @id and @overwrite_at == old @overwrite_at and @items == old @items
+  claim every number: Int { not @repeats.has(number) }
+
+  @repeats = Packets.of([])
+}
+
 // Fills the pass with what isn't awaited, and then any room that's left with what is.
-pub fn draft(products: [Product], uplinks: [OpenUplink], pass: Pass) -> Draft {
+pub fn draft(candidates: [Candidate], pass: Pass) -> Draft {
   claim total(result.items) + total(result.repeats) <= pass.capacity
-  claim is_filled(result.items, :items, pass.capacity, products, uplinks, pass)
-  claim is_filled(
-    result.repeats,
-    :repeats,
-    pass.capacity - total(result.items),
-    products,
-    uplinks,
-    pass,
-  )
+  claim is_filled(result.items, :items, pass.capacity, candidates, pass)
+  claim is_filled(result.repeats, :repeats, pass.capacity - total(result.items), candidates, pass)
 
   // No room goes to a packet that's on its way while one that isn't is left out, and none is unused
   // while anything could be fetched.
-  claim every product in products {
+  claim every candidate in candidates {
     every number: Int {
-      if can_fetch(product, pass) and product.lacks(number) {
-        is_item = asks_for(result.items, product.id, number)
-        is_full = total(result.items) + total(result.repeats) == pass.capacity
-        (is_item or result.repeats.size == 0 or belongs(number, :repeats, product, uplinks))
-          and (is_item or is_full or asks_for(result.repeats, product.id, number))
+      is_item = asks_for(result.items, candidate.id, number)
+      is_repeat = asks_for(result.repeats, candidate.id, number)
+      is_full = total(result.items) + total(result.repeats) == pass.capacity
+      if is_aboard_for(candidate, pass) and not is_item {
+        (not candidate.offers(number, :items) or (is_full and result.repeats.size == 0))
+          and (not candidate.offers(number, :repeats) or is_full or is_repeat)
       }
     }
   }
 
-  items = fill(:items, pass.capacity, products, uplinks, pass)
+  items = fill(:items, pass.capacity, candidates, pass)
   room = pass.capacity - items.sum(ask => ask.packets.count())
-  Draft { items, repeats: fill(:repeats, room, products, uplinks, pass) }
+  repeats = fill(:repeats, room, candidates, pass)
+  prove if repeats.size > 0 {
+    total_size(repeats[0].packets.runs) > 0 and total(repeats) > 0
+  }
+
+  Draft { items, repeats }
 }
 
 // Starts with what will be overwritten soonest. Products that tie go in the order that they were
 // requested, which is that of their ids.
-fn fill(
-  part: Part,
-  room: Int,
-  products: [Product],
-  uplinks: [OpenUplink],
-  pass: Pass,
-) -> List<Ask> {
+fn fill(part: Part, room: Int, candidates: [Candidate], pass: Pass) -> List<Ask> {
   require room >= 0
   claim total(result) <= room
-  claim is_filled(result, part, room, products, uplinks, pass)
+  claim is_filled(result, part, room, candidates, pass)
 
-  wanted = products.filter_map(product => whole_ask(part, product, uplinks, pass))
+  wanted = candidates.filter_map(candidate => whole_ask(part, candidate, pass))
   prove every id: Int {
-    times_asked(wanted, id) <= products.count(product => product.id == id)
+    times_asked(wanted, id) <= candidates.count(candidate => candidate.id == id)
   }
 
   fit(wanted.sorted_by(ask => (ask.overwrite_at, ask.product_id)), room)
 }
 
-// Returns all of the product that belongs in this part, if its owner wants it and it's still aboard
-// for the pass.
-fn whole_ask(part: Part, product: Product, uplinks: [OpenUplink], pass: Pass) -> Ask? {
-  recording = try product.recording
-  if product.waived_by is not none or recording.overwrite_at <= pass.starts_at { return none }
-  coming = awaited.among(recording.missing, recording.overwrite_at, uplinks)
+// Returns all that the candidate has for this part, if it's still aboard for the pass.
+fn whole_ask(part: Part, candidate: Candidate, pass: Pass) -> Ask? {
   wanted = match part {
-    :items => recording.missing.without(coming)
-    :repeats => coming
+    :items => candidate.items
+    :repeats => candidate.repeats
   }
 
-  if wanted.is_empty() { return none }
-  Ask { product_id: product.id, overwrite_at: recording.overwrite_at, packets: wanted }
+  if candidate.overwrite_at <= pass.starts_at or wanted.is_empty() { return none }
+  Ask { product_id: candidate.id, overwrite_at: candidate.overwrite_at, packets: wanted }
 }
 
 // Returns as much of the start of `wanted` as there's room for.
@@ -106,28 +134,61 @@ fn fit(wanted: [Ask], capacity: Int) -> List<Ask> {
   asks
 }
 
-// Whether `asks` is the right way to spend `room` on that part of the list.
-spec fn is_filled(
+// Put together, `Candidate.of` and `draft` ask only for what a product lacks and can still send,
+// and leave none of that out while there's room.
+pub proof fn serves_products(products: [Product], uplinks: [OpenUplink], pass: Pass) {
+  claim if draft_from(products, uplinks, pass) returns drafted {
+    has_only(drafted.items, :items, products, uplinks, pass)
+      and has_only(drafted.repeats, :repeats, products, uplinks, pass)
+  }
+
+  claim if draft_from(products, uplinks, pass) returns drafted {
+    every product in products {
+      every number: Int {
+        if can_fetch(product, pass) and product.lacks(number) {
+          is_item = asks_for(drafted.items, product.id, number)
+          is_full = total(drafted.items) + total(drafted.repeats) == pass.capacity
+          (is_item or drafted.repeats.size == 0 or belongs(number, :repeats, product, uplinks))
+            and (is_item or is_full or asks_for(drafted.repeats, product.id, number))
+        }
+      }
+    }
+  }
+}
+
+fn draft_from(products: [Product], uplinks: [OpenUplink], pass: Pass) -> Draft {
+  draft(products.filter_map(product => Candidate.of(product, uplinks)), pass)
+}
+
+spec fn has_only(
   asks: [Ask],
   part: Part,
-  room: Int,
   products: [Product],
   uplinks: [OpenUplink],
   pass: Pass,
 ) -> Bool {
-  // It asks only for packets that have never come intact, and that can and should be fetched. Of
-  // each product, it takes the lowest that belong in this part.
-  takes_lowest = every ask in asks {
+  every ask in asks {
     any product in products {
-      product.id == ask.product_id
-        and can_fetch(product, pass)
-        and product.recording?.overwrite_at == ask.overwrite_at
+      product.id == ask.product_id and can_fetch(product, pass) and every number: Int {
+        if ask.packets.has(number) { belongs(number, part, product, uplinks) }
+      }
+    }
+  }
+}
+
+// Whether `asks` is the right way to spend `room` on that part of the list.
+spec fn is_filled(asks: [Ask], part: Part, room: Int, candidates: [Candidate], pass: Pass) -> Bool {
+  // It asks only for products that can still be fetched. Of each, it takes the lowest packets that
+  // belong in this part.
+  takes_lowest = every ask in asks {
+    any candidate in candidates {
+      candidate.id == ask.product_id
+        and is_aboard_for(candidate, pass)
+        and candidate.overwrite_at == ask.overwrite_at
         and every number: Int {
           if ask.packets.has(number) {
-            belongs(number, part, product, uplinks) and every lower: Int {
-              if lower < number and belongs(lower, part, product, uplinks) {
-                ask.packets.has(lower)
-              }
+            candidate.offers(number, part) and every lower: Int {
+              if lower < number and candidate.offers(lower, part) { ask.packets.has(lower) }
             }
           }
         }
@@ -142,20 +203,24 @@ spec fn is_filled(
   }
 
   // A packet is left out only if the room is full, of data that's at least as urgent.
-  leaves_out_least = every product in products {
-    if can_fetch(product, pass) and product.recording is some(recording) {
-      is_full_by(asks, room, recording.overwrite_at, product.id) or every number: Int {
-        if belongs(number, part, product, uplinks) { asks_for(asks, product.id, number) }
+  leaves_out_least = every candidate in candidates {
+    if is_aboard_for(candidate, pass) {
+      is_full_by(asks, room, candidate.overwrite_at, candidate.id) or every number: Int {
+        if candidate.offers(number, part) { asks_for(asks, candidate.id, number) }
       }
     }
   }
 
   // No room is spent on asking for a product twice.
   asks_once = every id: Int {
-    times_asked(asks, id) <= products.count(product => product.id == id)
+    times_asked(asks, id) <= candidates.count(candidate => candidate.id == id)
   }
 
   takes_lowest and is_ordered and leaves_out_least and asks_once
+}
+
+spec fn Candidate.offers(self, number: Int, part: Part) -> Bool {
+  if part is :items { @items.has(number) } else { @repeats.has(number) }
 }
 
 // Whether the product is missing that packet, and it's awaited just if `part` is the repeats.
@@ -173,12 +238,21 @@ pub spec fn total(asks: [Ask]) -> Int { asks.sum(ask => total_size(ask.packets.r
 
 spec fn times_asked(asks: [Ask], id: Int) -> Int { asks.count(ask => ask.product_id == id) }
 
-spec fn can_fetch(product: Product, pass: Pass) -> Bool {
+spec fn is_wanted(product: Product) -> Bool {
   product.waived_by is none
     and not product.is_cleared
     and product.recording is some(recording)
     and recording.missing.runs.size > 0
+}
+
+spec fn can_fetch(product: Product, pass: Pass) -> Bool {
+  is_wanted(product)
+    and product.recording is some(recording)
     and pass.starts_at < recording.overwrite_at
+}
+
+spec fn is_aboard_for(candidate: Candidate, pass: Pass) -> Bool {
+  pass.starts_at < candidate.overwrite_at
 }
 
 // Whether `ask` is at least as urgent as a product with that overwrite time and id.

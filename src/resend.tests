@@ -27,7 +27,7 @@ fn pass_on_day_5(capacity: passes.Capacity) -> Pass {
 
 // The runs that a pass asks for, when nothing is awaited.
 fn asked(products: [Product], capacity: passes.Capacity) -> List<(Int, Int)> {
-  drafted = draft(products, [], pass_on_day_5(capacity))
+  drafted = draft_from(products, [], pass_on_day_5(capacity))
   expect drafted.repeats.is_empty()
   runs_of(drafted.items)
 }
@@ -55,10 +55,10 @@ test "what's awaited gets only the room that's left, however urgent it is" {
   listed = Packets.of([Run { first: 10, last: 25 }, Run { first: 30, last: 39 }])
   uplinks = [OpenUplink { starts_at: on_day(4), listed, damaged: Packets.of([]) }]
 
-  full = draft(products, uplinks, pass_on_day_5(4))
+  full = draft_from(products, uplinks, pass_on_day_5(4))
   expect runs_of(full.items) == [(26, 29)] and full.repeats.is_empty()
 
-  roomy = draft(products, uplinks, pass_on_day_5(13))
+  roomy = draft_from(products, uplinks, pass_on_day_5(13))
   expect roomy.items == full.items and runs_of(roomy.repeats) == [(10, 11), (14, 19), (20, 20)]
-  expect runs_of(draft(products, uplinks, pass_on_day_5(99)).repeats).last() == (24, 25)
+  expect runs_of(draft_from(products, uplinks, pass_on_day_5(99)).repeats).last() == (24, 25)
 }

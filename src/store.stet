@@ -4,7 +4,6 @@ import sql { Row }
 import server/db { Tx }
 import ./access { Products, Turn }
 import ./packets { Number, Packets, Run }
-import ./passes { Pass }
 import ./product { Member, Product, Recording, Refusal }
 import ./stored_sets { from_ends, to_ends }
 
@@ -76,28 +75,8 @@ pub fn Refused.as_error(self) -> error.Error {
   }
 }
 
-// Returns the ids of only the products that `resend.draft` might choose from all of them, in its
-// order, and in batches that are small enough to load. One that an open uplink touches may be
-// wholly awaited, so it isn't counted as taking any room ahead of the rest.
-pub fn most_urgent(edit tx: Tx, rows: sql.Rows<Products>, pass: Pass) -> List<List<Int>> {
-  tx.all<List<Int>>("""
-    select array_agg(id) from (
-      select id, sum(sure_count) over queue - sure_count as packets_ahead,
-        div(sum(missing_count) over queue - missing_count, runs_at_once()) as batch
-      from (
-        select *, case when span && (select range_agg(span) from {access.open_uplink_items()})
-          then 0 else missing_count end as sure_count
-        from {rows}
-        where waived_by is null and missing_count > 0 and overwrite_at > {pass.starts_at}
-      ) as wanted
-      window queue as (order by overwrite_at, id)
-    ) as queued
-    where packets_ahead < {pass.capacity} group by batch order by batch
-    """)
-}
-
-pub fn load_by_urgency(edit tx: Tx, rows: sql.Rows<Products>) -> List<Product> {
-  tx.all<StoredProduct>("select * from {rows} order by overwrite_at, id").map(each => each.load())
+pub fn load_all(edit tx: Tx, rows: sql.Rows<Products>) -> List<Product> {
+  tx.all<StoredProduct>("select * from {rows}").map(each => each.load())
 }
 
 fn StoredProduct.load(self) -> Product {

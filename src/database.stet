@@ -1,4 +1,5 @@
-// The tables, and the rules that the database itself keeps.
+// The database's history. To see what holds today, and why, read schema.stet instead. A comment
+// here names each definition that a later step has replaced or dropped.
 import server/db
 import server/db_rules
 import server/idempotency_sql
@@ -13,7 +14,7 @@ pub fn run_checks_now(edit tx: db.Tx) {
 pub type Migrations {}
 
 // At startup the server runs any of these that it hasn't run before. To change a table, add a step
-// at the end, and never edit one that has run.
+// at the end and make the same change in schema.stet. Never edit a step that has run.
 pub Migrations is db.Schema {
   steps = [
     db.app_id("b2c67b398371e77f"),
@@ -22,6 +23,8 @@ pub Migrations is db.Schema {
       "create_team",
       "create table team (id bigserial primary key, name text not null unique)",
     ),
+
+    // `token_is_not_a_key` replaces the unique constraint on `token_hash`.
     db.step(
       "create_account",
       """
@@ -36,6 +39,8 @@ pub Migrations is db.Schema {
         insert into account (name, role) values ('admin', 'admin')
         """,
     ),
+
+    // `products_follow_their_request` replaces both of the foreign keys that have two columns.
     db.step(
       "create_request",
       """
@@ -110,6 +115,8 @@ pub Migrations is db.Schema {
         create index report_by_damaged on report using gist (damaged)
         """,
     ),
+
+    // `add_waiver_team` replaces the `erasure` column, its index and `waived_by_owner`.
     db.step(
       "add_erasure",
       """
@@ -143,8 +150,6 @@ pub Migrations is db.Schema {
         create index product_owed_by_team on product (team_id, id) where is_owed
         """,
     ),
-
-    // Data is erased on the word of these rows, so no later write can take that word back.
     db_rules.on_update(
       "clearance_is_final",
       "product",
@@ -155,6 +160,8 @@ pub Migrations is db.Schema {
           and new.overwrite_at = old.overwrite_at)
         """,
     ),
+
+    // Dropped below, for `only_owner_changes_waiver`.
     db_rules.on_update(
       "waiver_stays_as_given",
       "product",
@@ -164,14 +171,13 @@ pub Migrations is db.Schema {
         """,
     ),
     db_rules.on_delete("product_is_kept", "product", "false"),
+
+    // Dropped below, for `report_is_only_withdrawn`.
     db_rules.on_update("report_is_final", "report", "false"),
     db_rules.on_delete("report_is_kept", "report", "false"),
 
-    // These two keep a product's `missing` equal to its packets less all that's been reported good,
-    // and `missing_count` equal to its size. Each is checked at the commit, and takes the turn in
-    // case the writer didn't. They aren't db_rules, which would copy the arrays into JSON at each
-    // write, and so take seconds over a large product. They raise codes of their own, which are
-    // logged and give a 500, since a check_violation would blame the caller with a 400.
+    // `check_missing_against_standing_reports` replaces this `check_missing`, which counted every
+    // report, since none could be withdrawn yet. `packet_set` and the triggers remain.
     db.step(
       "check_missing_when_a_product_changes",
       """
@@ -227,6 +233,8 @@ pub Migrations is db.Schema {
         execute function check_missing()
         """,
     ),
+
+    // `check_report_without_a_join` replaces this `check_report`. The trigger remains.
     db.step(
       "check_missing_when_a_report_is_added",
       """
@@ -250,9 +258,6 @@ pub Migrations is db.Schema {
         initially deferred for each row execute function check_report()
         """,
     ),
-
-    // No foreign key can use a partial index, so Postgres doesn't take a new token for a new key.
-    // If it did, a revocation would wait for every unfinished write that names the account.
     db.step(
       "token_is_not_a_key",
       """
@@ -272,9 +277,8 @@ pub Migrations is db.Schema {
         """,
     ).block_rollback(),
 
-    // A withdrawal may take packets from thousands of products, and can't be split. Their checks
-    // gather those packets here, so that the reports are read once for them all. The first row's
-    // trigger then empties the table, so no row is ever committed.
+    // `check_withdrawals_in_stretches` replaces this `check_losses`. The table and the trigger
+    // remain.
     db.step(
       "check_losses_together",
       """
@@ -301,7 +305,7 @@ pub Migrations is db.Schema {
         """,
     ),
 
-    // From here on, what's missing is checked against just the reports that stand.
+    // `merge_runs_faster` replaces this `standing_good`. This `check_missing` remains.
     db.step(
       "check_missing_against_standing_reports",
       """
@@ -354,6 +358,8 @@ pub Migrations is db.Schema {
         end $$
         """,
     ),
+
+    // `check_withdrawals_in_stretches` replaces this `check_withdrawal`. The trigger remains.
     db.step(
       "check_missing_when_a_report_is_withdrawn",
       """
@@ -404,8 +410,6 @@ pub Migrations is db.Schema {
         create index pass_by_uplink on pass (uplink, starts_at, id)
         """,
     ),
-
-    // `packets` has the first and the last number of each run, in rising order.
     db.step(
       "create_uplink_item",
       """
@@ -422,9 +426,6 @@ pub Migrations is db.Schema {
         create index uplink_item_by_span on uplink_item using gist (span)
         """,
     ),
-
-    // An uplink has been sent to the probe, so all that's left is to close it. An item can't be
-    // added later, since the count would then be wrong.
     db_rules.on_update(
       "uplink_is_only_closed",
       "pass",
@@ -518,8 +519,6 @@ pub Migrations is db.Schema {
           or new.missing_count = 0 or new.waiver_team_id = new.team_id
         """,
     ),
-
-    // A request's products follow it to another team, in the same statement. Its scientist doesn't.
     db_rules.on_insert(
       "requested_by_owner",
       "request",
@@ -538,8 +537,6 @@ pub Migrations is db.Schema {
             foreign key (team_id, request_id) references request (team_id, id) on update cascade
         """,
     ),
-
-    // This matches products against a report's whole set, for the reason at `products_touched`.
     db.step(
       "check_report_without_a_join",
       """
@@ -560,9 +557,6 @@ pub Migrations is db.Schema {
         end $$
         """,
     ),
-
-    // The service reads the clock at some moment between these two, so this never refuses a waiver
-    // that it rightly kept.
     db_rules.on_update(
       "reprieve_ends_waiver",
       "product",
@@ -571,9 +565,6 @@ pub Migrations is db.Schema {
           or not (old.overwrite_at <= now() and statement_timestamp() < new.overwrite_at)
         """,
     ),
-
-    // Merging takes half as long if no report is cut that needn't be, and its runs are sorted
-    // first.
     db.step(
       "merge_runs_faster",
       """
@@ -592,10 +583,6 @@ pub Migrations is db.Schema {
         end $$
         """,
     ),
-
-    // A withdrawal may lie over a whole mission's reports, so it's done and checked a stretch of
-    // products at a time. Stretches go by runs and not by packets, since a report that ranges
-    // widely is read again for each one.
     db.step(
       "add_stretches",
       """

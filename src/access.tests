@@ -1,11 +1,10 @@
 import keys
 import server/access_test { Customer }
-import server/db
 import server/scenarios
-import server/test_db
 import server/two_worlds
 import ./scene {
-  Crew, add_scientist, add_team, add_worker, admin, request_product, test_keys, with_server,
+  Crew, add_scientist, add_team, add_worker, admin, execute, request_product, test_keys,
+  with_server,
 }
 
 with scenarios
@@ -16,9 +15,7 @@ fn set_up_team(name: Str) -> Customer {
 
   // The test carries ids from one server to another. With plain serial numbers, one that it learned
   // as the first team's can be the second team's own on the next server.
-  with db.Pool = db.new_pool(), db.Db = test_db.of_scene() {
-    _ = db.execute("select setval('product_id_seq', {team_id * 1000})") catch e { panic("{e}") }
-  }
+  _ = execute("select setval('product_id_seq', {team_id * 1000})") catch e { panic("{e}") }
 
   crew = Crew {
     scientist: add_scientist(name, team_id),
@@ -126,9 +123,7 @@ test "a scientist's waiver is refused without loading another team's product" {
   with_server(() => {
     (crew, outsider) = two_teams()
     id = crew.add_product(10, 19)
-    with db.Pool = db.new_pool(), db.Db = test_db.of_scene() {
-      expect db.execute("update product set unheard = array[-1, -1] where id = {id}") == 1
-    }
+    expect execute("update product set unheard = array[-1, -1] where id = {id}") == 1
 
     expect outsider.put("/products/{id}/waiver", "").status() == 404
     expect outsider.delete("/products/{id}/waiver").status() == 404

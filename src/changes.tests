@@ -2,25 +2,19 @@
 import keys
 import sql
 import tasks
-import server/db
 import server/scenarios { Reply, StoredRow, set_peer }
 import server/test_db
-import ./scene { Crew, add_team, admin, midnight_on, request_product, test_keys, with_crew }
+import ./scene {
+  Crew, add_team, admin, execute_together, midnight_on, request_product, test_keys, with_crew,
+}
 
 with scenarios
 with Keys, keys.KeyChecks = test_keys()
 
 // Keeps the statement's locks for 10 s, as a long report in another copy of the server would.
-// A transaction can't sleep, so it passes the time in round trips to a slow database.
 fn hold(statement: sql.Statement) {
   set_peer("sql", :slow(20ms))
-  end = Clock.monotonic() + 10s
-  with db.Pool = db.new_pool(), db.Db = test_db.of_scene() {
-    db.transaction(tx => {
-      tx.execute(statement)
-      while Clock.monotonic() < end { _ = tx.one<Int>("select 1") }
-    })
-  }
+  _ = execute_together([statement], held_for: 10s)
 }
 
 // The calls are made 1 s into the hold, and `meanwhile` runs 1 s later. It mustn't have to wait.

@@ -6,8 +6,8 @@ import tasks
 import server/scenarios
 import server/test_db
 import ./scene {
-  Crew, add_scientist, add_team, add_worker, divide_work, request_product, test_keys, with_crew,
-  with_three_passes_ahead,
+  Crew, add_scientist, add_team, add_worker, divide_work, execute, execute_together,
+  request_product, test_keys, with_crew, with_three_passes_ahead,
 }
 
 with scenarios
@@ -17,13 +17,9 @@ fn send(statement: sql.Statement) -> Text { send_together([statement]) }
 
 // Returns the name or the code of the rule that refused their transaction, or "saved".
 fn send_together(statements: [sql.Statement]) -> Text {
-  with db.Pool = db.new_pool(), db.Db = test_db.of_scene() {
-    db.transaction(tx => {
-      for statement in statements { tx.execute(statement) }
-    }) catch e {
-      expect e.status == 500
-      return "{e.detail()}".strip_prefix("it broke the rule ") else "{e.code}"
-    }
+  _ = execute_together(statements) catch e {
+    expect e.status == 500
+    return "{e.detail()}".strip_prefix("it broke the rule ") else "{e.code}"
   }
 
   "saved"
@@ -329,15 +325,8 @@ test "the check of a report, a withdrawal or a recording holds the turn until it
 
   with_crew(crew => {
     _ = (request_product(crew.scientist), crew.report(crew.add_pass("03-01", 100), [(20, 29)]))
-    with db.Pool = db.new_pool(), db.Db = test_db.of_scene() {
-      has_turn = db.transaction(tx => {
-        tx.execute("set constraints all immediate")
-        tx.execute(statement)
-        tx.one<Bool>("select xmax = pg_current_xact_id()::xid from turn")
-      })
-
-      expect has_turn == true
-    }
+    own_turn: sql.Statement = "select id from turn where xmax = pg_current_xact_id()::xid"
+    expect execute_together(["set constraints all immediate", statement, own_turn]) == 1
   })
 }
 
@@ -402,11 +391,9 @@ test "the database lets an uplink be closed once, and nobody change or delete on
 test "the database keeps a pass's capacity from falling below its uplink" {
   with_three_passes_ahead(crew => {
     _ = crew.uplink(2)
-    with db.Pool = db.new_pool(), db.Db = test_db.of_scene() {
-      expect db.execute("update pass set capacity = 24 where id = 2") fails error.Error {
-        status: 400,
-        ..,
-      }
+    expect execute("update pass set capacity = 24 where id = 2") fails error.Error {
+      status: 400,
+      ..,
     }
 
     expect crew.planner.get("/passes/2").int_at("capacity") == 25
@@ -426,10 +413,7 @@ fn with_second_team(scene: fn(Crew)) {
 
 test "the database keeps a request and its products in one team" {
   with_second_team(crew => {
-    with db.Pool = db.new_pool(), db.Db = test_db.of_scene() {
-      expect db.execute("update product set team_id = 2") fails _
-    }
-
+    expect execute("update product set team_id = 2") fails _
     expect crew.planner.get("/products/1").int_at("team_id") == 1
     expect send("update request set team_id = 2") == "saved"
     expect crew.planner.get("/products/1").int_at("team_id") == 2

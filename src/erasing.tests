@@ -1,9 +1,7 @@
 import keys
 import tasks
-import server/db
 import server/scenarios { day, move_clock }
-import server/test_db
-import ./scene { Crew, add_scientist, add_team, request_product, test_keys, with_crew }
+import ./scene { Crew, add_scientist, add_team, execute, request_product, test_keys, with_crew }
 
 with scenarios
 with Keys, keys.KeyChecks = test_keys()
@@ -104,17 +102,14 @@ test "when a clearance races the waiver's withdrawal, exactly one of them happen
 test "the database itself refuses an early clearance, or a waiver from outside the team" {
   with_crew(crew => {
     _ = (crew.add_product(0, 9), add_scientist("cy", add_team("Dust")))
-    with db.Pool = db.new_pool(), db.Db = test_db.of_scene() {
-      expect db.execute("update product set is_cleared = true") fails _
+    expect execute("update product set is_cleared = true") fails _
 
-      // Account 4 is the planner, and 5 is on team 2.
-      for (id, team_id) in [(4, 1), (5, 1), (5, 2)] {
-        expect db.execute("update product set waived_by = {id}, waiver_team_id = {team_id}") fails _
-      }
-
-      expect db.execute("update product set waived_by = 2") fails _
-      expect db.execute("update product set waived_by = 2, waiver_team_id = 1, is_cleared = true")
-        == 1
+    // Account 4 is the planner, and 5 is on team 2.
+    for (id, team_id) in [(4, 1), (5, 1), (5, 2)] {
+      expect execute("update product set waived_by = {id}, waiver_team_id = {team_id}") fails _
     }
+
+    expect execute("update product set waived_by = 2") fails _
+    expect execute("update product set waived_by = 2, waiver_team_id = 1, is_cleared = true") == 1
   })
 }

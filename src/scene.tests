@@ -2,6 +2,7 @@
 // clock. That clock starts on 2027-03-01, just after 09:00 UTC.
 import json
 import keys { FakeKeys }
+import sql
 import server/db { Schema }
 import server/scenarios { Reply, TestClient, as_user }
 import server/test_db
@@ -18,13 +19,26 @@ pub fn test_keys() -> FakeKeys {
 
 pub fn with_server(scene: fn()) { test_db.run(main.main, database.Migrations.steps, scene) }
 
+// Sends them straight to the scene's database in one transaction, as another program might, and
+// returns how many rows the last one wrote or found. A transaction can't sleep, so it passes
+// `held_for` in round trips, which need a slow database.
+pub fn execute_together(statements: [sql.Statement], held_for: Duration = 0s) -> Int {
+  end = Clock.monotonic() + held_for
+  with db.Pool = db.new_pool(), db.Db = test_db.of_scene() {
+    db.transaction(tx => {
+      var count = 0
+      for statement in statements { count = tx.execute_and_count(statement) }
+      while Clock.monotonic() < end { _ = tx.one<Int>("select 1") }
+      count
+    })
+  }
+}
+
+pub fn execute(statement: sql.Statement) -> Int { execute_together([statement]) }
+
 // Has the server divide its work as it would a large mission's, into a product or two at a time.
 pub fn divide_work() {
-  with db.Pool = db.new_pool(), db.Db = test_db.of_scene() {
-    _ = db.execute(
-      "create or replace function runs_at_once() returns bigint language sql as 'select 2'"
-    )
-  }
+  _ = execute("create or replace function runs_at_once() returns bigint language sql as 'select 2'")
 }
 
 pub fn with_token(name: Str, token: Str) -> TestClient {

@@ -1,8 +1,7 @@
 // What a correction of a product's overwrite time does to its waiver.
 import keys
-import tasks
 import server/scenarios { Reply }
-import ./scene { Crew, add_scientist, add_team, parts_of, test_keys, with_mission }
+import ./scene { Crew, add_scientist, add_team, parts_of, race, test_keys, with_mission }
 
 with scenarios
 with Keys, keys.KeyChecks = test_keys()
@@ -95,11 +94,8 @@ test "it ends a complete product's waiver, which can still be cleared" {
 
 test "when a correction races a clearance, exactly one of them happens" {
   with_mistaken_waiver(crew => {
-    replies = simulate(only: [], () => tasks.map_index(2, i => {
-      if i == 0 { crew.correct() } else { crew.clear(1) }
-    }))
-
-    (correction, clearance, product) = (replies[0], replies[1], crew.planner.get("/products/1"))
+    (correction, clearance) = race(() => crew.correct(), () => crew.clear(1))
+    product = crew.planner.get("/products/1")
     if clearance.status() == 200 {
       expect correction.text_at("code") == "cleared" and product.text_at("erasure") == "cleared"
       expect product.text_at("overwrite_at").starts_with("2026-02-01")

@@ -2,11 +2,10 @@
 import error
 import keys
 import sql
-import tasks
 import server/scenarios
 import server/test_db
 import ./scene {
-  Crew, add_scientist, add_team, add_worker, divide_work, execute, execute_together,
+  Crew, add_scientist, add_team, add_worker, divide_work, execute, execute_together, race,
   request_product, test_keys, with_crew, with_three_passes_ahead,
 }
 
@@ -307,11 +306,8 @@ fn bare_recording() -> sql.Statement {
 test "a report and a recording that both skip the turn can't miss each other" {
   with_crew(crew => {
     _ = (request_product(crew.scientist), crew.add_pass("03-01", 100))
-    outcomes = simulate(only: [], () => tasks.map_index(2, i => {
-      send(if i == 0 { bare_report(0, 4) } else { bare_recording() })
-    }))
-
-    expect outcomes == ["saved", wrong_packets] or outcomes == [left_missing, "saved"]
+    outcomes = race(() => send(bare_report(0, 4)), () => send(bare_recording()))
+    expect outcomes == ("saved", wrong_packets) or outcomes == (left_missing, "saved")
   })
 }
 

@@ -1,7 +1,8 @@
 import keys
-import tasks
 import server/scenarios { day, move_clock }
-import ./scene { Crew, add_scientist, add_team, execute, request_product, test_keys, with_crew }
+import ./scene {
+  Crew, add_scientist, add_team, execute, race, request_product, test_keys, with_crew,
+}
 
 with scenarios
 with Keys, keys.KeyChecks = test_keys()
@@ -89,10 +90,8 @@ test "when a clearance races the waiver's withdrawal, exactly one of them happen
   with_crew(crew => {
     id = crew.add_product(0, 9)
     _ = crew.waive(id)
-    statuses = simulate(only: [], () => tasks.map_index(2, i => {
-      if i == 0 { crew.clear(id).status() } else { crew.withdraw_waiver(id).status() }
-    }))
-
+    (clearance, withdrawal) = race(() => crew.clear(id), () => crew.withdraw_waiver(id))
+    statuses = [clearance.status(), withdrawal.status()]
     erasure = crew.planner.get("/products/{id}").text_at("erasure")
     expect (statuses == [200, 409] and erasure == "cleared")
       or (statuses == [409, 200] and erasure == "blocked")

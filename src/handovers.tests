@@ -8,7 +8,7 @@ import server/test_db
 import ./database
 import ./main
 import ./scene {
-  Crew, add_crew, add_scientist, add_team, admin, ids_in, parts_of, request_body, test_keys,
+  Crew, add_crew, add_scientist, add_team, admin, ids_in, parts_of, race, request_body, test_keys,
   with_mission,
 }
 
@@ -242,12 +242,9 @@ test "an older build's request can be handed over, and its waivers are its first
 
 test "a handover and a report that are sent at once both count" {
   with_two_teams((crew, heirs) => {
-    statuses = simulate(only: [], () => tasks.map_index(2, i => {
-      if i == 0 { crew.hand_over(1, 2).status() } else { crew.report(1, [(180, 199)]).status() }
-    }))
-
+    (handover, report) = race(() => crew.hand_over(1, 2), () => crew.report(1, [(180, 199)]))
     product = heirs.scientist.get("/products/1")
-    expect statuses == [200, 201]
+    expect handover.status() == 200 and report.status() == 201
     expect product.text_at("status") == "complete" and product.int_at("team_id") == 2
   })
 }
@@ -267,13 +264,10 @@ test "two handovers at once leave a request whole, and no reader sees it split" 
 
 test "when the old team's waiver races a handover, it comes first or is refused" {
   with_two_teams((crew, _) => {
-    replies = simulate(only: [], () => tasks.map_index(2, i => {
-      if i == 0 { crew.hand_over(1, 2) } else { crew.waive(1) }
-    }))
-
-    found = (replies[1].status(), replies[0].text_at("products.0.status"))
+    (handover, waiver) = race(() => crew.hand_over(1, 2), () => crew.waive(1))
+    found = (waiver.status(), handover.text_at("products.0.status"))
     expect found == (200, "waived") or found == (404, "incomplete")
-    expect crew.planner.get("/requests/1").body == replies[0].body
+    expect crew.planner.get("/requests/1").body == handover.body
     expect crew.clear(1).text_at("code") == "still_owed"
   })
 }
@@ -281,13 +275,10 @@ test "when the old team's waiver races a handover, it comes first or is refused"
 test "when a waived product's clearance races a handover, it comes first or is refused" {
   with_two_teams((crew, _) => {
     _ = crew.waive(1)
-    replies = simulate(only: [], () => tasks.map_index(2, i => {
-      if i == 0 { crew.hand_over(1, 2) } else { crew.clear(1) }
-    }))
-
-    found = (replies[1].status(), replies[0].text_at("products.0.erasure"))
+    (handover, clearance) = race(() => crew.hand_over(1, 2), () => crew.clear(1))
+    found = (clearance.status(), handover.text_at("products.0.erasure"))
     expect found == (200, "cleared") or found == (409, "blocked")
-    expect crew.planner.get("/requests/1").body == replies[0].body
+    expect crew.planner.get("/requests/1").body == handover.body
   })
 }
 

@@ -5,7 +5,7 @@ import server/test_db
 import ./database
 import ./main
 import ./scene {
-  Crew, add_crew, add_worker, admin, divide_work, request_body, request_product, test_keys,
+  Crew, add_crew, add_worker, admin, divide_work, race, request_body, request_product, test_keys,
   with_crew, with_mission, with_three_products,
 }
 
@@ -290,11 +290,7 @@ test "any operator withdraws a report, once, and its pass still can't be cancele
 test "when a withdrawal races a clearance, exactly one of them happens" {
   with_three_products(crew => {
     _ = crew.report(1, [(100, 199)])
-    replies = simulate(only: [], () => tasks.map_index(2, i => {
-      if i == 0 { crew.withdraw_report(1) } else { crew.clear(1) }
-    }))
-
-    (withdrawal, clearance) = (replies[0], replies[1])
+    (withdrawal, clearance) = race(() => crew.withdraw_report(1), () => crew.clear(1))
     if clearance.status() == 200 {
       expect withdrawal.text_at("code") == "cleared" and not crew.reports().contains("withdrawn")
       expect crew.received(1) == 100 and crew.product(1).text_at("erasure") == "cleared"
@@ -308,10 +304,8 @@ test "when a withdrawal races a clearance, exactly one of them happens" {
 test "a clearance that races a withdrawal can't use the waiver that it ends" {
   with_three_products(crew => {
     _ = (crew.report(1, [(100, 194)]), crew.waive(1))
-    statuses = simulate(only: [], () => tasks.map_index(2, i => {
-      if i == 0 { crew.withdraw_report(1).status() } else { crew.clear(1).status() }
-    }))
-
+    (withdrawal, clearance) = race(() => crew.withdraw_report(1), () => crew.clear(1))
+    statuses = [withdrawal.status(), clearance.status()]
     outcome = (crew.product(1).text_at("erasure"), crew.received(1))
     expect (statuses == [409, 200] and outcome == ("cleared", 95))
       or (statuses == [200, 409] and outcome == ("blocked", 0))

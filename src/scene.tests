@@ -3,6 +3,7 @@
 import json
 import keys { FakeKeys }
 import sql
+import tasks
 import server/db { Schema }
 import server/scenarios { Reply, TestClient, as_user }
 import server/test_db
@@ -39,6 +40,13 @@ pub fn execute(statement: sql.Statement) -> Int { execute_together([statement]) 
 // Has the server divide its work as it would a large mission's, into a product or two at a time.
 pub fn divide_work() {
   _ = execute("create or replace function runs_at_once() returns bigint language sql as 'select 2'")
+}
+
+// Makes both calls at once, in each order that the simulation tries.
+pub fn race<T: Owned + Copy>(first: concurrent fn() -> T, second: concurrent fn() -> T) -> (T, T) {
+  results =
+    simulate(only: [], () => tasks.map_index(2, i => if i == 0 { first() } else { second() }))
+  (results[0], results[1])
 }
 
 pub fn with_token(name: Str, token: Str) -> TestClient {

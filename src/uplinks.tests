@@ -5,7 +5,7 @@ import server/test_db
 import ./database
 import ./main
 import ./scene {
-  Crew, add_crew, add_worker, admin, ids_in, parts_of, test_keys, with_crew, with_mission,
+  Crew, add_crew, add_worker, admin, ids_in, parts_of, race, test_keys, with_crew, with_mission,
   with_three_passes_ahead,
 }
 
@@ -179,11 +179,7 @@ test "any operator closes an uplink, for good, and a late report still counts" {
 
 test "when an uplink races a cut in capacity, it still fits its pass" {
   with_three_passes_ahead(crew => {
-    replies = simulate(only: [], () => tasks.map_index(2, i => {
-      if i == 0 { crew.uplink(2) } else { crew.move_pass(2, "01-01", 10, year: 2099) }
-    }))
-
-    (uplink, change) = (replies[0], replies[1])
+    (uplink, change) = race(() => crew.uplink(2), () => crew.move_pass(2, "01-01", 10, year: 2099))
     capacity = crew.planner.get("/passes/2").int_at("capacity")
     if change.status() == 200 {
       expect parts_of(uplink) == ([(180, 189)], []) and capacity == 10
@@ -196,10 +192,8 @@ test "when an uplink races a cut in capacity, it still fits its pass" {
 
 test "when an uplink races a cancellation, exactly one of them happens" {
   with_three_passes_ahead(crew => {
-    statuses = simulate(only: [], () => tasks.map_index(2, i => {
-      if i == 0 { crew.uplink(2).status() } else { crew.planner.delete("/passes/2").status() }
-    }))
-
+    (uplink, cancellation) = race(() => crew.uplink(2), () => crew.planner.delete("/passes/2"))
+    statuses = [uplink.status(), cancellation.status()]
     expect statuses == [200, 409] or statuses == [404, 204]
     expect crew.saved_uplink(2).status() == statuses[0]
   })
@@ -207,12 +201,12 @@ test "when an uplink races a cancellation, exactly one of them happens" {
 
 test "when two passes' uplinks race, the later one doesn't ask for the same packets" {
   with_three_passes_ahead(crew => {
-    replies = simulate(only: [], () => tasks.map_index(2, i => crew.uplink(2 + i)))
-    expect parts_of(replies[0]) == ([(180, 199), (270, 274)], [])
-    if replies[1].status() == 200 {
-      expect parts_of(replies[1]) == ([(275, 299)], [])
+    (earlier, later) = race(() => crew.uplink(2), () => crew.uplink(3))
+    expect parts_of(earlier) == ([(180, 199), (270, 274)], [])
+    if later.status() == 200 {
+      expect parts_of(later) == ([(275, 299)], [])
     } else {
-      expect replies[1].text_at("code") == "not_next"
+      expect later.text_at("code") == "not_next"
     }
   })
 }

@@ -1,10 +1,4 @@
-import ./packets { Run }
-
-fn set(ends: [(Int, Int)]) -> Packets {
-  Packets.of(ends.map(((first, last)) => Run { first, last }))
-}
-
-fn on_day(day: Int) -> Moment { Moment.epoch() + 24h * day }
+import ./samples { on_day, set }
 
 fn uplink(day: Int, listed: [(Int, Int)], damaged: [(Int, Int)] = []) -> OpenUplink {
   OpenUplink { starts_at: on_day(day), listed: set(listed), damaged: set(damaged) }

@@ -8,8 +8,8 @@ import server/test_db
 import ./database
 import ./main
 import ./scene {
-  Crew, add_crew, add_scientist, add_team, admin, ids_in, parts_of, race, request_body, test_keys,
-  with_mission,
+  Crew, Debt, add_crew, add_scientist, add_team, admin, ids_in, parts_of, race, request_body,
+  test_keys, with_mission,
 }
 
 with scenarios
@@ -63,20 +63,13 @@ test "a request and its products go to the new team, and the old one no longer s
   })
 }
 
-// Its requested and incomplete products, and its packets that are aboard and awaited.
-fn Crew.owed(self) -> List<Int> {
-  reply = @scientist.get("/owed")
-  ["requested_products", "incomplete_products", "packets_aboard", "packets_awaited"].map(
-    count => reply.int_at("items.0.{count}")
-  )
-}
-
 test "what's owed and awaited goes with the request, and an uplink stays as it was" {
   with_two_teams((crew, heirs) => {
     uplink = crew.uplink(2)
     expect parts_of(uplink) == ([(180, 199), (300, 304)], [])
     expect crew.hand_over(1, 2).int_at("products.0.progress.awaited") == 20
-    expect crew.owed() == [0, 1, 10, 5] and heirs.owed() == [1, 1, 20, 20]
+    expect crew.owed() == Debt { incomplete: 1, aboard: 10, awaited: 5 }
+    expect heirs.owed() == Debt { requested: 1, incomplete: 1, aboard: 20, awaited: 20 }
     expect crew.planner.get("/passes/2/uplink").body == uplink.body
 
     refusal = crew.resend_list()
@@ -166,7 +159,7 @@ test "a waiver goes with its product, but doesn't let it be cleared until the ne
     handed = crew.hand_over(1, 2)
     expect handed.text_at("status") == "short" and handed.text_at("products.0.status") == "waived"
     expect handed.int_at("products.0.waived_by") == ann_id
-    expect crew.resend_list().body == list.body and heirs.owed() == [0, 0, 0, 0]
+    expect crew.resend_list().body == list.body and heirs.owed() == Debt {}
 
     _ = crew.record(3, 400, 409)
     expect ids_at(crew.planner, "/products?erasure=ready") == [2]
@@ -185,7 +178,8 @@ test "the new team can withdraw the old team's waiver, and have the rest fetched
     _ = (crew.waive(1), crew.hand_over(1, 2))
     expect crew.withdraw_waiver(1).status() == 404
     expect heirs.withdraw_waiver(1).text_at("status") == "incomplete"
-    expect crew.resend_runs() == [(180, 199), (300, 304)] and heirs.owed() == [1, 1, 20, 0]
+    expect crew.resend_runs() == [(180, 199), (300, 304)]
+    expect heirs.owed() == Debt { requested: 1, incomplete: 1, aboard: 20 }
   })
 }
 

@@ -1,18 +1,12 @@
 import keys
 import server/scenarios { day, move_clock }
 import ./scene {
-  Crew, add_scientist, add_team, parts_of, request_product, test_keys, with_crew,
+  Debt, add_scientist, add_team, parts_of, request_product, test_keys, with_crew,
   with_three_passes_ahead,
 }
 
 with scenarios
 with Keys, keys.KeyChecks = test_keys()
-
-// The packets that the crew's team is owed aboard, and those that it awaits.
-fn Crew.owed(self) -> (Int, Int) {
-  owed = @scientist.get("/owed")
-  (owed.int_at("items.0.packets_aboard"), owed.int_at("items.0.packets_awaited"))
-}
 
 test "what an open uplink lists is awaited until it's closed, and is still missing" {
   with_three_passes_ahead(crew => {
@@ -20,13 +14,14 @@ test "what an open uplink lists is awaited until it's closed, and is still missi
     expect crew.progress_of(1)
       == `{"total":100,"received":80,"missing":20,"damaged":0,"awaited":20}`
     expect crew.status_of(1) == "incomplete" and crew.clear(1).text_at("code") == "still_owed"
-    expect crew.owed() == (50, 25)
+    expect crew.owed() == Debt { incomplete: 2, aboard: 50, awaited: 25 }
     expect crew.scientist.get("/products").int_at("items.1.progress.awaited") == 5
     expect crew.scientist.get("/requests").int_at("items.1.products.0.progress.awaited") == 5
     expect crew.scientist.get("/requests/2").int_at("products.0.progress.awaited") == 5
 
     _ = crew.close(2)
-    expect crew.awaited(1) == 0 and crew.awaited(2) == 0 and crew.owed() == (50, 0)
+    expect crew.awaited(1) == 0 and crew.awaited(2) == 0
+    expect crew.owed() == Debt { incomplete: 2, aboard: 50 }
   })
 }
 
@@ -85,7 +80,8 @@ test "nothing is awaited from a pass that's moved to the overwrite time" {
 test "a waived or cleared product still counts what it awaits, but its team isn't owed that" {
   with_three_passes_ahead(crew => {
     _ = (crew.uplink(2), crew.move_pass(3, "01-02", 100, year: 2099))
-    expect crew.waive(1).int_at("progress.awaited") == 20 and crew.owed() == (30, 5)
+    expect crew.waive(1).int_at("progress.awaited") == 20
+    expect crew.owed() == Debt { incomplete: 1, aboard: 30, awaited: 5 }
     expect crew.clear(1).text_at("erasure") == "cleared" and crew.awaited(1) == 20
     expect parts_of(crew.resend_list()) == ([(275, 299)], [(270, 274)])
 
@@ -100,7 +96,8 @@ test "an overwritten product still awaits what was sent in time" {
     id = crew.add_product(0, 9, overwrite_on: "03-03")
     _ = crew.uplink(crew.add_pass("03-02", 6))
     move_clock(2 * day)
-    expect crew.status_of(id) == "overwritten" and crew.awaited(id) == 6 and crew.owed() == (0, 6)
+    expect crew.status_of(id) == "overwritten" and crew.awaited(id) == 6
+    expect crew.owed() == Debt { awaited: 6 }
   })
 }
 
@@ -110,6 +107,7 @@ test "what's awaited goes by number, so a correction can move it to another team
     _ = crew.uplink(2)
     expect crew.record_for_long(2, 200, 272).int_at("progress.awaited") == 3
     expect crew.record_for_long(request_product(rival), 273, 299).int_at("progress.awaited") == 2
-    expect crew.owed() == (23, 23) and rival.get("/owed").int_at("items.0.packets_awaited") == 2
+    expect crew.owed() == Debt { incomplete: 2, aboard: 23, awaited: 23 }
+    expect rival.get("/owed").int_at("items.0.packets_awaited") == 2
   })
 }

@@ -1,6 +1,4 @@
-fn set(ends: [(Int, Int)]) -> Packets {
-  Packets.of(ends.map(((first, last)) => Run { first, last }))
-}
+import ./samples { set }
 
 fn heard(good: [(Int, Int)], damaged: [(Int, Int)] = []) -> Heard {
   Heard { good: set(good), damaged: set(damaged) }

@@ -1,19 +1,13 @@
 import ./packets { Run }
 import ./product { Heard }
-
-fn on_day(day: Int) -> Moment { Moment.epoch() + 24h * day }
+import ./samples { on_day, set }
 
 // Product n has the packets 10n to 10n + 9, and has received the third and the fourth.
 fn aboard(id: Int, overwrite_day: Int) -> Product {
   var product = Product.restored(id, 1, none, none, false)
-  good = Packets.of([Run { first: id * 10 + 2, last: id * 10 + 3 }])
+  good = set([(id * 10 + 2, id * 10 + 3)])
   span = Run { first: id * 10, last: id * 10 + 9 }
-  product.record(
-    span,
-    on_day(overwrite_day),
-    Heard { good, damaged: Packets.of([]) },
-    now: on_day(0),
-  )
+  product.record(span, on_day(overwrite_day), Heard { good, damaged: set([]) }, now: on_day(0))
   product
 }
 
@@ -52,8 +46,8 @@ test "no room goes to what's waived, or gone by the time that the pass starts" {
 
 test "what's awaited gets only the room that's left, however urgent it is" {
   products = [aboard(2, 9), aboard(1, 6), aboard(3, 5)]
-  listed = Packets.of([Run { first: 10, last: 25 }, Run { first: 30, last: 39 }])
-  uplinks = [OpenUplink { starts_at: on_day(4), listed, damaged: Packets.of([]) }]
+  listed = set([(10, 25), (30, 39)])
+  uplinks = [OpenUplink { starts_at: on_day(4), listed, damaged: set([]) }]
 
   full = draft_from(products, uplinks, pass_on_day_5(4))
   expect runs_of(full.items) == [(26, 29)] and full.repeats.is_empty()

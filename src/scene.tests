@@ -172,6 +172,19 @@ pub fn Crew.awaited(self, id: Int) -> Int {
   @scientist.get("/products/{id}").int_at("progress.awaited")
 }
 
+// A team's requested and incomplete products, and its packets that are aboard and awaited.
+pub data Debt { requested: Int = 0, incomplete: Int = 0, aboard: Int = 0, awaited: Int = 0 }
+
+pub fn Crew.owed(self) -> Debt {
+  reply = @scientist.get("/owed")
+  Debt {
+    requested: reply.int_at("items.0.requested_products"),
+    incomplete: reply.int_at("items.0.incomplete_products"),
+    aboard: reply.int_at("items.0.packets_aboard"),
+    awaited: reply.int_at("items.0.packets_awaited"),
+  }
+}
+
 pub fn pass_body(starts_at: Str, capacity: Int) -> Text {
   json.object().put("starts_at", starts_at).put("capacity", capacity).finish()
 }

@@ -10,12 +10,15 @@ def numbers_in(items):
     return [n for item in items for r in item["packets"] for n in range(r["first"], r["last"] + 1)]
 
 
-with server(PORT), server(PORT + 1):
-    scientist, operator, planner = add_crew()
-    ids = request_products(scientist, 40)
-    reports = f"/passes/{add_pass(planner, 4000)}/reports"
+def race(calls):
+    """Makes them all at once, and returns the text of each one's refusal, or "" if it's accepted."""
+    with ThreadPoolExecutor(len(calls)) as pool:
+        return list(pool.map(lambda arguments: refusal(*arguments), calls))
 
-    rng = random.Random(1)
+
+def reports_race_recordings():
+    """Both copies take recordings, reports and withdrawn mistakes, and just the good packets count."""
+    ids = request_products(scientist, 40)
     starts = [rng.randrange(3970) for _ in range(160)]
     jobs = [("record", at) for at in range(len(ids))] + [("report", start) for start in starts]
     jobs += [("mistake", rng.randrange(3700)) for _ in range(40)]
@@ -42,7 +45,9 @@ with server(PORT), server(PORT + 1):
     items = call(planner, "GET", "/resend-list")["items"]
     assert numbers_in(items) == sorted(set(range(4000)) - good)
 
-    # One copy withdraws a product's only report, while the other clears the product.
+
+def withdrawal_races_clearance():
+    """One copy withdraws a product's only report, while the other clears the product."""
     for id in request_products(scientist, 40):
         first = id * 1000
         record(planner, id, first, first + 99)
@@ -51,8 +56,7 @@ with server(PORT), server(PORT + 1):
             (operator, "PUT", f"/reports/{report_id}/withdrawal", None, PORT),
             (planner, "PUT", f"/products/{id}/clearance", None, PORT + 1),
         ]
-        with ThreadPoolExecutor(2) as pool:
-            withdrawal, clearance = pool.map(lambda arguments: refusal(*arguments), calls)
+        withdrawal, clearance = race(calls)
 
         product = call(planner, "GET", f"/products/{id}")
         outcome = (product["erasure"], product["progress"]["received"])
@@ -61,8 +65,12 @@ with server(PORT), server(PORT + 1):
         else:
             assert '"cleared"' in withdrawal and outcome == ("cleared", 100)
 
-    # Both copies uplink a pass while its capacity is cut. There's more to fetch than all of these
-    # passes have room for, so no packet may be asked for twice.
+
+def uplinks_race_capacity_cut():
+    """Both copies uplink a pass while its capacity is cut.
+
+    There's more to fetch than all of these passes have room for, so no packet may be asked for twice.
+    """
     call(operator, "PUT", "/passes/1/uplink")
     call(operator, "PUT", "/passes/1/closure")
     record(planner, request_products(scientist, 1)[0], 1_000_000, 1_000_999)
@@ -75,8 +83,7 @@ with server(PORT), server(PORT + 1):
             (operator, "PUT", f"{path}/uplink", None, PORT + 1),
         ]
         rng.shuffle(calls)
-        with ThreadPoolExecutor(3) as pool:
-            refusals = [text for text in pool.map(lambda arguments: refusal(*arguments), calls) if text]
+        refusals = [text for text in race(calls) if text]
 
         assert len(refusals) <= 1 and all('"below_uplink"' in text for text in refusals)
         uplink = call(planner, "GET", f"{path}/uplink")
@@ -86,7 +93,9 @@ with server(PORT), server(PORT + 1):
 
     assert len(set(asked)) == len(asked) == call(planner, "GET", "/owed")["items"][0]["packets_awaited"]
 
-    # Both copies hand a request over, while its first team's waiver is cleared and a report comes in.
+
+def handovers_race_clearance():
+    """Both copies hand a request over, while its first team's waiver is cleared and a report comes in."""
     heirs = [call(ADMIN, "POST", "/teams", {"name": name})["id"] for name in ["Dust", "Fields"]]
     for first in range(2_000_000, 2_003_000, 100):
         id = request_products(scientist, 5)[0]
@@ -99,8 +108,7 @@ with server(PORT), server(PORT + 1):
             (operator, "POST", reports, {"good": [run(first, first + 49)]}, PORT),
         ]
         rng.shuffle(calls)
-        with ThreadPoolExecutor(4) as pool:
-            refusals = [text for text in pool.map(lambda arguments: refusal(*arguments), calls) if text]
+        refusals = [text for text in race(calls) if text]
 
         assert len(refusals) <= 1 and all('"still_owed"' in text for text in refusals)
         request = call(planner, "GET", path)
@@ -108,3 +116,15 @@ with server(PORT), server(PORT + 1):
         assert [product["team_id"] for product in request["products"]] == [request["team_id"]] * 5
         product = request["products"][0]
         assert (product["erasure"], product["progress"]["received"]) == ("blocked" if refusals else "cleared", 50)
+
+
+with server(PORT), server(PORT + 1):
+    scientist, operator, planner = add_crew()
+    reports = f"/passes/{add_pass(planner, 4000)}/reports"
+    rng = random.Random(1)
+
+    # They share the database, and the first needs it to have no other products.
+    reports_race_recordings()
+    withdrawal_races_clearance()
+    uplinks_race_capacity_cut()
+    handovers_race_clearance()

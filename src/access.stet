@@ -129,6 +129,8 @@ pub Overseer is verbs.Caller<Identity> {
   }
 }
 
+pub fn Operator.as_overseer(self) -> Overseer { Overseer {} }
+
 // ## Teams and accounts
 
 pub type Teams {}
@@ -261,7 +263,7 @@ pub fn reports_to_withdraw(_: Operator, _: Turn) -> sql.Writable<Reports, sql.Ev
 }
 
 // No other transaction can add or withdraw a report while this one has the turn.
-pub fn reports_so_far(_: Turn) -> sql.Rows<Reports> { Reports.rows().read_only() }
+pub fn reports_including_withdrawn(_: Turn) -> sql.Rows<Reports> { Reports.rows().read_only() }
 
 // Only these reports' packets count.
 pub fn standing_reports(_: Turn) -> sql.Rows<Reports> {

@@ -43,40 +43,41 @@ fn OpenUplink.may_bring(self, wanted: Packets) -> Packets {
   wanted.intersection(@listed).without(@damaged)
 }
 
-// Open uplinks, cut down so that each wanted packet is only in the first that may bring it. So they
+// Open uplinks, trimmed so that each wanted packet is only in the first that may bring it. So they
 // take no more room than those packets do, however often they repeat each other.
-pub type Search {
-  pub readonly found: List<OpenUplink>,
-  pub readonly left: Packets,  // The wanted packets that none of them may bring.
+pub type TrimmedUplinks {
+  pub readonly uplinks: List<OpenUplink>,
+  pub readonly uncovered: Packets,  // The wanted packets that none of them may bring.
 }
 
-pub fn Search.new(take wanted: Packets) -> Search {
-  claim result.found.size == 0 and every number: Int { result.wants(number) == wanted.has(number) }
+pub fn TrimmedUplinks.new(take wanted: Packets) -> TrimmedUplinks {
+  claim result.uplinks.size == 0
+    and every number: Int { result.wants(number) == wanted.has(number) }
 
-  Search { found: [], left: wanted }
+  TrimmedUplinks { uplinks: [], uncovered: wanted }
 }
 
-spec fn Search.wants(self, number: Int) -> Bool {
-  @left.has(number) or any uplink in @found { uplink.brings(number) }
+spec fn TrimmedUplinks.wants(self, number: Int) -> Bool {
+  @uncovered.has(number) or any uplink in @uplinks { uplink.brings(number) }
 }
 
-pub fn Search.add(edit self, next: OpenUplink) {
-  require @found.all(earlier => earlier.starts_at <= next.starts_at)
+pub fn TrimmedUplinks.add(edit self, next: OpenUplink) {
+  require @uplinks.all(earlier => earlier.starts_at <= next.starts_at)
   claim every number: Int { @wants(number) == (old self).wants(number) }
 
   // A wanted packet is awaited just as if all of `next` had been kept.
   claim every number: Int {
     every overwrite_at: Moment {
       if (old self).wants(number) {
-        is_coming(number, overwrite_at, @found)
-          == (is_coming(number, overwrite_at, old @found)
+        is_coming(number, overwrite_at, @uplinks)
+          == (is_coming(number, overwrite_at, old @uplinks)
             or (next.brings(number) and next.starts_at < overwrite_at))
       }
     }
   }
 
-  listed = next.may_bring(@left)
+  listed = next.may_bring(@uncovered)
   if listed.is_empty() { return }
-  @left = @left.without(listed)
-  @found.push(OpenUplink { starts_at: next.starts_at, listed, damaged: Packets.of([]) })
+  @uncovered = @uncovered.without(listed)
+  @uplinks.push(OpenUplink { starts_at: next.starts_at, listed, damaged: Packets.of([]) })
 }

@@ -19,11 +19,11 @@ test "a packet that came damaged in one pass is still awaited from another" {
   expect awaited([first, uplink(2, [(11, 13), (17, 17)])]) == set([(10, 13), (17, 17)])
 }
 
-test "a search keeps each wanted packet once, in the first uplink that may bring it" {
-  var search = Search(set([(10, 19)]))
-  search.add(uplink(1, [(0, 13)], damaged: [(12, 12)]))
-  search.add(uplink(1, [(10, 11)]))
-  search.add(uplink(2, [(10, 15)]))
-  expect search.found == [uplink(1, [(10, 11), (13, 13)]), uplink(2, [(12, 12), (14, 15)])]
-  expect search.left == set([(16, 19)])
+test "trimming keeps each wanted packet once, in the first uplink that may bring it" {
+  var trimmed = TrimmedUplinks(set([(10, 19)]))
+  trimmed.add(uplink(1, [(0, 13)], damaged: [(12, 12)]))
+  trimmed.add(uplink(1, [(10, 11)]))
+  trimmed.add(uplink(2, [(10, 15)]))
+  expect trimmed.uplinks == [uplink(1, [(10, 11), (13, 13)]), uplink(2, [(12, 12), (14, 15)])]
+  expect trimmed.uncovered == set([(16, 19)])
 }

@@ -51,7 +51,7 @@ fn World.apply(self, action: Action) -> Outcome {
       crew.report(pass_id, ends(good) + stray_runs(strays), damaged: ends(damaged))
     :withdraw_report(id) => crew.withdraw_report(id)
     :waive(who, id) => @scientists[who].put("/products/{id}/waiver", "")
-    :withdraw(who, id) => @scientists[who].delete("/products/{id}/waiver")
+    :withdraw_waiver(who, id) => @scientists[who].delete("/products/{id}/waiver")
     :clear(id) => crew.clear(id)
     :hand_over(id, team_id) => crew.hand_over(id, team_id)
     :add_pass(on, capacity) => crew.post_pass(march(on), capacity)
@@ -195,7 +195,7 @@ fn draw_action(edit rng: random.Rng) -> Action {
     0..=5 => :record(id, packets, 3 + rng.below(5))
     6..=11 => :report(pass_id, draw_stretches(edit rng, 2), draw_stretches(edit rng, 2), strays)
     12..=14 => :waive(who, id)
-    15..=17 => :withdraw(who, id)
+    15..=17 => :withdraw_waiver(who, id)
     18..=19 => :clear(id)
     20 => :add_pass(starts_on, capacity)
     21 => :move_pass(pass_id, starts_on, capacity)
@@ -240,7 +240,7 @@ fn draw_owners_action(edit rng: random.Rng) -> Action {
     0..=3 => :hand_over(1, 1 + rng.below(2))
     4 => :hand_over(1 + rng.below(4), 1 + rng.below(3))
     5..=8 => :waive(who, id)
-    9 | 10 => :withdraw(who, id)
+    9 | 10 => :withdraw_waiver(who, id)
     else => :clear(id)
   }
 }

@@ -30,7 +30,7 @@ pub type Action =
   | report(PassId, Stretches, Stretches, Strays?)  // Good, and then damaged.
   | withdraw_report(ReportId)
   | waive(Who, ProductId)
-  | withdraw(Who, ProductId)
+  | withdraw_waiver(Who, ProductId)
   | clear(ProductId)
   | hand_over(RequestId, TeamId)
   | add_pass(MarchDay, Capacity)
@@ -162,11 +162,11 @@ pub fn Model.apply(edit self, action: Action) -> Outcome {
     :report(id, good, damaged, strays) =>
       return @hear(id, packets_in(good), packets_in(damaged), strays else 0)
     :withdraw_report(id) => return @withdraw_report(id)
-    :waive(who, id) | :withdraw(who, id) => {
+    :waive(who, id) | :withdraw_waiver(who, id) => {
       edit product = @products[id - 1]
       if product.team_id != scientists[who].team_id { return :not_found }
       if product.is_cleared { return :refused("cleared") }
-      if action is :withdraw(_, _) {
+      if action is :withdraw_waiver(_, _) {
         product.waived_by = none
       } else if not product.has_owners_waiver() {
         product.waived_by = scientists[who].id

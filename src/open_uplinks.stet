@@ -3,7 +3,7 @@
 import sql { Row }
 import server/db { Tx }
 import ./access { Products }
-import ./awaited { OpenUplink, Search }
+import ./awaited { OpenUplink, TrimmedUplinks }
 import ./packets { Number, Packets, Run }
 import ./reported
 import ./stored_sets { from_ends, multirange }
@@ -25,25 +25,25 @@ pub fn find(edit tx: Tx, missing: [Packets]) -> List<OpenUplink> {
     """)
 
   if passes.is_empty() { return [] }
-  var search = Search(Packets.of(missing.flat_map(set => set.runs)))
+  var trimmed = TrimmedUplinks(Packets.of(missing.flat_map(set => set.runs)))
   for pass in passes {
-    if search.left.intersection(Packets.of([pass.span])).is_empty() { continue }
+    if trimmed.uncovered.intersection(Packets.of([pass.span])).is_empty() { continue }
     items = tx.all<Listed>("""
       select packets, lower(span) as first, upper(span) - 1 as last
       from {touching} where pass_id = {pass.id}
       """)
 
-    covered = Packets.of(items.map(item => item.span))
+    spanned = Packets.of(items.map(item => item.span))
 
     // allow(slow-guard): comparing the passes' times costs far less than reading their items
-    search.add(OpenUplink {
+    trimmed.add(OpenUplink {
       starts_at: pass.starts_at,
       listed: from_ends(items.flat_map(item => item.packets)),
-      damaged: reported.damaged_in(edit tx, access.standing_reports_of(pass.id), covered),
+      damaged: reported.damaged_in(edit tx, access.standing_reports_of(pass.id), spanned),
     })
   }
 
-  search.found
+  trimmed.uplinks
 }
 
 data Lacking is Row { id: Int, team_id: Int, overwrite_at: Moment, missing: List<Number> }

@@ -75,7 +75,7 @@ fn replace_pass(planner: Planner, edit tx: Tx, _: Turn, id: Int, new: NewPass) -
 }
 
 fn cancel_pass(planner: Planner, edit tx: Tx, turn: Turn, id: Int) {
-  reports = access.reports_so_far(turn)
+  reports = access.reports_including_withdrawn(turn)
   if tx.one<Int>("select id from {reports} where pass_id = {id} limit 1") is not none {
     fail error.conflict("That pass has reports.", code: "has_reports")
   }

@@ -47,7 +47,7 @@ data StoredItem is Row {
 fn uplink_pass(operator: Operator, edit tx: Tx, turn: Turn, id: Int) -> Uplink {
   pass = error.found(tx.find<Pass>(access.passes(), id))
   if pass.uplink is :absent { save_uplink(operator, edit tx, turn, pass) }
-  row.required(find_uplink(edit tx, access.uplink_items_to_add(operator, turn).read_only(), id))
+  row.required(find_uplink(edit tx, access.uplink_items(operator.as_overseer()), id))
 }
 
 fn save_uplink(operator: Operator, edit tx: Tx, turn: Turn, pass: Pass) {
@@ -55,8 +55,7 @@ fn save_uplink(operator: Operator, edit tx: Tx, turn: Turn, pass: Pass) {
     fail error.conflict("Only the next pass can be uplinked.", code: "not_next")
   }
 
-  products = access.products_to_match(operator, turn).read_only()
-  list = resend_list.draft_for(edit tx, products, pass)
+  list = resend_list.draft_for(edit tx, access.all_products(operator.as_overseer()), pass)
   tx.must_change("""
     update {access.passes_to_uplink(operator, turn)}
     set uplink = 'open', uplinked_by = {operator.id}, uplinked_at = statement_timestamp(),

@@ -4,13 +4,6 @@ import server/db
 import server/db_rules
 import server/idempotency_sql
 
-// Runs the checks that would otherwise wait for the commit. The products' go first, since they
-// gather what each has lost, for `check_losses` to check together.
-pub fn run_checks_now(edit tx: db.Tx) {
-  tx.execute("set constraints check_missing_on_update immediate")
-  tx.execute("set constraints all immediate")
-}
-
 pub type Migrations {}
 
 // At startup the server runs any of these that it hasn't run before. To change a table, add a step

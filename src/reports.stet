@@ -8,12 +8,12 @@ import server/row
 import server/verbs { Verbs }
 import ./access { Identity, Operator, Overseer, Turn }
 import ./changes
-import ./database
 import ./inputs { Paging }
 import ./matching
 import ./packets { Packets, Run }
 import ./passes { Pass }
 import ./product { Heard }
+import ./schema
 import ./stored_sets { multirange }
 
 pub fn add_routes(edit router: http.Router<Identity>) {
@@ -94,7 +94,7 @@ fn withdraw_report(operator: Operator, edit tx: Tx, turn: Turn, id: Int) -> Rece
   matching.take_back(edit tx, turn, rows, reports.where("id = {id}").read_only())
 
   // If time ran out while the commit made these checks, nobody would know whether it was saved.
-  database.run_checks_now(edit tx)
+  schema.run_checks_now(edit tx)
   receipt
 }
 

@@ -1,5 +1,5 @@
-// The database as it is today: each table, rule and check, once. The server never runs this. It
-// runs the migrations in database.stet, and schema.tests fails unless those end up just here. So
+// The database as it is today: each table, rule and check, once. The server never runs these steps.
+// It runs the migrations in database.stet, and schema.tests fails unless those end up just here. So
 // after you add a migration, make the same change in this file.
 import server/db
 import server/db_rules
@@ -343,7 +343,7 @@ const functions: List<db.Step> = [
 // ## Checks of the packets
 // These keep a product's `missing` equal to its packets less all that the standing reports list as
 // good, and `missing_count` equal to its size, and keep other packets out of an uplink. Each runs
-// at the commit, or at `database.run_checks_now`, and takes the turn in case the writer didn't.
+// at the commit, or at `run_checks_now`, and takes the turn in case the writer didn't.
 //
 // They aren't db_rules, which would copy the arrays into JSON at each write, and so take seconds
 // over a large product. They raise codes of their own, which are logged and give a 500, since a
@@ -533,3 +533,10 @@ const checks: List<db.Step> = [
       """,
   ),
 ]
+
+// Runs the checks that would otherwise wait for the commit. The products' go first, since they
+// gather what each has lost, for `check_losses` to check together.
+pub fn run_checks_now(edit tx: db.Tx) {
+  tx.execute("set constraints check_missing_on_update immediate")
+  tx.execute("set constraints all immediate")
+}

@@ -6,7 +6,7 @@ import ./packets { Packets, Run }
 import ./product { Heard, Loss }
 import ./reported
 import ./store { Refused }
-import ./stored_sets { multirange }
+import ./stored_sets { parsed_once }
 
 pub data Place { id: Int, span: Run, is_complete: Bool }
 Place is Row
@@ -16,7 +16,7 @@ Place is Row
 pub fn products_touched(edit tx: Tx, rows: sql.Rows<Products>, listed: Packets) -> List<Place> {
   tx.all<Place>("""
     select id, first_packet as first, last_packet as last, missing_count = 0 as is_complete
-    from {rows} where span && {multirange(listed)}
+    from {rows} where span && {parsed_once(listed)}
       and first_packet is not null and last_packet is not null and missing_count is not null
     """)
 }

@@ -6,7 +6,7 @@ import ./access { Products }
 import ./awaited { OpenUplink, TrimmedUplinks }
 import ./packets { Number, Packets, Run }
 import ./reported
-import ./stored_sets { from_ends, multirange }
+import ./stored_sets { from_ends, parsed_once }
 
 data OpenPass is Row { id: Int, starts_at: Moment, span: Run }
 data Listed is Row { packets: List<Number>, span: Run }
@@ -16,7 +16,7 @@ data Listed is Row { packets: List<Number>, span: Run }
 pub fn find(edit tx: Tx, missing: [Packets]) -> List<OpenUplink> {
   // Products and items are always matched against one merged set. Postgres can't estimate a join on
   // `&&`, and would often compare every product with every item.
-  spans = multirange(Packets.of(missing.filter_map(set => set.span())))
+  spans = parsed_once(Packets.of(missing.filter_map(set => set.span())))
   touching = access.open_uplink_items().where("span && {spans}")
   passes = tx.all<OpenPass>("""
     select pass.id, starts_at, min(lower(span)) as first, max(upper(span)) - 1 as last

@@ -4,7 +4,7 @@ import server/db { Tx }
 import ./access { Reports, Turn }
 import ./packets { Packets, Run }
 import ./product { Heard }
-import ./stored_sets { multirange }
+import ./stored_sets { parsed_once }
 
 // All that the standing reports say of those packets.
 pub fn standing_in(edit tx: Tx, turn: Turn, wanted: Packets) -> Heard {
@@ -32,7 +32,7 @@ fn listed_in(
   wanted: Packets,
   column: sql.Fragment<SetColumn>,
 ) -> Packets {
-  set = multirange(wanted)
+  set = parsed_once(wanted)
   Packets.of(tx.all<Run>("""
     select lower(merged) as first, upper(merged) - 1 as last
     from unnest((

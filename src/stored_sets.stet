@@ -35,9 +35,19 @@ spec fn are_ends_of(ends: [Number], runs: [Run]) -> Bool {
 
 pub type Multirange {}
 
-// It's parsed in a subquery, or Postgres would parse it again for each row.
+// For a value to save. It's sent as text, such as {[1,5],[9,9]}.
 pub fn multirange(set: Packets) -> sql.Fragment<Multirange> {
-  ranges = set.runs.map(run => "[{run.first},{run.last}]")
-  text = "\{{ranges.join(",")}}"
-  "(select {text}::text::int8multirange)"
+  var text = "\{"
+  for at, run in set.runs {
+    if at > 0 { text.push(',') }
+    text.add("[{run.first},{run.last}]")
+  }
+
+  text.push('}')
+  "{text}::text::int8multirange"
 }
+
+pub type ParsedOnce {}
+
+// For a value to match rows against. Without the subquery, Postgres would parse it for each row.
+pub fn parsed_once(set: Packets) -> sql.Fragment<ParsedOnce> { "(select {multirange(set)})" }
